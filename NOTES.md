@@ -1,0 +1,22 @@
+# Notes
+
+## Open questions
+- SPEC.md names no processor and no capture format, so both are invented here. PROCESSOR.md defines
+  the processor, and README.md the formats.
+- Should an uncertain stretch show what might have run? It does, on lines marked `?`, since that
+  helps a technician. Such a line doesn't count as "listed as executed", and may name a byte that
+  was in fact discarded.
+- SPEC.md doesn't speak of damaged captures. Rules 1, 3 and 4 are about a faithful one. The bus has
+  no checksum, so damage is noticed only if, and when, it contradicts every reading.
+
+## Rules that must always hold
+1. A byte that was fetched ahead and then discarded is never listed as executed.
+2. Every bus cycle gets exactly one label, in the order of the capture.
+3. Whatever is printed without a mark of doubt really happened: the instruction, its data, the
+   interrupt and the label. That holds wherever the capture starts and stops.
+4. Nothing that ran is left out. An instruction or interrupt that's wholly in the capture is
+   listed, at least as a possibility.
+5. A stretch is marked uncertain exactly when several readings of it remain after all later cycles
+   have been heard.
+6. A cycle that fits no reading is reported, never passed over, and decoding goes on after it.
+7. No input crashes or hangs the command.
