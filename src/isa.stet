@@ -23,6 +23,11 @@ pub type Step =
   | branch  // This acts as `jump` or as `work`, depending on a flag.
   | jump
 
+pub fn Step.takes_byte(self) -> Bool { self is :take_opcode | :take_low | :take_high }
+
+// Any other step leaves the bus to the prefetcher.
+pub fn Step.has_bus(self) -> Bool { not (@takes_byte() or self is :work | :branch | :jump) }
+
 // Instructions of one form look alike on the bus. `size` counts the opcode and the operand.
 pub table Form     | size: u8 {
   implied          | 1

@@ -65,6 +65,8 @@ pub fn random_run(seed: Int, cycles: Int) -> Machine {
 
   var machine = Machine { memory, allows_interrupts: true }
   while machine.cycles.size < cycles {
+    if rng.below(2) == 0 { machine.wait_for_opcode() }
+
     // The program may have overwritten itself with an undefined opcode. Interrupt it if so.
     if rng.below(20) == 0 or not is_defined(machine.next_opcode()) {
       machine.interrupt(u16(0xFFFA + 2 * rng.below(3)))
@@ -95,12 +97,16 @@ pub fn Machine.interrupt(edit self, vector: u16) {
 }
 
 pub fn Machine.run_instruction(edit self) {
-  if @queue.is_empty() { @work() }
+  @wait_for_opcode()
   (fetched, address) = (@queue[0], @pc)
   @taken = []
   @jumped = false
   @execute(@take_byte(:opcode))
   @actions.push(Action { fetched, last: @cycles.size - 1, address, bytes: @taken, jumped: @jumped })
+}
+
+fn Machine.wait_for_opcode(edit self) {
+  if @queue.is_empty() { @work() }
 }
 
 fn Machine.execute(edit self, opcode: u8) {

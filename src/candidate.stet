@@ -1,0 +1,217 @@
+// One guess at the processor's state between two cycles, and the ways it can explain the next one.
+// Registers and flags aren't followed, so a branch may go either way and an interrupt may come
+// before any instruction.
+import ./capture { Sample }
+import ./isa { Form, Instruction, Source, Step }
+import ./queue { Depth, Queue }
+
+// `jumped` tells a branch that was taken from one that wasn't.
+pub data Executed { address: u16, instruction: Instruction, operand: u16, jumped: Bool }
+
+pub type Event = executed(Executed) | interrupt(Source)
+
+// A fetch says which slot of the queue its byte is in when the cycle ends.
+pub type BusUse = idle | fetch(slot: Depth) | read | write | push | pop | vector
+
+pub type QueueUse = untouched | took_opcode | took_operand | discarded
+
+// What a candidate says happened in a cycle. `finished` is the event whose last cycle this is.
+pub data Move { bus: BusUse, queue: QueueUse, finished: Event? }
+
+// An instruction or an interrupt that's under way.
+data Task {
+  form: Form,
+  step: u8 = 0,
+  // This is none if the task began, or its opcode was fetched, before the capture. Its operand is
+  // then left at 0, it may go to any address, and it's never reported.
+  origin: Origin?,
+  operand: u16 = 0,
+}
+
+// An interrupt's source is known once it has read its vector.
+type Origin = instruction(Instruction) | interrupt(Source?)
+
+// `fetch_address` is none until the bus has shown it.
+pub type Candidate { queue: Queue, fetch_address: u16?, task: Task? }
+
+// Every state that the processor can be in when a capture begins.
+pub const at_start: List<Candidate> = list_starts()
+
+fn list_starts() -> List<Candidate> {
+  var starts = List<Candidate>()
+  for first_depth in 0..=queue.capacity {
+    starts.push(unknown_state(first_depth, none))
+    for form in Form.all {
+      if first_depth == 0 and form is not :interrupt { continue }
+      var depth = first_depth
+      for index, step in form.steps() {
+        if index > 0 {
+          starts.push_unique(unknown_state(depth, Task { form, step: u8(index), origin: none }))
+        }
+
+        if not step.has_bus() and depth < queue.capacity { depth += 1 }
+        if step.takes_byte() { depth -= 1 }
+      }
+    }
+  }
+
+  starts
+}
+
+fn unknown_state(depth: Int, task: Task?) -> Candidate {
+  Candidate { queue: Queue.of_unseen(u8(depth)), fetch_address: none, task }
+}
+
+// Calls `visit` for each way of explaining the sample, with the state that it leads to.
+pub fn Candidate.advance(self, sample: Sample, visit: fn(Candidate, Move)) {
+  if @task is some(task) { return @perform(task, sample, visit) }
+
+  @perform(Task { form: :interrupt, origin: :interrupt(none) }, sample, visit)
+  if @queue.is_empty() {
+    if @prefetch(sample) is some((next, bus)) {
+      visit(next, Move { bus, queue: :untouched, finished: none })
+    }
+  } else if @queue.oldest() is some(opcode) {
+    instruction = isa.decode(opcode) else return
+    @perform(Task { form: instruction.form, origin: :instruction(instruction) }, sample, visit)
+  } else {
+    for form in Form.all {
+      if form is not :interrupt { @perform(Task { form, origin: none }, sample, visit) }
+    }
+  }
+}
+
+// Does the task's next step, if the sample allows it.
+fn Candidate.perform(self, task: Task, sample: Sample, visit: fn(Candidate, Move)) {
+  step = task.form.steps()[task.step]
+  if step.has_bus() {
+    bus = @access(task, step, sample) else return
+    return @end_step(task.after_access(step, sample), bus, :untouched, visit)
+  }
+
+  (fetched, bus) = @prefetch(sample) else return
+  if step.takes_byte() {
+    // Only an opcode is ever waited for, since the queue can't run dry within an instruction.
+    byte = @queue.oldest()
+    next = Candidate { ..fetched, queue: fetched.queue.without_oldest() }
+    slot_used: BusUse = if bus is :fetch(slot) { :fetch(slot - 1) } else { bus }
+    taken: QueueUse = if step is :take_opcode { :took_opcode } else { :took_operand }
+    return next.end_step(task.after_taking(step, byte), slot_used, taken, visit)
+  }
+
+  if step is :work | :branch { fetched.end_step(task, bus, :untouched, visit) }
+  if step is :jump | :branch {
+    next = Candidate { queue: queue.empty, fetch_address: @target(task), task: none }
+    visit(next, Move { bus, queue: :discarded, finished: @event(task, jumped: true) })
+  }
+}
+
+fn Candidate.end_step(self, task: Task, bus: BusUse, used: QueueUse, visit: fn(Candidate, Move)) {
+  if task.step + 1 < task.form.steps().size {
+    next = Candidate { ..self, task: Task { ..task, step: task.step + 1 } }
+    visit(next, Move { bus, queue: used, finished: none })
+  } else {
+    finished = @event(task, jumped: false)
+    visit(Candidate { ..self, task: none }, Move { bus, queue: used, finished })
+  }
+}
+
+// The state after the prefetcher has had the bus, or none if the sample isn't what it would do.
+fn Candidate.prefetch(self, sample: Sample) -> (Candidate, BusUse)? {
+  if @queue.is_full() {
+    return if sample.strobe is :idle { (self, :idle) } else { none }
+  }
+
+  if sample.strobe is not :read or not may_be(@fetch_address, sample.address) { return none }
+
+  next = Candidate {
+    ..self,
+    queue: @queue.with_newest(sample.byte),
+    fetch_address: sample.address +% 1,
+  }
+
+  (next, :fetch(@queue.depth))
+}
+
+// What a step that has the bus uses it for, or none if the sample isn't that access.
+fn Candidate.access(self, task: Task, step: Step, sample: Sample) -> BusUse? {
+  is_read = sample.strobe is :read
+  is_write = sample.strobe is :write
+  is_stack = sample.address >> 8 == isa.stack_page
+  is_operand = task.origin is none or sample.address == task.operand
+  match step {
+    :read_operand if is_read and is_operand => :read
+    :write_operand if is_write and is_operand => :write
+    :read_pointer if is_read => :read
+    :write_pointer if is_write => :write
+    :pop_byte | :pop_low | :pop_high if is_read and is_stack => :pop
+    :push_byte | :push_high | :push_low if is_write and is_stack and @may_push(step, sample.byte) =>
+      :push
+    :vector_low if is_read and isa.source_with_vector(sample.address) is not none => :vector
+    :vector_high if is_read and task.may_have_vector(sample.address -% 1) => :vector
+    else => none
+  }
+}
+
+// A return address on the stack shows exactly which of the fetched bytes have been taken.
+fn Candidate.may_push(self, step: Step, byte: u8) -> Bool {
+  address = @next_address() else return true
+  match step {
+    :push_high => byte == u8(address >> 8)
+    :push_low => byte == u8.wrap(address)
+    else => true
+  }
+}
+
+// The address of the next byte that the processor will take.
+fn Candidate.next_address(self) -> u16? { (try @fetch_address) -% u16(@queue.depth) }
+
+// Where the task jumps to. The task has taken all of its bytes.
+fn Candidate.target(self, task: Task) -> u16? {
+  if task.origin is none { return none }
+  if task.form is not :branch { return task.operand }
+  isa.branch_target(try @next_address(), u8(task.operand))
+}
+
+// What to report of a task that has taken all of its bytes and is ending.
+fn Candidate.event(self, task: Task, jumped: Bool) -> Event? {
+  match try task.origin {
+    :interrupt(source) => :interrupt(source else panic("an interrupt ends after its vector"))
+    :instruction(instruction) => {
+      next = @next_address() else panic("the fetch of the opcode showed the address")
+      address = next -% u16(task.form.size)
+      :executed(Executed { address, instruction, operand: task.operand, jumped })
+    }
+  }
+}
+
+fn Task.after_taking(self, step: Step, byte: u8?) -> Task {
+  if @origin is none or step is :take_opcode { return self }
+  seen = byte else panic("an operand is fetched after its opcode")
+  @with_operand_byte(seen, is_high: step is :take_high)
+}
+
+// A return address or a vector is gathered in `operand`, since it's where the task will jump.
+fn Task.after_access(self, step: Step, sample: Sample) -> Task {
+  if @origin is none { return self }
+  match step {
+    :pop_low => @with_operand_byte(sample.byte, is_high: false)
+    :pop_high | :vector_high => @with_operand_byte(sample.byte, is_high: true)
+    :vector_low => {
+      source = isa.source_with_vector(sample.address)
+      Task { ..self, origin: :interrupt(source), operand: sample.byte }
+    }
+    else => self
+  }
+}
+
+fn Task.with_operand_byte(self, byte: u8, is_high: Bool) -> Task {
+  Task { ..self, operand: if is_high { @operand | (u16(byte) << 8) } else { u16(byte) } }
+}
+
+fn Task.may_have_vector(self, address: u16) -> Bool {
+  if @origin is some(:interrupt(some(source))) { return source.vector == address }
+  isa.source_with_vector(address) is not none
+}
+
+fn may_be(expected: u16?, address: u16) -> Bool { expected is none or expected == address }
