@@ -1,0 +1,127 @@
+import ./capture
+import ./isa
+import ./machine { Action, Machine }
+
+// A verdict that owns its parts.
+data Finding {
+  cycle: Int,
+  labels: List<Label>,
+  is_certain: Bool,
+  events: List<Event>,
+  is_event_certain: Bool,
+}
+
+fn decode(samples: [Sample], batch: Int = 1024) -> List<Finding> {
+  var decoder = Decoder(batch), findings = List<Finding>()
+  for sample in samples {
+    decoder.push(sample, verdict => findings.push(keep(verdict, samples)))
+  }
+
+  decoder.finish(verdict => findings.push(keep(verdict, samples)))
+  findings
+}
+
+fn keep(verdict: Verdict, all: [Sample]) -> Finding {
+  expect verdict.samples == all[..verdict.cycle + 1].last_items(verdict.samples.size)
+  Finding {
+    cycle: verdict.cycle,
+    labels: verdict.labels.list(),
+    is_certain: verdict.is_certain,
+    events: copy verdict.events,
+    is_event_certain: verdict.is_event_certain,
+  }
+}
+
+fn is_action(event: Event, action: Action, run: Machine) -> Bool {
+  match event {
+    :interrupt(source) => {
+      action.bytes.is_empty() and source.vector == run.cycles[action.last - 2].sample.address
+    }
+    :executed(done) => {
+      bytes = [done.instruction.opcode, u8.wrap(done.operand), u8(done.operand >> 8)]
+      (done.address, done.jumped) == (action.address, action.jumped)
+        and bytes[..done.instruction.form.size] == action.bytes
+    }
+  }
+}
+
+// Decodes the cycles from `start` up to `end`, and compares that with what the machine really did.
+fn check_against_truth(run: Machine, start: Int, end: Int) -> List<Finding> {
+  findings = decode(run.samples()[start..end], batch: 16)
+  expect findings.size == end - start
+  for index, finding in findings {
+    expect finding.cycle == index
+    truth = run.cycles[start + index]
+    role = if truth.settled < end { truth.role } else { :queued }
+    expect finding.labels.any(label => label.name == role.name)
+    if finding.is_certain { expect finding.labels.size == 1 }
+
+    action = run.actions.first_where(each => each.last == start + index and each.fetched >= start)
+    if action is some(real) {
+      expect finding.events.any(event => is_action(event, real, run))
+    } else {
+      expect not finding.is_event_certain
+    }
+
+    if finding.is_event_certain { expect finding.events.size == 1 }
+    if finding.is_certain { expect finding.is_event_certain == (action is not none) }
+  }
+
+  findings
+}
+
+test "the truth is always among the readings of a capture" (seed: Int, start: u8, size: u8) {
+  _ = check_against_truth(machine.random_run(seed, 512), start, Int(start) + size)
+}
+
+test "nearly all of a long capture is certain, even of random code" {
+  findings = check_against_truth(machine.random_run(each(1..4), 3100), 100, 3100)
+  expect findings.count(finding => finding.is_certain) >= 2850
+}
+
+test "the verdicts don't depend on how often the decoder looks back" (seed: Int, batch: u8) {
+  samples = machine.random_run(seed, 300).samples()
+  expect decode(samples, batch) == decode(samples, 1000)
+}
+
+test "verdicts come out while the capture is still being read" {
+  var decoder = Decoder(16), reported = 0
+  for index, sample in machine.random_run(1, 2000).samples() {
+    decoder.push(sample, _ => { reported += 1 })
+    expect index - reported < 200
+  }
+}
+
+// Runs a store to get the decoder in step, and then the code, which begins at $F003.
+fn run_of(code: List<u8>, cycles: Int) -> Machine {
+  var run = machine.with_program([(0xF000, [0x28, 0x00, 0x02] + code)])
+  run.run_until(cycles)
+  run
+}
+
+test "a skipped byte isn't executed, though the addresses never break their run" {
+  // BNE is taken and skips INA, so the only sign of it is the timing of the STA that follows.
+  run = run_of([0x41, 0x02, 0x01, 0x01, 0x28, 0x01, 0x02], 16)
+  fetches = run.samples().filter(sample => sample.strobe is :read)
+  for index, fetch in fetches { expect fetch.address == 0xF000 + index }
+
+  findings = check_against_truth(run, 0, 16)
+  expect findings[6].labels == [:discarded] and findings[7].labels == [:discarded]
+  expect findings[7..13].all(finding => finding.is_certain)
+  expect not findings.any(finding => finding.events.any(event => {
+    event is :executed(done) and done.instruction is :ina
+  }))
+}
+
+test "two readings that look the same and then meet stay uncertain until they meet" {
+  // BNE skips two bytes and reaches JMP $F058. If it hadn't, those bytes and JMP's opcode would be
+  // NOP and BEQ $F058, which jumps in the very same cycle.
+  run = run_of([0x41, 0x02, 0x00, 0x40, 0x50, 0x58, 0xF0], 40)
+  findings = check_against_truth(run, 0, 40)
+  expect findings[6].labels == [:opcode, :discarded]
+  expect findings[12].events.size == 2
+  expect findings[6..=12].all(finding => not finding.is_certain)
+  expect findings[13..30].all(finding => finding.is_certain)
+}
+
+expect decode([]) == []

@@ -1,0 +1,53 @@
+// What a bus cycle was for.
+
+// The first four are the fates of a fetched byte. It's `queued` if the capture ends too soon to
+// say.
+pub type Label =
+  | opcode
+  | operand
+  | discarded
+  | queued
+  | read
+  | write
+  | push
+  | pop
+  | vector
+  | idle
+  | uncertain
+
+// The labels that the remaining readings give to one cycle.
+pub type Labels { bits: u16 = 0 }
+
+pub const no_labels = Labels {}
+
+pub fn Labels.of(label: Label) -> Labels { Labels { bits: u16(1) << Int(label) } }
+
+pub fn Labels.has(self, label: Label) -> Bool { @bits & Labels.of(label).bits != 0 }
+
+pub fn Labels.union(self, other: Labels) -> Labels { Labels { bits: @bits | other.bits } }
+
+pub fn Labels.list(self) -> List<Label> { Label.all.filter(label => @has(label)) }
+
+// The cycle's one label.
+pub fn Labels.agreed(self) -> Label {
+  if @bits.count_ones() == 1 { Label.all[@bits.trailing_zeros()] } else { :uncertain }
+}
+
+// What may become of each byte in a queue: four bits of Labels for each slot, oldest lowest. The
+// slots beyond the queue's depth mean nothing.
+pub type Fates { bits: u16 = 0 }
+
+pub const no_fates = Fates {}
+
+pub fn Fates.all(fate: Label) -> Fates { Fates { bits: Labels.of(fate).bits * 0x1111 } }
+
+pub fn Fates.union(self, other: Fates) -> Fates { Fates { bits: @bits | other.bits } }
+
+pub fn Fates.of_slot(self, slot: Int) -> Labels { Labels { bits: (@bits >> (4 * slot)) & 0xF } }
+
+// The fates of the queue as it was before its oldest byte was taken.
+pub fn Fates.before_taking(self, fate: Label) -> Fates {
+  Fates { bits: (@bits <<% 4) | Labels.of(fate).bits }
+}
+
+pub Fates is Equal
