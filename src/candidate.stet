@@ -32,7 +32,7 @@ data Task {
 type Origin = instruction(Instruction) | interrupt(Source?)
 
 // `fetch_address` is none until the bus has shown it.
-pub type Candidate { queue: Queue, fetch_address: u16?, task: Task? }
+pub type Candidate { pub readonly queue: Queue, fetch_address: u16?, task: Task? }
 
 // Every state that the processor can be in when a capture begins.
 pub const at_start: List<Candidate> = list_starts()

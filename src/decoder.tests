@@ -125,3 +125,84 @@ test "two readings that look the same and then meet stay uncertain until they me
 }
 
 expect decode([]) == []
+
+// A plain version of the decoder. It keeps each reading whole, never merges two, and labels a
+// fetched byte when it's used. It shares `Candidate.advance`, which the machine checks.
+data Reading {
+  states: List<Candidate>,
+  moves: List<Move> = [],
+  labels: List<Label> = [],
+  waiting: List<Int?>,  // The cycle that fetched each byte of the queue, if it's in the capture.
+}
+
+fn Reading.extended(self, next: Candidate, move: Move) -> Reading {
+  var reading = copy self
+  reading.states.push(next)
+  reading.moves.push(move)
+  if move.bus is :fetch(_) { reading.waiting.push(@labels.size) }
+  reading.labels.push(match move.bus {
+    :fetch(_) => :queued
+    :idle => :idle
+    :read => :read
+    :write => :write
+    :push => :push
+    :pop => :pop
+    :vector => :vector
+  })
+
+  (count, fate) = match move.queue {
+    :untouched => (0, Label.queued)
+    :took_opcode => (1, Label.opcode)
+    :took_operand => (1, Label.operand)
+    :discarded => (reading.waiting.size, Label.discarded)
+  }
+
+  for _ in 0..count {
+    if reading.waiting.remove(0) is some(cycle) { reading.labels[cycle] = fate }
+  }
+
+  reading
+}
+
+fn all_readings(samples: [Sample]) -> List<Reading> {
+  var readings = candidate.at_start.map(state => Reading {
+    states: [state],
+    waiting: List.filled<Int?>(state.queue.depth, none),
+  })
+
+  for index, sample in samples {
+    var longer = List<Reading>()
+    for reading in readings {
+      reading.states[index].advance(
+        sample,
+        (next, move) => longer.push(reading.extended(next, move)),
+      )
+    }
+
+    readings = longer
+  }
+
+  readings
+}
+
+test "a cycle is uncertain exactly where whole readings differ" (seed: Int, start: u8, size: u8) {
+  set_time_limit(120s)
+  samples = copy machine.random_run(seed, 300).samples()[start..Int(start) + size % 32]
+  readings = all_readings(samples)
+  for at, finding in decode(samples, batch: 4) {
+    expect finding.labels
+      == Label.all.filter(label => readings.any(each => each.labels[at] == label))
+
+    events = readings.filter_map(each => each.moves[at].finished)
+    expect events.all(event => finding.events.has(event))
+    expect finding.events.all(event => events.has(event))
+    expect finding.is_event_certain
+      == (events.size == readings.size and events.all(event => event == events[0]))
+
+    first = readings[0]
+    expect finding.is_certain == readings.all(each => {
+      (each.labels[at], each.moves[at]) == (first.labels[at], first.moves[at])
+        and each.states[at..=at + 1] == first.states[at..=at + 1]
+    })
+  }
+}
