@@ -41,7 +41,7 @@ pub fn Decoder.new(batch: Int = 1024) -> Decoder { Decoder { batch, next_look_ba
 
 // Takes the next cycle, and reports any earlier ones that nothing can change any more.
 pub fn Decoder.push<E>(edit self, sample: Sample, report: fn(Verdict) fails E) {
-  if not @follow(sample) { panic("no reading fits") }
+  if not @follow(sample) { return @start_over(sample, report) }
   if @rows.size >= @next_look_back {
     @release(@look_back(), report)
 
@@ -54,6 +54,24 @@ pub fn Decoder.push<E>(edit self, sample: Sample, report: fn(Verdict) fails E) {
 pub fn Decoder.finish<E>(edit self, report: fn(Verdict) fails E) {
   _ = @look_back()
   @release(@rows.size, report)
+}
+
+// Treats a sample that fits no reading as the end of one capture, and the next as the start of
+// another.
+fn Decoder.start_over<E>(edit self, sample: Sample, report: fn(Verdict) fails E) {
+  @finish(report)
+  report(Verdict {
+    cycle: @first_cycle,
+    samples: [sample],
+    labels: Labels.of(:unexplained),
+    is_certain: false,
+    events: [],
+    is_event_certain: false,
+  })
+
+  @first_cycle += 1
+  @candidates = candidate.at_start
+  @next_look_back = @batch
 }
 
 // Adds a row for the sample. Returns false, and adds nothing, if it contradicts every candidate.

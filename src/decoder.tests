@@ -1,5 +1,4 @@
 import ./capture
-import ./isa
 import ./machine { Action, Machine }
 
 // A verdict that owns its parts.
@@ -205,4 +204,44 @@ test "a cycle is uncertain exactly where whole readings differ" (seed: Int, star
         and each.states[at..=at + 1] == first.states[at..=at + 1]
     })
   }
+}
+
+test "a cycle that fits no reading ends one capture, and the next begins another" (seed: Int) {
+  // This ends as a CALL jumps, so the bus can't be idle next.
+  first = copy run_of([0x51, 0x00, 0xE0], 11).samples()
+  second = machine.random_run(seed, 60).samples()
+  findings = decode(first + [capture.idle] + second)
+  expect findings[..11] == decode(first)
+  expect findings[11].labels == [:unexplained] and findings[11].events.is_empty()
+  expect findings[12..]
+    == decode(second).map(finding => Finding { ..finding, cycle: finding.cycle + 12 })
+}
+
+data Damage { at: u8, replacement: Sample? }
+
+test "every cycle of a damaged capture gets one verdict, in order" (
+  seed: Int,
+  damage: List<Damage>,
+) {
+  var samples = machine.random_run(seed, 100).samples()
+  for each_one in damage {
+    at = each_one.at % samples.size
+    if each_one.replacement is some(sample) {
+      samples[at] = sample
+    } else if samples.size > 1 {
+      samples.remove(at)
+    }
+  }
+
+  check_one_verdict_each(samples)
+}
+
+test "every cycle of noise gets one verdict, in order" (samples: List<Sample>) {
+  check_one_verdict_each(samples)
+}
+
+fn check_one_verdict_each(samples: [Sample]) {
+  findings = decode(samples, batch: 8)
+  expect findings.map(finding => finding.cycle) == List.filled_by(samples.size, cycle => cycle)
+  expect findings.all(finding => not finding.labels.is_empty())
 }

@@ -14,6 +14,7 @@ pub type Label =
   | vector
   | idle
   | uncertain
+  | unexplained  // The cycle contradicts every reading.
 
 // The labels that the remaining readings give to one cycle.
 pub type Labels { bits: u16 = 0 }

@@ -1,0 +1,152 @@
+// Writes the decoder's verdicts as lines of text.
+import ./candidate { Event, Executed }
+import ./capture { Sample }
+import ./decoder { Verdict }
+import ./isa { Form }
+
+const heading = "     first     last  at    bytes     instruction data\n"
+
+// Where each column of an event's line begins, counting from its address.
+const bytes_column = 6
+const instruction_column = 16
+const data_column = 28
+
+// `output` has the lines that the caller hasn't taken yet.
+pub type Listing {
+  pub output: List<u8> = [],
+  is_uncertain: Bool = false,
+  pub readonly unexplained: Int = 0,
+}
+
+pub fn Listing.new() -> Listing { Listing {} }
+
+pub fn Listing.add(edit self, verdict: Verdict) {
+  if verdict.cycle == 0 { @output.extend(heading) }
+  if verdict.labels.has(:unexplained) {
+    @unexplained += 1
+    @is_uncertain = false
+    @output.extend(
+      "-- cycle {verdict.cycle} fits no reading, so the lines just above may be wrong\n"
+    )
+    return
+  }
+
+  if verdict.is_certain == @is_uncertain {
+    @is_uncertain = not verdict.is_certain
+    @output.extend(if @is_uncertain { "-- uncertain" } else { "-- certain" })
+    @output.extend(" from cycle {verdict.cycle}\n")
+  }
+
+  for event in verdict.events {
+    samples = verdict.samples.last_items(form_of(event).steps().size)
+    @output.push(if verdict.is_event_certain { ' ' } else { '?' })
+    @add_decimal(verdict.cycle + 1 - samples.size, width: 8)
+    @add_decimal(verdict.cycle, width: 8)
+    @output.extend("  ")
+    @add_event(event, samples)
+    @output.push('\n')
+  }
+}
+
+fn form_of(event: Event) -> Form {
+  match event {
+    :executed(done) => done.instruction.form
+    :interrupt(_) => :interrupt
+  }
+}
+
+// `samples` has one sample for each of the event's steps.
+fn Listing.add_event(edit self, event: Event, samples: [Sample]) {
+  start = @output.size
+  match event {
+    :executed(done) => {
+      @add_word(done.address)
+      @pad_to(start + bytes_column)
+      @add_bytes(done)
+      @pad_to(start + instruction_column)
+      @add_assembly(done)
+      if done.instruction.form is :branch {
+        @pad_to(start + data_column)
+        @output.extend(if done.jumped { "taken" } else { "not taken" })
+      }
+    }
+    :interrupt(source) => {
+      // It arrived before the instruction whose address it pushed.
+      for index, step in Form.interrupt.steps() {
+        if step is :push_high | :push_low { @add_byte(samples[index].byte) }
+      }
+
+      @pad_to(start + bytes_column)
+      @output.extend("interrupt ")
+      @output.extend(source.name)
+    }
+  }
+
+  for index, step in form_of(event).steps() {
+    if step.has_bus() {
+      @pad_to(start + data_column)
+      @add_access(samples[index])
+    }
+  }
+}
+
+fn Listing.add_bytes(edit self, done: Executed) {
+  @add_byte(done.instruction.opcode)
+  for index in 1..done.instruction.form.size {
+    @output.push(' ')
+    @add_byte(done.operand.le_bytes()[index - 1])
+  }
+}
+
+fn Listing.add_assembly(edit self, done: Executed) {
+  @output.extend(done.instruction.mnemonic)
+  match done.instruction.form {
+    :implied | :multiply | :push | :pop | :leave_call | :leave_interrupt | :interrupt => {}
+    :load_by_pointer | :store_by_pointer => @output.extend(" (P)")
+    :immediate => {
+      @output.extend(" #$")
+      @add_byte(u8(done.operand))
+    }
+    :wide_immediate => {
+      @output.extend(" #$")
+      @add_word(done.operand)
+    }
+    :load | :store | :modify | :jump | :call => {
+      @output.extend(" $")
+      @add_word(done.operand)
+    }
+    :branch => {
+      @output.extend(" $")
+      @add_word(isa.branch_target(done.address +% u16(Form.branch.size), u8(done.operand)))
+    }
+  }
+}
+
+fn Listing.add_access(edit self, sample: Sample) {
+  @output.extend(sample.strobe.symbol)
+  @output.push(' ')
+  @add_word(sample.address)
+  @output.push('=')
+  @add_byte(sample.byte)
+}
+
+const hex_digits: [u8] = "0123456789ABCDEF".bytes
+
+fn Listing.add_byte(edit self, byte: u8) {
+  @output.extend([hex_digits[byte >> 4], hex_digits[byte & 15]])
+}
+
+fn Listing.add_word(edit self, word: u16) {
+  for byte in word.be_bytes() { @add_byte(byte) }
+}
+
+// Adds a space, and then the number, aligned to the right.
+fn Listing.add_decimal(edit self, number: Int, width: Int) {
+  @output.push(' ')
+  @output.extend("{number}".pad_start(width))
+}
+
+// Leaves a gap of at least two spaces.
+fn Listing.pad_to(edit self, position: Int) {
+  @output.grow_to(max(position, @output.size + 2), ' ')
+}
