@@ -4,39 +4,71 @@ import ./capture { Sample }
 import ./decoder { Verdict }
 import ./isa { Form }
 
-const heading = "     first     last  at    bytes     instruction data\n"
+// A listing has a line either for each instruction and interrupt, or for each cycle.
+pub table View | heading: Str {
+  events       | "     first     last  at    bytes     instruction data\n"
+  cycles       | "     cycle  bus        label\n"
+}
 
 // Where each column of an event's line begins, counting from its address.
 const bytes_column = 6
 const instruction_column = 16
 const data_column = 28
 
+const label_column = 11  // This counts from where a cycle's line shows the bus.
+
 // `output` has the lines that the caller hasn't taken yet.
 pub type Listing {
   pub output: List<u8> = [],
+  view: View,
   is_uncertain: Bool = false,
   pub readonly unexplained: Int = 0,
 }
 
-pub fn Listing.new() -> Listing { Listing {} }
+pub fn Listing.new(view: View) -> Listing { Listing { view } }
 
 pub fn Listing.add(edit self, verdict: Verdict) {
-  if verdict.cycle == 0 { @output.extend(heading) }
+  if verdict.cycle == 0 { @output.extend(@view.heading) }
+  @mark_change(verdict)
+  match @view {
+    :events => @add_event_lines(verdict)
+    :cycles => @add_cycle_line(verdict)
+  }
+}
+
+// Adds a line where a stretch of uncertainty begins or ends, or where the readings ran out.
+fn Listing.mark_change(edit self, verdict: Verdict) {
   if verdict.labels.has(:unexplained) {
     @unexplained += 1
     @is_uncertain = false
     @output.extend(
       "-- cycle {verdict.cycle} fits no reading, so the lines just above may be wrong\n"
     )
-    return
-  }
-
-  if verdict.is_certain == @is_uncertain {
+  } else if verdict.is_certain == @is_uncertain {
     @is_uncertain = not verdict.is_certain
     @output.extend(if @is_uncertain { "-- uncertain" } else { "-- certain" })
     @output.extend(" from cycle {verdict.cycle}\n")
   }
+}
 
+fn Listing.add_cycle_line(edit self, verdict: Verdict) {
+  @add_decimal(verdict.cycle, width: 9)
+  @output.extend("  ")
+  start = @output.size
+  sample = verdict.samples[verdict.samples.size - 1]
+  if sample.strobe is :idle { @output.extend(sample.strobe.symbol) } else { @add_access(sample) }
+
+  @pad_to(start + label_column)
+  label = verdict.labels.agreed()
+  @output.extend(label.name)
+  if label is :uncertain {
+    @output.extend(" ({verdict.labels.list().map(each => each.name).join(" or ")})")
+  }
+
+  @output.push('\n')
+}
+
+fn Listing.add_event_lines(edit self, verdict: Verdict) {
   for event in verdict.events {
     samples = verdict.samples.last_items(form_of(event).steps().size)
     @output.push(if verdict.is_event_certain { ' ' } else { '?' })

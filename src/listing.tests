@@ -1,8 +1,8 @@
 import ./decoder { Decoder }
 import ./machine { Machine }
 
-fn lines_of(run: Machine, end: Int) -> List<Text> {
-  var decoder = Decoder(), listing = Listing()
+fn lines_of(run: Machine, end: Int, view: View = :events) -> List<Text> {
+  var decoder = Decoder(), listing = Listing(view)
   for sample in run.samples()[..end] { decoder.push(sample, verdict => listing.add(verdict)) }
   decoder.finish(verdict => listing.add(verdict))
   listing.output.utf8_lossy().lines().map(line => "{line}")
@@ -64,5 +64,39 @@ test "an uncertain stretch is marked, and so is each thing that may have run in 
     "?        9       12  F007  50 58 F0  JMP $F058",
     "-- certain from cycle 13",
     "        14       15  F058  32        PSH         W 01FF=00",
+  ]
+}
+
+test "the cycles' view has one line for each cycle, with its true label or else `uncertain`" (
+  seed: Int,
+) {
+  run = machine.random_run(seed, 120)
+  rows = lines_of(run, 100, :cycles)[1..].filter(line => not line.starts_with("--"))
+  expect rows.size == 100
+  for cycle, row in rows {
+    truth = run.cycles[cycle]
+    role = if truth.settled < 100 { truth.role.name } else { "queued" }
+    expect row[..10].trim().to_int() == cycle
+    expect row[23..] == role or (row[23..].starts_with("uncertain (") and row.contains(role))
+  }
+}
+
+test "a cycle's line shows the bus, and what an uncertain label may be" {
+  var run = machine.with_program([(0xF000, [0x28, 0x00, 0x02, 0x08, 0x41, 0x01])])
+  run.run_until(20)
+
+  // In the last cycle, the processor may be taking the opcode at $F006 or starting an interrupt.
+  expect lines_of(run, 14, :cycles).last_items(11) == [
+    "         6  R F005=01  operand",
+    "-- uncertain from cycle 7",
+    "         7  R F006=00  uncertain (opcode or queued)",
+    "-- certain from cycle 8",
+    "         8  R F007=00  queued",
+    "         9  -          idle",
+    "        10  -          idle",
+    "        11  R F008=00  queued",
+    "        12  R F009=00  queued",
+    "-- uncertain from cycle 13",
+    "        13  -          idle",
   ]
 }

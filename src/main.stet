@@ -1,4 +1,4 @@
-// busdecode [FILE]
+// busdecode [--cycles] [FILE]
 //
 // Reads a capture of a K8's bus from the file or from standard input, and prints what ran.
 import cli
@@ -10,7 +10,10 @@ import ./listing { Listing }
 const flush_bytes = 1 << 16
 
 // Lists the instructions and interrupts in a capture of a K8 processor's bus.
-data Options { file: cli.FileOrDash? }
+data Options {
+  file: cli.FileOrDash?,
+  cycles: Bool,  // print each bus cycle with its label instead
+}
 
 Options is cli.Cli { file as "FILE" }
 
@@ -43,7 +46,8 @@ fn flush(edit listing: Listing) {
 
 // Returns the exit code. Whatever was read before an error in the input is still decoded.
 fn run(options: Options) -> u8 {
-  var decoder = Decoder(), listing = Listing(), input_error: InputError? = none
+  var decoder = Decoder(), input_error: InputError? = none
+  var listing = Listing(if options.cycles { :cycles } else { :events })
   read_capture(options, sample => {
     decoder.push(sample, verdict => listing.add(verdict))
     if listing.output.size >= flush_bytes { flush(edit listing) }

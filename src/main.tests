@@ -61,6 +61,18 @@ test "the example is listed, from a file or from standard input" with scenarios 
   })
 }
 
+test "--cycles labels the bytes that a branch skipped as discarded" with scenarios {
+  with_tool(() => {
+    expect run_command("--cycles kiln.txt").stdout.lines()[15..20] == [
+      "        14  R F028=42  opcode",
+      "        15  R F029=02  operand",
+      "        16  R F02A=10  discarded",
+      "        17  R F02B=00  discarded",
+      "        18  R F02C=52  opcode",
+    ]
+  })
+}
+
 test "a malformed line ends the capture, and what came before it is still listed" with scenarios {
   with_tool(() => {
     expect run_command("", input: "{as_text(kiln_samples())}\nR F0\nR F000 00\n") == CommandResult {
