@@ -5,6 +5,7 @@ pub table Strobe | symbol: Str {
   idle           | "-"
   read           | "R"
   write          | "W"
+  both           | "X"  // The processor never does this, but a probe that has slipped can show it.
 }
 
 // The bus during one cycle. The lines float when it's idle, so then the address and byte are 0.
@@ -45,4 +46,21 @@ pub fn parse_line(line: [u8]) -> Sample? fails Problem {
 fn parse_hex(word: [u8]?, width: Int) -> Int? {
   digits = try word
   if digits.size == width { digits.parse_digits(16) } else { none }
+}
+
+pub const record_size = 4
+
+// Reads one cycle of a logic analyzer's dump: the address (low byte first), the data, and a byte
+// whose bits 0 and 1 are the read and write strobes. Its other bits are spare channels.
+pub fn parse_record(record: [u8]) -> Sample {
+  require record.size == record_size
+
+  strobe: Strobe = match record[3] & 3 {
+    0 => return idle
+    1 => :read
+    2 => :write
+    else => :both
+  }
+
+  Sample { strobe, address: record.load_le16(0), byte: record[2] }
 }

@@ -22,3 +22,10 @@ test "any access reads back from its line" (is_write: Bool, address: u16, byte: 
   sample = Sample { strobe: if is_write { :write } else { :read }, address, byte }
   expect parse_line("{sample.strobe.symbol} {Int(address).hex(4)} {Int(byte).hex(2)}") == sample
 }
+
+test parse_record {
+  [0x34, 0x12, 0xAB, 0x01] => Sample { strobe: :read, address: 0x1234, byte: 0xAB }
+  [0x34, 0x12, 0xAB, 0xFE] => Sample { strobe: :write, address: 0x1234, byte: 0xAB }
+  [0x34, 0x12, 0xAB, 0x03] => Sample { strobe: :both, address: 0x1234, byte: 0xAB }
+  [0x34, 0x12, 0xAB, 0xFC] => idle
+}

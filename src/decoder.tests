@@ -245,3 +245,10 @@ fn check_one_verdict_each(samples: [Sample]) {
   expect findings.map(finding => finding.cycle) == List.filled_by(samples.size, cycle => cycle)
   expect findings.all(finding => not finding.labels.is_empty())
 }
+
+test "nothing explains a cycle with both strobes" (seed: Int, at: u8) {
+  var samples = machine.random_run(seed, 256).samples()
+  samples[at].strobe = :both
+  expect decode(samples).filter(finding => finding.labels == [:unexplained]).map(each => each.cycle)
+    == [at]
+}

@@ -1,4 +1,4 @@
-// busdecode [--cycles] [FILE]
+// busdecode [--binary] [--cycles] [FILE]
 //
 // Reads a capture of a K8's bus from the file or from standard input, and prints what ran.
 import cli
@@ -12,19 +12,24 @@ const flush_bytes = 1 << 16
 // Lists the instructions and interrupts in a capture of a K8 processor's bus.
 data Options {
   file: cli.FileOrDash?,
+  binary: Bool,  // read four bytes for each cycle, and not a line of text
   cycles: Bool,  // print each bus cycle with its label instead
 }
 
 Options is cli.Cli { file as "FILE" }
 
 // Why a capture couldn't be read to its end.
-type InputError = unreadable(io.Error) | bad_line(number: Int, capture.Problem)
+type InputError =
+  | unreadable(io.Error)
+  | bad_line(number: Int, capture.Problem)
+  | cut_short(cycle: Int)
 
 type OutputLost { cause: io.Error }
 
 fn read_capture(options: Options, visit: fn(Sample) fails OutputLost) {
   {
-    read_text(io.reader_or_stdin(options.file?.path()), visit)
+    input = io.reader_or_stdin(options.file?.path())
+    if options.binary { read_records(input, visit) } else { read_text(input, visit) }
   } catch io.Error(error) {
     fail InputError.unreadable(error)
   }
@@ -37,6 +42,18 @@ fn read_text(take input: io.Reader, visit: fn(Sample) fails OutputLost) {
     parsed = capture.parse_line(line) catch problem { fail InputError.bad_line(number, problem) }
     if parsed is some(sample) { visit(sample) }
   })
+}
+
+fn read_records(take input: io.Reader, visit: fn(Sample) fails OutputLost) {
+  size = capture.record_size
+  while input.fill(size) >= size {
+    bytes = input.buffered()
+    whole = bytes.size - bytes.size % size
+    for at in 0..whole by size { visit(capture.parse_record(bytes[at..at + size])) }
+    input.skip(whole)
+  }
+
+  if not input.buffered().is_empty() { fail InputError.cut_short(input.position() / size) }
 }
 
 fn flush(edit listing: Listing) {
@@ -61,6 +78,8 @@ fn run(options: Options) -> u8 {
     none if listing.unexplained == 0 => 0
     none => io.report(1, "busdecode: {listing.unexplained} of the cycles fit no reading")
     some(:unreadable(error)) => io.report(2, "busdecode: {error}")
+    some(:cut_short(cycle)) =>
+      io.report(2, "busdecode: the capture ends partway through cycle {cycle}")
     some(:bad_line(number, problem)) => io.report(2, "busdecode: line {number}: {problem.message}")
   }
 }

@@ -1,5 +1,5 @@
 // These tests run the real main on a simulated machine.
-import server/scenarios { CommandResult, run_command, start_command }
+import server/scenarios { CommandResult, run_command, start_command, write_file }
 import ./machine
 
 const kiln_capture: [u8] = embed "../examples/kiln.txt"
@@ -70,6 +70,33 @@ test "--cycles labels the bytes that a branch skipped as discarded" with scenari
       "        17  R F02B=00  discarded",
       "        18  R F02C=52  opcode",
     ]
+  })
+}
+
+fn as_records(samples: [Sample]) -> List<u8> {
+  samples.flat_map(sample => {
+    strobes = u8(Int(sample.strobe is :read) + 2 * Int(sample.strobe is :write))
+    concat([sample.address.le_bytes(), [sample.byte, strobes]])
+  })
+}
+
+test "a binary capture gives the same listing as its text" with scenarios {
+  samples = machine.random_run(7, 3000).samples()
+  with_tool(() => {
+    write_file("run.bin", as_records(samples))
+    result = run_command("--binary run.bin")
+    expect result.exit_code == 0 and result == run_command("", input: as_text(samples))
+  })
+}
+
+test "a binary capture that stops within a cycle is listed, and then reported" with scenarios {
+  with_tool(() => {
+    write_file("kiln.bin", as_records(kiln_samples()) + List.filled(each(1..=3), u8(1)))
+    expect run_command("--binary kiln.bin") == CommandResult {
+      exit_code: 2,
+      stdout: kiln_listing.utf8_lossy(),
+      stderr: "busdecode: the capture ends partway through cycle 60\n",
+    }
   })
 }
 
