@@ -1,4 +1,5 @@
-import ./capture
+import ./candidate { Event, Move }
+import ./labels { Label }
 import ./machine { Action, Machine }
 
 // A verdict that owns its parts.
@@ -24,10 +25,10 @@ fn keep(verdict: Verdict, all: [Sample]) -> Finding {
   expect verdict.samples == all[..verdict.cycle + 1].last_items(verdict.samples.size)
   Finding {
     cycle: verdict.cycle,
-    labels: verdict.labels.list(),
-    is_certain: verdict.is_certain,
-    events: copy verdict.events,
-    is_event_certain: verdict.is_event_certain,
+    labels: verdict.opinion.labels.list(),
+    is_certain: verdict.opinion.is_certain,
+    events: copy verdict.opinion.events,
+    is_event_certain: verdict.opinion.is_event_certain,
   }
 }
 
@@ -251,4 +252,13 @@ test "nothing explains a cycle with both strobes" (seed: Int, at: u8) {
   samples[at].strobe = :both
   expect decode(samples).filter(finding => finding.labels == [:unexplained]).map(each => each.cycle)
     == [at]
+}
+
+test "a stretch with no jump stays open until a later cycle settles it" {
+  // Any byte of this run of LDA #$10 could be an opcode, until the STA at its end shows which.
+  var run = machine.with_program([(0xF000, List.filled(400, u8(0x10)) + [0x28, 0x00, 0x02])])
+  run.run_until(420)
+  expect check_against_truth(run, 1, 390)[10..380]
+    .all(finding => finding.labels == [:opcode, :operand])
+  expect check_against_truth(run, 1, 420)[10..400].all(finding => finding.is_certain)
 }

@@ -38,14 +38,14 @@ pub fn Listing.add(edit self, verdict: Verdict) {
 
 // Adds a line where a stretch of uncertainty begins or ends, or where the readings ran out.
 fn Listing.mark_change(edit self, verdict: Verdict) {
-  if verdict.labels.has(:unexplained) {
+  if verdict.opinion.labels.has(:unexplained) {
     @unexplained += 1
     @is_uncertain = false
     @output.extend(
       "-- cycle {verdict.cycle} fits no reading, so the lines just above may be wrong\n"
     )
-  } else if verdict.is_certain == @is_uncertain {
-    @is_uncertain = not verdict.is_certain
+  } else if verdict.opinion.is_certain == @is_uncertain {
+    @is_uncertain = not verdict.opinion.is_certain
     @output.extend(if @is_uncertain { "-- uncertain" } else { "-- certain" })
     @output.extend(" from cycle {verdict.cycle}\n")
   }
@@ -59,19 +59,19 @@ fn Listing.add_cycle_line(edit self, verdict: Verdict) {
   if sample.strobe is :idle { @output.extend(sample.strobe.symbol) } else { @add_access(sample) }
 
   @pad_to(start + label_column)
-  label = verdict.labels.agreed()
+  label = verdict.opinion.labels.agreed()
   @output.extend(label.name)
   if label is :uncertain {
-    @output.extend(" ({verdict.labels.list().map(each => each.name).join(" or ")})")
+    @output.extend(" ({verdict.opinion.labels.list().map(each => each.name).join(" or ")})")
   }
 
   @output.push('\n')
 }
 
 fn Listing.add_event_lines(edit self, verdict: Verdict) {
-  for event in verdict.events {
+  for event in verdict.opinion.events {
     samples = verdict.samples.last_items(form_of(event).steps().size)
-    @output.push(if verdict.is_event_certain { ' ' } else { '?' })
+    @output.push(if verdict.opinion.is_event_certain { ' ' } else { '?' })
     @add_decimal(verdict.cycle + 1 - samples.size, width: 8)
     @add_decimal(verdict.cycle, width: 8)
     @output.extend("  ")

@@ -4,7 +4,7 @@
 import cli
 import io
 import ./capture { Sample }
-import ./decoder { Decoder }
+import ./decoder { Decoder, Verdict }
 import ./listing { Listing }
 
 const flush_bytes = 1 << 16
@@ -61,18 +61,22 @@ fn flush(edit listing: Listing) {
   listing.output.clear()
 }
 
+fn print_verdict(edit listing: Listing, verdict: Verdict) {
+  listing.add(verdict)
+  if listing.output.size >= flush_bytes { flush(edit listing) }
+}
+
 // Returns the exit code. Whatever was read before an error in the input is still decoded.
 fn run(options: Options) -> u8 {
   var decoder = Decoder(), input_error: InputError? = none
   var listing = Listing(if options.cycles { :cycles } else { :events })
   read_capture(options, sample => {
-    decoder.push(sample, verdict => listing.add(verdict))
-    if listing.output.size >= flush_bytes { flush(edit listing) }
+    decoder.push(sample, verdict => print_verdict(edit listing, verdict))
   }) catch InputError(error) {
     input_error = error
   }
 
-  decoder.finish(verdict => listing.add(verdict))
+  decoder.finish(verdict => print_verdict(edit listing, verdict))
   flush(edit listing)
   match input_error {
     none if listing.unexplained == 0 => 0

@@ -1,0 +1,27 @@
+#!/bin/sh
+# Runs long captures through the built program: an ordinary one, a runaway and a stuck bus.
+set -eu
+examples=$(dirname "$0")/../examples
+
+expect_count() {
+  [ "$2" = "$3" ] || { echo "$1: expected $2, but got $3"; exit 1; }
+}
+
+# The example's cycles 4 to 58 are one turn of its loop, and 200,000 turns are 11 million cycles.
+turn=$(grep -v '^#' "$examples/kiln.txt" | sed -n 5,59p)
+yes "$turn" | head -n 11000000 > loop.txt
+"$PROGRAM" loop.txt > out
+expect_count interrupts 200000 "$(grep -c '^ .*interrupt timer' out)"
+expect_count "skipped instructions" 0 "$(grep -c 'LDA #$00' out)"
+rm loop.txt
+
+# With $10 on the data bus the processor never jumps, and each byte may be an opcode or an operand.
+awk 'BEGIN { for (i = 0; i < 1000000; i++) printf "R %04X 10\n", i % 65536 }' > runaway.txt
+"$PROGRAM" --cycles runaway.txt > out
+expect_count "uncertain cycles" 999999 "$(grep -c '=10  uncertain' out)"
+expect_count "the last fetch, which nothing has taken" 1 "$(grep -c '=10  queued' out)"
+
+code=0
+yes 'R 0100 00' | head -n 200000 | "$PROGRAM" --cycles > out 2> err || code=$?
+expect_count "exit code" 1 "$code"
+expect_count "labelled cycles" 200000 "$(grep -c 'R 0100=00  [a-z]' out)"
