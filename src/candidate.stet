@@ -85,7 +85,7 @@ pub fn Candidate.advance(self, sample: Sample, visit: fn(Candidate, Move)) {
 }
 
 // Does the task's next step, if the sample allows it.
-fn Candidate.perform(self, task: Task, sample: Sample, visit: fn(Candidate, Move)) {
+inline fn Candidate.perform(self, task: Task, sample: Sample, visit: fn(Candidate, Move)) {
   step = task.form.steps()[task.step]
   if step.has_bus() {
     bus = @access(task, step, sample) else return
@@ -109,7 +109,13 @@ fn Candidate.perform(self, task: Task, sample: Sample, visit: fn(Candidate, Move
   }
 }
 
-fn Candidate.end_step(self, task: Task, bus: BusUse, used: QueueUse, visit: fn(Candidate, Move)) {
+inline fn Candidate.end_step(
+  self,
+  task: Task,
+  bus: BusUse,
+  used: QueueUse,
+  visit: fn(Candidate, Move),
+) {
   if task.step + 1 < task.form.steps().size {
     next = Candidate { ..self, task: Task { ..task, step: task.step + 1 } }
     visit(next, Move { bus, queue: used, finished: none })

@@ -22,6 +22,36 @@ pub table Problem | message: LogLine {
 
 // Reads a line such as "R F000 2A". Returns none if it's blank or only a comment.
 pub fn parse_line(line: [u8]) -> Sample? fails Problem {
+  if parse_compact(line) is some(sample) { sample } else { parse_words(line) }
+}
+
+// The value of each hex digit. Any other byte has one that's too large for a digit.
+const digit_values: [u32; 256] = list_digit_values()
+
+fn list_digit_values() -> [u32; 256] {
+  var values = [u32(16); 256]
+  for byte in 0..256 {
+    if u8(byte).to_digit(16) is some(digit) { values[byte] = u32(digit) }
+  }
+
+  values
+}
+
+// A fast path for an access with single spaces and no comment, which is nearly every line.
+inline fn parse_compact(line: [u8]) -> Sample? {
+  [letter, ' ', a3, a2, a1, a0, ' ', d1, d0] = line else return none
+  var number = u32(0), all_digits = u32(0)
+  for digit in [a3, a2, a1, a0, d1, d0] {
+    number = (number <<% 4) | digit_values[digit]
+    all_digits |= digit_values[digit]
+  }
+
+  if all_digits > 15 or letter is not 'R' | 'W' { return none }
+  strobe: Strobe = if letter == 'R' { :read } else { :write }
+  Sample { strobe, address: u16.wrap(number >> 8), byte: u8.wrap(number) }
+}
+
+fn parse_words(line: [u8]) -> Sample? fails Problem {
   var words = line.cut('#').0.words()
   first = try words.next()
   sample = match first {

@@ -29,3 +29,14 @@ test parse_record {
   [0x34, 0x12, 0xAB, 0x03] => Sample { strobe: :both, address: 0x1234, byte: 0xAB }
   [0x34, 0x12, 0xAB, 0xFC] => idle
 }
+
+test "the fast path agrees with the plain one, whichever byte of a line is changed" {
+  var line = copy "W 9aF0 c7".bytes
+  at = each(0..9)
+  for byte in 0..256 {
+    line[at] = u8(byte)
+    if parse_compact(line) is some(sample) { expect parse_words(line) == sample }
+  }
+
+  expect parse_compact("W 9aF0 c7") is not none
+}

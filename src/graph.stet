@@ -76,13 +76,13 @@ pub fn Graph.open_ending(self) -> List<Fates> { List.filled(@candidates.size, Fa
 // final whatever comes next: those up to the last jump that all readings share, since it empties
 // the queue. That leaves at least one cycle, whose fetch shows where the jump went.
 pub fn Graph.look_back(edit self, take ending: List<Fates>) -> Int {
-  // A candidate with no fates is one that no surviving reading passes through.
+  // A candidate with no fates is one that no surviving reading passes through. The two lists
+  // take turns, and each is wiped once it has been read.
   var after = ending, before = List<Fates>()
   var end = @edges.size, final_rows = 0
   for index in reverse 0..@rows.size {
     edit row = @rows[index]
-    before.clear()
-    before.grow_to(row.candidates, no_fates)
+    if before.size < row.candidates { before.grow_to(row.candidates, no_fates) }
     var live_edges = u16(0), found = labels.no_labels, has_jump = false
     for edit edge in @edges[end - row.edges..end] {
       fates = after[edge.to]
@@ -98,10 +98,12 @@ pub fn Graph.look_back(edit self, take ending: List<Fates>) -> Int {
     (row.live_edges, row.labels) = (live_edges, found)
     is_shared_jump = live_edges == 1 and has_jump
     if final_rows == 0 and is_shared_jump and index + 1 < @rows.size { final_rows = index + 1 }
+    for edge in @edges[end - row.edges..end] { after[edge.to] = no_fates }
     end -= row.edges
     swap(edit before, edit after)
   }
 
+  after.truncate(@first_candidates.size)
   @first_fates = after
   final_rows
 }

@@ -174,8 +174,15 @@ fn Listing.add_word(edit self, word: u16) {
 
 // Adds a space, and then the number, aligned to the right.
 fn Listing.add_decimal(edit self, number: Int, width: Int) {
-  @output.push(' ')
-  @output.extend("{number}".pad_start(width))
+  var digits = [u8(' '); 20], start = digits.size, left = u64(number)
+  loop {
+    start -= 1
+    digits[start] = '0' + u8(left % 10)
+    left /= 10
+    if left == 0 { break }
+  }
+
+  @output.extend(digits[min(start, digits.size - width) - 1..])
 }
 
 // Leaves a gap of at least two spaces.
