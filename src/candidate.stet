@@ -65,6 +65,25 @@ fn unknown_state(depth: Int, task: Task?) -> Candidate {
   Candidate { queue: Queue.of_unseen(u8(depth)), fetch_address: none, task }
 }
 
+// What must be true of any explanation of a cycle, whatever instruction it's part of. Above all, a
+// jump leaves the queue empty, and a byte is only ever taken from a queue that has one.
+pub spec fn is_lawful(was: Candidate, sample: Sample, next: Candidate, move: Move) -> Bool {
+  fetched = Int(move.bus is :fetch(_))
+  keeps_count = match move.queue {
+    :discarded => next.queue.depth == 0
+    :untouched => Int(next.queue.depth) == Int(was.queue.depth) + fetched
+    :took_opcode | :took_operand => {
+      was.queue.depth > 0 and Int(next.queue.depth) == Int(was.queue.depth) + fetched - 1
+    }
+  }
+
+  keeps_count and match move.bus {
+    :idle => sample.strobe is :idle
+    :fetch(_) | :read | :pop | :vector => sample.strobe is :read
+    :write | :push => sample.strobe is :write
+  }
+}
+
 // Calls `visit` for each way of explaining the sample, with the state that it leads to.
 pub fn Candidate.advance(self, sample: Sample, visit: fn(Candidate, Move)) {
   if @task is some(task) { return @perform(task, sample, visit) }

@@ -52,14 +52,17 @@ pub fn Graph.cycles(self) -> Int { @rows.size }
 
 // Adds a row for the sample. Returns false, and adds nothing, if it contradicts every candidate.
 pub fn Graph.follow(edit self, sample: Sample) -> Bool {
+  claim before add_edge(_, _, from, next, move) {
+    candidate.is_lawful((old @candidates)[from], sample, next, move)
+  }
+
   first_edge = @edges.size
   @survivors.clear()
   for from, current in @candidates {
-    current.advance(sample, (next, move) => {
-      to = @survivors.find(next) else @survivors.size
-      if to == @survivors.size { @survivors.push(next) }
-      @edges.push(Edge { from: u16(from), to: u16(to), move })
-    })
+    current.advance(
+      sample,
+      (next, move) => add_edge(edit @edges, edit @survivors, from, next, move),
+    )
   }
 
   if @survivors.is_empty() { return false }
@@ -67,6 +70,18 @@ pub fn Graph.follow(edit self, sample: Sample) -> Bool {
   @rows.push(Row { candidates: u16(@candidates.size), edges, labels: labels.no_labels })
   swap(edit @candidates, edit @survivors)
   true
+}
+
+inline fn add_edge(
+  edit edges: List<Edge>,
+  edit survivors: List<Candidate>,
+  from: Int,
+  next: Candidate,
+  move: Move,
+) {
+  to = survivors.find(next) else survivors.size
+  if to == survivors.size { survivors.push(next) }
+  edges.push(Edge { from: u16(from), to: u16(to), move })
 }
 
 // The fates of the last candidates' bytes if the capture ends here.
