@@ -20,3 +20,18 @@
    have been heard.
 6. A cycle that fits no reading is reported, never passed over, and decoding goes on after it.
 7. No input crashes or hangs the command.
+
+## Other rules
+- Registers, flags and memory aren't followed. A branch may go either way, an interrupt may come
+  before any instruction, and a stack access may be anywhere in page $01.
+- An instruction is listed only if the capture has its opcode's fetch and its last cycle, and an
+  interrupt only if it has all of its cycles. The cycles of a partial one still get labels.
+- An instruction whose opcode was fetched before the capture may access or jump to any address,
+  even if its operand was seen. That can lengthen the uncertain stretch at the start.
+- A stretch is also uncertain if its readings differ only in timing, or in what came before the
+  capture. A line that all readings share has no `?`, even there.
+- Lines are in the order of their last cycles.
+- An unexplained cycle ends the capture before it, and the next cycle begins a new one. An undefined
+  opcode, a reset and both strobes at once normally show up this way.
+- A malformed line or a partial binary record ends the input. What came before it is still listed.
+- An empty capture prints nothing.
