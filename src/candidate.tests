@@ -1,5 +1,5 @@
 import ./capture
-import ./machine
+import ./machine { Code }
 
 const after_reset = Candidate { queue: queue.empty, fetch_address: 0xF000, task: none }
 
@@ -68,7 +68,11 @@ test "an interrupt reads both bytes of one vector, and goes there" {
   expect not fits("{pushed}, R FFFC 34, R FFFD 12, R F001 00, R 3412 00")
 }
 
-test "a real run is never contradicted, wherever the capture begins" (seed: Int, start: u8) {
-  samples = machine.random_run(seed, 300).samples()
+test "a real run is never contradicted, wherever the capture begins" (
+  seed: Int,
+  code: Code,
+  start: u8,
+) {
+  samples = machine.random_run(seed, 300, code).samples()
   expect not follow(at_start, samples[start..]).is_empty()
 }

@@ -1,6 +1,6 @@
 import ./candidate { Event, Move }
 import ./labels { Label }
-import ./machine { Action, Machine }
+import ./machine { Action, Code, Machine }
 
 // A verdict that owns its parts.
 data Finding {
@@ -70,8 +70,13 @@ fn check_against_truth(run: Machine, start: Int, end: Int) -> List<Finding> {
   findings
 }
 
-test "the truth is always among the readings of a capture" (seed: Int, start: u8, size: u8) {
-  _ = check_against_truth(machine.random_run(seed, 512), start, Int(start) + size)
+test "the truth is always among the readings of a capture" (
+  seed: Int,
+  code: Code,
+  start: u8,
+  size: u8,
+) {
+  _ = check_against_truth(machine.random_run(seed, 512, code), start, Int(start) + size)
 }
 
 test "nearly all of a long capture is certain, even of random code" {
@@ -79,8 +84,12 @@ test "nearly all of a long capture is certain, even of random code" {
   expect findings.count(finding => finding.is_certain) >= 2850
 }
 
-test "the verdicts don't depend on how often the decoder looks back" (seed: Int, batch: u8) {
-  samples = machine.random_run(seed, 300).samples()
+test "the verdicts don't depend on how often the decoder looks back" (
+  seed: Int,
+  code: Code,
+  batch: u8,
+) {
+  samples = machine.random_run(seed, 300, code).samples()
   expect decode(samples, batch) == decode(samples, 1000)
 }
 

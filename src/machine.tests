@@ -8,8 +8,9 @@ pub type Role = opcode | operand | discarded | queued | read | write | push | po
 // `settled` is the cycle in which the role became known, which for a fetch is a later one.
 pub data Cycle { sample: Sample, role: Role, settled: Int }
 
-// An instruction, or an interrupt if it has no bytes. `fetched` is the first cycle that's about it.
-pub data Action { fetched: Int, last: Int, address: u16, bytes: List<u8>, jumped: Bool }
+// An instruction, or an interrupt if it has no bytes. `fetched` is the first cycle that's about it,
+// and its steps are the cycles from `first` to `last`.
+pub data Action { fetched: Int, first: Int, last: Int, address: u16, bytes: List<u8>, jumped: Bool }
 
 pub type Machine {
   pub readonly cycles: List<Cycle> = [],
@@ -50,14 +51,29 @@ const opcode_runs = [
 
 fn is_defined(opcode: u8) -> Bool { opcode_runs.any(((low, high)) => low <= opcode <= high) }
 
-// Runs random code with random interrupts. Every byte of it is a valid opcode, so that it makes
-// sense from any starting point, which is the hardest case for a decoder.
-pub fn random_run(seed: Int, cycles: Int) -> Machine {
-  var rng = random.new(seed), pattern = List<u8>()
-  while pattern.size < 509 {
+// Two kinds of code that are hard on a decoder. With `only_opcodes`, every byte is a valid opcode,
+// so the code makes sense from any starting point. With `odd_operands`, it branches backward, wraps
+// around the address space, and reads the vectors and the stack as data.
+pub type Code = only_opcodes | odd_operands
+
+const odd_bytes: [u8] = [0x00, 0x01, 0x02, 0x7F, 0x80, 0xFA, 0xFB, 0xFC, 0xFE, 0xFF, 0xFF, 0xFF]
+
+fn random_opcode(edit rng: random.Rng) -> u8 {
+  loop {
     byte = u8(rng.below(0x54))
-    if is_defined(byte) { pattern.push(byte) }
+    if is_defined(byte) { return byte }
   }
+}
+
+fn random_byte(code: Code, edit rng: random.Rng) -> u8 {
+  if code is :only_opcodes { return random_opcode(edit rng) }
+  if rng.below(4) == 0 { u8(rng.below(256)) } else { odd_bytes[rng.below(odd_bytes.size)] }
+}
+
+// Runs random code with random interrupts.
+pub fn random_run(seed: Int, cycles: Int, code: Code = :only_opcodes) -> Machine {
+  var rng = random.new(seed), pattern = List<u8>()
+  while pattern.size < 509 { pattern.push(random_byte(code, edit rng)) }
 
   var memory = List<u8>()
   while memory.size < 1 << 16 { memory.extend(pattern) }
@@ -66,6 +82,9 @@ pub fn random_run(seed: Int, cycles: Int) -> Machine {
   var machine = Machine { memory, allows_interrupts: true }
   while machine.cycles.size < cycles {
     if rng.below(2) == 0 { machine.wait_for_opcode() }
+    if code is :odd_operands and (rng.below(2) == 0 or not is_defined(machine.next_opcode())) {
+      machine.replace_next_opcode(random_opcode(edit rng))
+    }
 
     // The program may have overwritten itself with an undefined opcode. Interrupt it if so.
     if rng.below(20) == 0 or not is_defined(machine.next_opcode()) {
@@ -85,7 +104,7 @@ pub fn Machine.run_until(edit self, cycle: Int) {
 }
 
 pub fn Machine.interrupt(edit self, vector: u16) {
-  (fetched, address) = (@cycles.size, @pc)
+  (first, address) = (@cycles.size, @pc)
   @work()
   @push_word(address)
   @push(u8(Int(@zero) + 2 * Int(@carry) + 4 * Int(@allows_interrupts)))
@@ -93,16 +112,18 @@ pub fn Machine.interrupt(edit self, vector: u16) {
   low = @load(vector, :vector)
   high = @load(vector + 1, :vector)
   @jump(word(low, high))
-  @actions.push(Action { fetched, last: @cycles.size - 1, address, bytes: [], jumped: true })
+  last = @cycles.size - 1
+  @actions.push(Action { fetched: first, first, last, address, bytes: [], jumped: true })
 }
 
 pub fn Machine.run_instruction(edit self) {
   @wait_for_opcode()
-  (fetched, address) = (@queue[0], @pc)
+  (fetched, first, address) = (@queue[0], @cycles.size, @pc)
   @taken = []
   @jumped = false
   @execute(@take_byte(:opcode))
-  @actions.push(Action { fetched, last: @cycles.size - 1, address, bytes: @taken, jumped: @jumped })
+  last = @cycles.size - 1
+  @actions.push(Action { fetched, first, last, address, bytes: @taken, jumped: @jumped })
 }
 
 fn Machine.wait_for_opcode(edit self) {
@@ -180,6 +201,12 @@ fn word(low: u8, high: u8) -> u16 { u16(low) + 256 * u16(high) }
 
 fn Machine.next_opcode(self) -> u8 {
   if @queue.first() is some(cycle) { @cycles[cycle].sample.byte } else { @memory[@pc] }
+}
+
+// Nothing has depended on that byte yet, so it's as if memory had held this one.
+fn Machine.replace_next_opcode(edit self, opcode: u8) {
+  @memory[@pc] = opcode
+  if @queue.first() is some(cycle) { @cycles[cycle].sample.byte = opcode }
 }
 
 fn Machine.record(edit self, sample: Sample, role: Role) {
@@ -265,4 +292,15 @@ test "random runs reach every opcode" {
   }
 
   expect opcodes.size == 35
+}
+
+test "odd operands reach the corners of the address space" {
+  runs = List.filled_by(20, seed => random_run(seed, 400, :odd_operands))
+  actions = runs.flat_map(run => run.actions)
+  expect actions.any(action => action.jumped and action.bytes is [0x40..=0x43, 0x80..=0xFF])
+  expect actions.any(action => Int(action.address) + action.bytes.size > 1 << 16)
+
+  reads = runs.flat_map(run => run.cycles.filter(cycle => cycle.role is :read))
+  expect reads.any(cycle => cycle.sample.address == 0xFFFA)
+  expect reads.any(cycle => cycle.sample.address >> 8 == 1)
 }
