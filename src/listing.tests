@@ -1,11 +1,20 @@
 import ./decoder { Decoder }
-import ./machine { Machine }
+import ./machine { Action, Code, Machine }
+
+fn each_verdict(samples: [Sample], visit: fn(Verdict)) {
+  var decoder = Decoder(16)
+  for sample in samples { decoder.push(sample, visit) }
+  decoder.finish(visit)
+}
+
+fn print_lines(samples: [Sample], view: View) -> List<Text> {
+  var listing = Listing(view)
+  each_verdict(samples, verdict => listing.add(verdict))
+  listing.output.utf8_lossy().lines().map(line => "{line}")
+}
 
 fn lines_of(run: Machine, end: Int, view: View = :events) -> List<Text> {
-  var decoder = Decoder(), listing = Listing(view)
-  for sample in run.samples()[..end] { decoder.push(sample, verdict => listing.add(verdict)) }
-  decoder.finish(verdict => listing.add(verdict))
-  listing.output.utf8_lossy().lines().map(line => "{line}")
+  print_lines(run.samples()[..end], view)
 }
 
 // Runs a store to get the decoder in step, and returns the next line from its address on.
@@ -67,16 +76,104 @@ test "an uncertain stretch is marked, and so is each thing that may have run in 
   ]
 }
 
+fn hex(number: Int, width: Int) -> Text { number.hex(width).upper_ascii() }
+
+fn bus_text(sample: Sample) -> Text {
+  if sample.strobe is :idle { return "-" }
+  "{if sample.strobe is :read { "R" } else { "W" }} {hex(sample.address, 4)}={hex(sample.byte, 2)}"
+}
+
+// This is written from PROCESSOR.md, and deliberately doesn't use the table in isa.stet.
+fn assembly_of(action: Action) -> Text {
+  opcode = Int(action.bytes[0])
+  operand = "$" + action.bytes[1..].reversed().map(byte => hex(byte, 2)).join("")
+  arithmetic = ["LDA", "ADD", "SUB", "AND", "CMP"]
+  match opcode {
+    0x00..=0x08 => ["NOP", "INA", "DEA", "TAB", "TBA", "INP", "EI", "DI", "MUL"][opcode]
+    0x10..=0x14 => "{arithmetic[opcode - 0x10]} #{operand}"
+    0x18 => "LDP #{operand}"
+    0x20..=0x24 => "{arithmetic[opcode - 0x20]} {operand}"
+    0x28 => "STA {operand}"
+    0x2A..=0x2B => "{["INC", "DEC"][opcode - 0x2A]} {operand}"
+    0x30..=0x33 => ["LDA (P)", "STA (P)", "PSH", "POP"][opcode - 0x30]
+    0x40..=0x43 => {
+      offset = Int(action.bytes[1])
+      target = Int(action.address) + 2 + if offset < 128 { offset } else { offset - 256 }
+      "{["BEQ", "BNE", "BCS", "BCC"][opcode - 0x40]} ${hex(target.floor_mod(1 << 16), 4)}"
+    }
+    0x50..=0x51 => "{["JMP", "CALL"][opcode - 0x50]} {operand}"
+    else => ["RET", "RTI"][opcode - 0x52]
+  }
+}
+
+// The line for something that really ran, without its first column, in a capture that begins at the
+// cycle `start`.
+fn true_line(run: Machine, action: Action, start: Int) -> Text {
+  accesses = run.cycles[action.first..=action.last].filter(
+    cycle => cycle.role is :read | :write | :push | :pop | :vector
+  )
+  var details = accesses.map(cycle => bus_text(cycle.sample)).join("  ")
+  if action.bytes is [0x40..=0x43, _] {
+    details = if action.jumped { "taken" } else { "not taken" }
+  }
+
+  what = if action.bytes.is_empty() {
+    "interrupt {["timer", "door", "overheat"][(accesses[3].sample.address - 0xFFFA) / 2]}"
+  } else {
+    action.bytes.map(byte => hex(byte, 2)).join(" ").pad_end(10) + assembly_of(action)
+  }
+
+  cycles = [action.first, action.last].map(cycle => "{cycle - start}".pad_start(9)).join("")
+  "{cycles}  {hex(action.address, 4)}  {what.pad_end(22)}{details}".trim_end()
+}
+
+// Lists the cycles from `start` up to `end`, and returns the actions that are listed with no `?`.
+fn check_listing(run: Machine, start: Int, end: Int) -> List<Action> {
+  lines =
+    print_lines(run.samples()[start..end], :events)[1..].filter(line => not line.starts_with("--"))
+  actions = run.actions.filter(action => start <= action.fetched and action.last < end)
+  truth = actions.map(action => true_line(run, action, start))
+
+  // Apart from guesses that are marked as such, it has just what ran: once each, and in order.
+  expect lines.filter(line => line[0] != '?' or truth.has(line[1..])).map(line => "{line[1..]}")
+    == truth
+  actions.filter(action => lines.has(" {true_line(run, action, start)}"))
+}
+
+test "the lines say what really ran, in which cycles and with what data" (
+  seed: Int,
+  code: Code,
+  start: u8,
+  size: u8,
+) {
+  _ = check_listing(machine.random_run(seed, 512, code), start, Int(start) + size + 1)
+}
+
+test "each opcode is listed by its own name, with no `?`" {
+  var opcodes = Set<u8>()
+  for seed in 0..8 {
+    for action in check_listing(machine.random_run(seed, 500, :odd_operands), 0, 500) {
+      opcodes.extend(action.bytes.first_items(1))
+    }
+  }
+
+  expect opcodes.size == 35
+}
+
 test "the cycles' view has one line for each cycle, with its true label or else `uncertain`" (
   seed: Int,
+  code: Code,
+  start: u8,
 ) {
-  run = machine.random_run(seed, 120)
-  rows = lines_of(run, 100, :cycles)[1..].filter(line => not line.starts_with("--"))
+  run = machine.random_run(seed, 400, code)
+  end = Int(start) + 100
+  rows =
+    print_lines(run.samples()[start..end], :cycles)[1..].filter(line => not line.starts_with("--"))
   expect rows.size == 100
   for cycle, row in rows {
-    truth = run.cycles[cycle]
-    role = if truth.settled < 100 { truth.role.name } else { "queued" }
-    expect row[..10].trim().to_int() == cycle
+    truth = run.cycles[start + cycle]
+    role = if truth.settled < end { truth.role.name } else { "queued" }
+    expect row[..23] == "{"{cycle}".pad_start(10)}  {bus_text(truth.sample).pad_end(11)}"
     expect row[23..] == role or (row[23..].starts_with("uncertain (") and row.contains(role))
   }
 }
@@ -100,3 +197,64 @@ test "a cycle's line shows the bus, and what an uncertain label may be" {
     "        13  -          idle",
   ]
 }
+
+type Standing = certain | uncertain | unexplained
+
+// What someone who reads the marks would take each cycle to be. This also expects each mark to be
+// news, and to stand just above the lines that it's about.
+fn read_marks(lines: [Text], view: View, cycles: Int) -> List<Standing> {
+  var standings = List.filled(cycles, Standing.certain), marked = -1, listed = -1
+  for line in lines[1..] {
+    words = line[1..].words().list()
+    if not line.starts_with("--") {
+      listed = words[Int(view is :events)].to_int() else panic("no cycle")
+      expect listed >= marked
+      if line[0] == '?' { expect standings[listed] is :uncertain }
+      continue
+    }
+
+    cycle = words.filter_map(word => word.to_int())[0]
+    expect cycle > max(marked, listed)
+    marked = cycle
+    standing = Standing.from_name(words[1]) else :unexplained
+    expect standing != standings[cycle]
+    for edit later in standings[cycle..] {
+      later = if standing is :uncertain { :uncertain } else { :certain }
+    }
+
+    standings[cycle] = standing
+  }
+
+  standings
+}
+
+test "the marks show each uncertain stretch and each unexplained cycle" (
+  seed: Int,
+  code: Code,
+  view: View,
+  glitches: List<u8>,
+) {
+  var samples = machine.random_run(seed, 256, code).samples(), expected = List<Standing>()
+  for at in glitches { samples[at].strobe = :both }
+  each_verdict(samples, verdict => {
+    opinion = verdict.opinion
+    doubt: Standing = if opinion.labels.has(:unexplained) { :unexplained } else { :uncertain }
+    expected.push(if opinion.is_certain { :certain } else { doubt })
+  })
+
+  expect read_marks(print_lines(samples, view), view, samples.size) == expected
+}
+
+test "an uncertain stretch is marked again after an unexplained cycle" {
+  glitch = Sample { strobe: :both, address: 0, byte: 0 }
+  expect print_lines([capture.idle, glitch, capture.idle], :cycles)[1..] == [
+    "-- uncertain from cycle 0",
+    "         0  -          idle",
+    "-- cycle 1 fits no reading, so the lines just above may be wrong",
+    "         1  X 0000=00  unexplained",
+    "-- uncertain from cycle 2",
+    "         2  -          idle",
+  ]
+}
+
+test "an empty capture prints nothing" { expect print_lines([], each(View.all)).is_empty() }
