@@ -27,7 +27,9 @@
 - An instruction is listed only if the capture has its opcode's fetch and its last cycle, and an
   interrupt only if it has all of its cycles. The cycles of a partial one still get labels.
 - An instruction whose opcode was fetched before the capture may access or jump to any address,
-  even if its operand was seen. That can lengthen the uncertain stretch at the start.
+  even if its operand was seen. So may an interrupt that read its vector's low byte before the
+  capture. That can lengthen the uncertain stretch at the start.
+- A pushed return address is only checked once a fetch has shown where the program is.
 - A stretch is also uncertain if its readings differ only in timing, or in what came before the
   capture. A line that all readings share has no `?`, even there.
 - Lines are in the order of their last cycles.

@@ -28,8 +28,9 @@ data Task {
   operand: u16 = 0,
 }
 
-// An interrupt's source is known once it has read its vector.
-type Origin = instruction(Instruction) | interrupt(Source?)
+// An interrupt's source is known once it has read its vector. One that began before the capture is
+// followed from there on, as an `earlier_interrupt`, but isn't reported.
+type Origin = instruction(Instruction) | interrupt(Source?) | earlier_interrupt(Source)
 
 // `fetch_address` is none until the bus has shown it.
 pub type Candidate { pub readonly queue: Queue, fetch_address: u16?, task: Task? }
@@ -205,6 +206,7 @@ fn Candidate.target(self, task: Task) -> u16? {
 fn Candidate.event(self, task: Task, jumped: Bool) -> Event? {
   match try task.origin {
     :interrupt(source) => :interrupt(source else panic("an interrupt ends after its vector"))
+    :earlier_interrupt(_) => none
     :instruction(instruction) => {
       next = @next_address() else panic("the fetch of the opcode showed the address")
       address = next -% u16(task.form.size)
@@ -221,14 +223,15 @@ fn Task.after_taking(self, step: Step, byte: u8?) -> Task {
 
 // A return address or a vector is gathered in `operand`, since it's where the task will jump.
 fn Task.after_access(self, step: Step, sample: Sample) -> Task {
+  if step is :vector_low and isa.source_with_vector(sample.address) is some(source) {
+    origin: Origin = if @origin is none { :earlier_interrupt(source) } else { :interrupt(source) }
+    return Task { ..self, origin, operand: sample.byte }
+  }
+
   if @origin is none { return self }
   match step {
     :pop_low => @with_operand_byte(sample.byte, is_high: false)
     :pop_high | :vector_high => @with_operand_byte(sample.byte, is_high: true)
-    :vector_low => {
-      source = isa.source_with_vector(sample.address)
-      Task { ..self, origin: :interrupt(source), operand: sample.byte }
-    }
     else => self
   }
 }
@@ -238,8 +241,10 @@ fn Task.with_operand_byte(self, byte: u8, is_high: Bool) -> Task {
 }
 
 fn Task.may_have_vector(self, address: u16) -> Bool {
-  if @origin is some(:interrupt(some(source))) { return source.vector == address }
-  isa.source_with_vector(address) is not none
+  match @origin {
+    some(:interrupt(some(source))) | some(:earlier_interrupt(source)) => source.vector == address
+    else => isa.source_with_vector(address) is not none
+  }
 }
 
 fn may_be(expected: u16?, address: u16) -> Bool { expected is none or expected == address }

@@ -18,10 +18,10 @@ fn follow(starts: [Candidate], samples: [Sample]) -> List<Candidate> {
 }
 
 // The cycles are separated by commas. Only the last one may be the one that doesn't fit.
-fn fits(cycles: Str) -> Bool {
+fn fits(cycles: Str, starts: [Candidate] = [after_reset]) -> Bool {
   samples = cycles.split(',').filter_map(line => capture.parse_line(line))
-  expect not follow([after_reset], samples[..samples.size - 1]).is_empty()
-  not follow([after_reset], samples).is_empty()
+  expect not follow(starts, samples[..samples.size - 1]).is_empty()
+  not follow(starts, samples).is_empty()
 }
 
 test "fetches are in sequence, and pause only while the queue is full" {
@@ -66,6 +66,13 @@ test "an interrupt reads both bytes of one vector, and goes there" {
   expect fits("{pushed}, R FFFC 34, R FFFD 12, R F001 00, R 1234 00")
   expect not fits("{pushed}, {each("R FFF8 34", "R FFFC 34, R FFFF 12")}")
   expect not fits("{pushed}, R FFFC 34, R FFFD 12, R F001 00, R 3412 00")
+}
+
+test "so does an interrupt that began before the capture" {
+  pushed = "W 01FF F0, W 01FE 00, W 01FD 04"
+  expect fits("{pushed}, R FFFC 34, R FFFD 12, R F001 00, R 1234 00", at_start)
+  expect not fits("{pushed}, R FFFA 34, R FFFD 12", at_start)
+  expect not fits("{pushed}, R FFFC 34, R FFFD 12, R F001 00, R 7777 00", at_start)
 }
 
 test "a real run is never contradicted, wherever the capture begins" (

@@ -1,6 +1,7 @@
-import ./candidate { Event, Move }
+import ./candidate { Event }
 import ./labels { Label }
 import ./machine { Action, Code, Machine }
+import ./plain { Ending, Reading }
 
 // A verdict that owns its parts.
 data Finding {
@@ -135,84 +136,87 @@ test "two readings that look the same and then meet stay uncertain until they me
 
 expect decode([]) == []
 
-// A plain version of the decoder. It keeps each reading whole, never merges two, and labels a
-// fetched byte when it's used. It shares `Candidate.advance`, which the machine checks.
-data Reading {
-  states: List<Candidate>,
-  moves: List<Move> = [],
-  labels: List<Label> = [],
-  waiting: List<Int?>,  // The cycle that fetched each byte of the queue, if it's in the capture.
-}
-
-fn Reading.extended(self, next: Candidate, move: Move) -> Reading {
-  var reading = copy self
-  reading.states.push(next)
-  reading.moves.push(move)
-  if move.bus is :fetch(_) { reading.waiting.push(@labels.size) }
-  reading.labels.push(match move.bus {
-    :fetch(_) => :queued
-    :idle => :idle
-    :read => :read
-    :write => :write
-    :push => :push
-    :pop => :pop
-    :vector => :vector
-  })
-
-  (count, fate) = match move.queue {
-    :untouched => (0, Label.queued)
-    :took_opcode => (1, Label.opcode)
-    :took_operand => (1, Label.operand)
-    :discarded => (reading.waiting.size, Label.discarded)
-  }
-
-  for _ in 0..count {
-    if reading.waiting.remove(0) is some(cycle) { reading.labels[cycle] = fate }
-  }
-
-  reading
-}
-
-fn all_readings(samples: [Sample]) -> List<Reading> {
-  var readings = candidate.at_start.map(state => Reading {
-    states: [state],
-    waiting: List.filled<Int?>(state.queue.depth, none),
-  })
-
-  for index, sample in samples {
-    var longer = List<Reading>()
-    for reading in readings {
-      reading.states[index].advance(
-        sample,
-        (next, move) => longer.push(reading.extended(next, move)),
-      )
+fn ending_of(event: Event) -> Ending {
+  match event {
+    :interrupt(source) => :interrupted(source.vector)
+    :executed(done) => {
+      bytes = concat([[done.instruction.opcode], done.operand.le_bytes()])
+      :ran(done.address, copy bytes[..done.instruction.form.size], done.jumped)
     }
-
-    readings = longer
   }
-
-  readings
 }
 
-test "a cycle is uncertain exactly where whole readings differ" (seed: Int, start: u8, size: u8) {
+// Expects the finding to say all that the readings do of their cycle `at`, and nothing more.
+fn check_against_readings(finding: Finding, readings: [Reading], at: Int) {
+  expect Set.of(finding.labels.map(label => "{label}"))
+    == Set.of(readings.map(each => "{each.roles[at]}"))
+
+  endings = readings.filter_map(each => each.endings[at])
+  distinct = Set.of(endings)
+  expect Set.of(finding.events.map(ending_of)) == distinct and finding.events.size == distinct.size
+  expect finding.is_event_certain == (endings.size == readings.size and distinct.size == 1)
+
+  first = readings[0]
+  expect finding.is_certain == readings.all(each => {
+    (each.roles[at], each.endings[at]) == (first.roles[at], first.endings[at])
+      and each.states[at..=at + 1] == first.states[at..=at + 1]
+  })
+}
+
+fn check_against_plain(samples: [Sample]) {
+  findings = decode(samples, batch: 4)
+  var start = 0
+  while start < samples.size {
+    readings = plain.longest_readings(samples[start..])
+    end = start + readings[0].roles.size
+    for at, finding in findings[start..end] { check_against_readings(finding, readings, at) }
+    if end < samples.size { expect findings[end].labels == [:unexplained] }
+    start = end + 1
+  }
+}
+
+test "a cycle is uncertain exactly where whole readings differ" (
+  seed: Int,
+  code: Code,
+  start: u8,
+  size: u8,
+) {
   set_time_limit(120s)
-  samples = copy machine.random_run(seed, 300).samples()[start..Int(start) + size % 32]
-  readings = all_readings(samples)
-  for at, finding in decode(samples, batch: 4) {
-    expect finding.labels
-      == Label.all.filter(label => readings.any(each => each.labels[at] == label))
+  check_against_plain(machine.random_run(seed, 300, code).samples()[start..Int(start) + size % 32])
+}
 
-    events = readings.filter_map(each => each.moves[at].finished)
-    expect events.all(event => finding.events.has(event))
-    expect finding.events.all(event => events.has(event))
-    expect finding.is_event_certain
-      == (events.size == readings.size and events.all(event => event == events[0]))
+// The sample with one thing wrong, in each of the ways that a rule of the processor could notice.
+fn near_misses(sample: Sample) -> List<Sample> {
+  [
+    capture.idle,
+    Sample { ..sample, strobe: if sample.strobe is :read { :write } else { :read } },
+    Sample { ..sample, address: sample.address ^ 1 },
+    Sample { ..sample, address: sample.address ^ 2 },
+    Sample { ..sample, address: sample.address ^ 0x200 },
+    Sample { ..sample, byte: sample.byte ^ 1 },
+  ]
+}
 
-    first = readings[0]
-    expect finding.is_certain == readings.all(each => {
-      (each.labels[at], each.moves[at]) == (first.labels[at], first.moves[at])
-        and each.states[at..=at + 1] == first.states[at..=at + 1]
-    })
+// An opcode from each row of PROCESSOR.md's table.
+const one_of_each_form: [u8] = [
+  0x00, 0x08, 0x10, 0x18, 0x20, 0x28, 0x2A, 0x30, 0x31, 0x32, 0x33, 0x40, 0x50, 0x51, 0x52, 0x53,
+]
+
+test "wherever a capture begins, a wrong cycle is unexplained just when no reading is left" {
+  set_time_limit(120s)
+
+  opcode = one_of_each_form.get(each(0..=one_of_each_form.size))
+  var run = machine.with_program([(0xF000, [opcode else 0, 0x02, 0x01])])
+  if opcode is none { run.interrupt(0xFFFC) } else { run.run_instruction() }
+  end = run.cycles.size + 1
+  run.run_until(end)
+
+  for start in 0..end {
+    samples = copy run.samples()[start..end]
+    for at, sample in samples {
+      check_against_plain(samples[..=at])
+      for wrong in near_misses(sample) { check_against_plain(samples[..at] + [wrong]) }
+    }
   }
 }
 

@@ -1,0 +1,246 @@
+// A plain decoder for the tests. It keeps each reading whole, never merges two, and labels a
+// fetched byte when it's used. It's written from PROCESSOR.md and NOTES.md, and deliberately shares
+// no table or rule with the real one, so it shows a reading that's wrongly kept as well as one
+// that's lost.
+import ./capture { Sample }
+import ./machine { Role }
+
+type Step =
+  | opcode
+  | operand
+  | work
+  | read
+  | write
+  | read_p
+  | write_p
+  | push
+  | push_high
+  | push_low
+  | pop
+  | pop_target
+  | vector_low
+  | vector_high
+  | branch
+  | jump
+
+const interrupt_steps: List<Step> = [
+  :work,
+  :push_high,
+  :push_low,
+  :push,
+  :vector_low,
+  :vector_high,
+  :jump,
+]
+
+fn steps_of(opcode: u8) -> List<Step>? {
+  after_opcode: List<Step> = match opcode {
+    0x00..=0x07 => [:work]
+    0x08 => [:work, :work, :work, :work]
+    0x10..=0x14 => [:operand]
+    0x18 => [:operand, :operand]
+    0x20..=0x24 => [:operand, :operand, :read]
+    0x28 => [:operand, :operand, :write]
+    0x2A | 0x2B => [:operand, :operand, :read, :work, :write]
+    0x30 => [:read_p]
+    0x31 => [:write_p]
+    0x32 => [:push]
+    0x33 => [:pop]
+    0x40..=0x43 => [:operand, :branch]
+    0x50 => [:operand, :operand, :jump]
+    0x51 => [:operand, :operand, :push_high, :push_low, :jump]
+    0x52 => [:pop_target, :pop_target, :jump]
+    0x53 => [:pop, :pop_target, :pop_target, :jump]
+    else => return none
+  }
+
+  [Step.opcode] + after_opcode
+}
+
+// An instruction or interrupt that's under way. If it isn't whole, the capture missed its start,
+// and its bytes aren't followed. `word` has the bytes of its operand, its return address or its
+// vector.
+data Job {
+  steps: List<Step>,
+  done: Int = 0,
+  is_whole: Bool,
+  bytes: List<u8> = [],
+  word: List<u8> = [],
+  vector: u16? = none,
+}
+
+// A byte of the queue is none if it was fetched before the capture.
+pub type State { queue: List<u8?> = [], fetch_address: u16? = none, job: Job? = none }
+
+// What a reading has the capture show in full.
+pub type Ending = ran(address: u16, bytes: List<u8>, jumped: Bool) | interrupted(vector: u16)
+
+// `fate` is what became of the bytes that left the queue in this cycle.
+data Outcome { state: State, role: Role, fate: Role = :queued, ending: Ending? = none }
+
+fn State.next_address(self) -> u16? { (try @fetch_address) -% u16(@queue.size) }
+
+fn State.jobs(self) -> List<Job> {
+  if @job is some(job) { return [job] }
+
+  var jobs: List<Job> = [Job { steps: interrupt_steps, is_whole: true }]
+  if @queue.is_empty() { return jobs + [Job { steps: [:work], is_whole: false }] }
+  opcodes: List<u8> = if @queue[0] is some(seen) { [seen] } else { List.filled_by(256, n => u8(n)) }
+  for steps in opcodes.filter_map(steps_of) {
+    jobs.push_unique(Job { steps, is_whole: @queue[0] is not none })
+  }
+
+  jobs
+}
+
+fn State.role_of(self, step: Step) -> Role {
+  match step {
+    :opcode | :operand | :work | :branch | :jump => if @queue.size < 4 { :queued } else { :idle }
+    :read | :read_p => :read
+    :write | :write_p => :write
+    :push | :push_high | :push_low => :push
+    :pop | :pop_target => :pop
+    :vector_low | :vector_high => :vector
+  }
+}
+
+fn State.allows(self, job: Job, sample: Sample) -> Bool {
+  step = job.steps[job.done]
+  address = sample.address
+  fits_role = match @role_of(step) {
+    :idle => sample.strobe is :idle
+    :read | :vector => sample.strobe is :read
+    :write => sample.strobe is :write
+    :pop => sample.strobe is :read and 0x100 <= address <= 0x1FF
+    :push => sample.strobe is :write and 0x100 <= address <= 0x1FF
+    else => sample.strobe is :read and address == (@fetch_address else address)
+  }
+
+  fits_role and match step {
+    :read | :write => address == (job.word.le16(0) else address)
+    :push_high => sample.byte == (@next_address().map(next => next / 256) else sample.byte)
+    :push_low => sample.byte == (@next_address().map(next => next % 256) else sample.byte)
+    :vector_low => address is 0xFFFA | 0xFFFC | 0xFFFE
+    :vector_high if job.vector is some(low) => address == low + 1
+    :vector_high => address is 0xFFFB | 0xFFFD | 0xFFFF
+    else => true
+  }
+}
+
+// This doesn't ask whether the sample fits.
+fn State.outcomes(self, started: Job, sample: Sample) -> List<Outcome> {
+  step = started.steps[started.done]
+  role = @role_of(step)
+  var state = copy self, job = Job { ..started, done: started.done + 1 }, fate = Role.queued
+  if role is :queued {
+    state.queue.push(sample.byte)
+    state.fetch_address = sample.address +% 1
+  }
+
+  if step is :opcode | :operand {
+    fate = if step is :opcode { :opcode } else { :operand }
+    if state.queue.remove(0) is some(byte) and job.is_whole {
+      job.bytes.push(byte)
+      job.word = copy job.bytes[1..]
+    }
+  }
+
+  if step is :vector_low { job.vector = sample.address }
+  if (step is :pop_target and job.is_whole) or (role is :vector and job.vector is not none) {
+    job.word.push(sample.byte)
+  }
+
+  var outcomes = List<Outcome>()
+  if step is not :jump {
+    state.job = if job.done < job.steps.size { job } else { none }
+    outcomes.push(Outcome { state, role, fate, ending: state.ending(job, jumped: false) })
+  }
+
+  if step is :jump | :branch {
+    target = State { fetch_address: state.target(job, step) }
+    ending = state.ending(job, jumped: true)
+    outcomes.push(Outcome { state: target, role, fate: :discarded, ending })
+  }
+
+  outcomes
+}
+
+fn State.target(self, job: Job, step: Step) -> u16? {
+  if step is :jump { return job.word.le16(0) }
+  offset = Int(try job.word.first())
+  u16.wrap(Int(try @next_address()) + if offset < 128 { offset } else { offset - 256 })
+}
+
+fn State.ending(self, job: Job, jumped: Bool) -> Ending? {
+  if job.done < job.steps.size or not job.is_whole { return none }
+  if job.vector is some(vector) { return :interrupted(vector) }
+  :ran((try @next_address()) -% u16(job.bytes.size), job.bytes, jumped)
+}
+
+// What's known of this state if a capture begins in it.
+fn State.unseen(self) -> State {
+  State {
+    queue: List.filled<u8?>(@queue.size, none),
+    job: @job.map(job => Job { steps: job.steps, done: job.done, is_whole: false }),
+  }
+}
+
+const starts: List<State> = reachable_from_reset()
+
+fn reachable_from_reset() -> List<State> {
+  var found: List<State> = [State {}], at = 0
+  while at < found.size {
+    state = copy found[at]
+    for job in state.jobs() {
+      for outcome in state.outcomes(job, capture.idle) { found.push_unique(outcome.state.unseen()) }
+    }
+
+    at += 1
+  }
+
+  found
+}
+
+// It has a role and an ending for each cycle, and a state on each side of each.
+pub type Reading {
+  pub readonly states: List<Frozen<State>>,
+  pub readonly roles: List<Role> = [],
+  pub readonly endings: List<Ending?> = [],
+  waiting: List<Int?>,  // The cycle that fetched each byte of the queue, if it's in the capture.
+}
+
+fn Reading.extended(self, outcome: Outcome) -> Reading {
+  var reading = copy self
+  if outcome.role is :queued { reading.waiting.push(@roles.size) }
+  reading.states.push(Frozen.of(outcome.state))
+  reading.roles.push(outcome.role)
+  reading.endings.push(outcome.ending)
+  while reading.waiting.size > outcome.state.queue.size {
+    if reading.waiting.remove(0) is some(cycle) { reading.roles[cycle] = outcome.fate }
+  }
+
+  reading
+}
+
+// The readings of as many of the first samples as have any.
+pub fn longest_readings(samples: [Sample]) -> List<Reading> {
+  var readings = starts.map(state => Reading {
+    states: [Frozen.of(state)],
+    waiting: List.filled<Int?>(state.queue.size, none),
+  })
+
+  for index, sample in samples {
+    var longer = List<Reading>()
+    for reading in readings {
+      state = reading.states[index]
+      for job in state.jobs().filter(each => state.allows(each, sample)) {
+        for outcome in state.outcomes(job, sample) { longer.push(reading.extended(outcome)) }
+      }
+    }
+
+    if longer.is_empty() { break }
+    readings = longer
+  }
+
+  readings
+}
