@@ -18,6 +18,10 @@ pub type QueueUse = untouched | took_opcode | took_operand | discarded
 // What a candidate says happened in a cycle. `finished` is the event whose last cycle this is.
 pub data Move { bus: BusUse, queue: QueueUse, finished: Event? }
 
+// What the bus doesn't show about a cycle. `unseen` begins an instruction whose opcode was fetched
+// before the capture.
+pub type Guess = carry_on | take_branch | interrupt | unseen(Form)
+
 // An instruction or an interrupt that's under way.
 data Task {
   form: Form,
@@ -68,7 +72,7 @@ fn unknown_state(depth: Int, task: Task?) -> Candidate {
 
 // What must be true of any explanation of a cycle, whatever instruction it's part of. Above all, a
 // jump leaves the queue empty, and a byte is only ever taken from a queue that has one.
-pub spec fn is_lawful(was: Candidate, sample: Sample, next: Candidate, move: Move) -> Bool {
+spec fn is_lawful(was: Candidate, sample: Sample, next: Candidate, move: Move) -> Bool {
   fetched = Int(move.bus is :fetch(_))
   keeps_count = match move.queue {
     :discarded => next.queue.depth == 0
@@ -78,70 +82,91 @@ pub spec fn is_lawful(was: Candidate, sample: Sample, next: Candidate, move: Mov
     }
   }
 
-  keeps_count and match move.bus {
+  jumps_when_due = match was.task?.next_step() {
+    some(:jump) => move.queue is :discarded
+    some(:branch) => true
+    else => move.queue is not :discarded
+  }
+
+  keeps_count and jumps_when_due and match move.bus {
     :idle => sample.strobe is :idle
     :fetch(_) | :read | :pop | :vector => sample.strobe is :read
     :write | :push => sample.strobe is :write
   }
 }
 
-// Calls `visit` for each way of explaining the sample, with the state that it leads to.
-pub fn Candidate.advance(self, sample: Sample, visit: fn(Candidate, Move)) {
-  if @task is some(task) { return @perform(task, sample, visit) }
+const within_task: List<Guess> = [:carry_on]
+const at_branch: List<Guess> = [:carry_on, :take_branch]
+const between_tasks: List<Guess> = [:interrupt, :carry_on]
 
-  @perform(Task { form: :interrupt, origin: :interrupt(none) }, sample, visit)
-  if @queue.is_empty() {
-    if @prefetch(sample) is some((next, bus)) {
-      visit(next, Move { bus, queue: :untouched, finished: none })
-    }
-  } else if @queue.oldest() is some(opcode) {
-    instruction = isa.decode(opcode) else return
-    @perform(Task { form: instruction.form, origin: :instruction(instruction) }, sample, visit)
-  } else {
-    for form in Form.all {
-      if form is not :interrupt { @perform(Task { form, origin: none }, sample, visit) }
+const at_unseen_opcode: List<Guess> = [Guess.interrupt]
+  + Form.all.filter(form => form is not :interrupt).map(form => Guess.unseen(form))
+
+// Each way that the next cycle could go.
+pub inline fn Candidate.guesses(self) -> [Guess] {
+  if @task is some(task) {
+    return if task.next_step() is :branch { at_branch } else { within_task }
+  }
+
+  if @queue.is_empty() or @queue.oldest() is not none { between_tasks } else { at_unseen_opcode }
+}
+
+// The state that the guess leads to, and what it says of the cycle, or none if the sample
+// contradicts it.
+pub inline fn Candidate.advance(self, sample: Sample, guess: Guess) -> (Candidate, Move)? {
+  claim if result is some((next, move)) { is_lawful(self, sample, next, move) }
+
+  task = @task else match guess {
+    :interrupt => Task { form: :interrupt, origin: :interrupt(none) }
+    _ if @queue.is_empty() => return @wait_for_opcode(sample)
+    :unseen(form) => Task { form, origin: none }
+    :carry_on | :take_branch => {
+      instruction = try isa.decode(try @queue.oldest())
+      Task { form: instruction.form, origin: :instruction(instruction) }
     }
   }
+
+  @perform(task, sample, guess)
+}
+
+fn Candidate.wait_for_opcode(self, sample: Sample) -> (Candidate, Move)? {
+  (next, bus) = try @prefetch(sample)
+  (next, Move { bus, queue: :untouched, finished: none })
 }
 
 // Does the task's next step, if the sample allows it.
-inline fn Candidate.perform(self, task: Task, sample: Sample, visit: fn(Candidate, Move)) {
-  step = task.form.steps()[task.step]
+inline fn Candidate.perform(self, task: Task, sample: Sample, guess: Guess) -> (Candidate, Move)? {
+  step = task.next_step()
   if step.has_bus() {
-    bus = @access(task, step, sample) else return
-    return @end_step(task.after_access(step, sample), bus, :untouched, visit)
+    bus = try @access(task, step, sample)
+    return @end_step(task.after_access(step, sample), bus, :untouched)
   }
 
-  (fetched, bus) = @prefetch(sample) else return
+  (fetched, bus) = try @prefetch(sample)
   if step.takes_byte() {
     // Only an opcode is ever waited for, since the queue can't run dry within an instruction.
     byte = @queue.oldest()
     next = Candidate { ..fetched, queue: fetched.queue.without_oldest() }
     slot_used: BusUse = if bus is :fetch(slot) { :fetch(slot - 1) } else { bus }
     taken: QueueUse = if step is :take_opcode { :took_opcode } else { :took_operand }
-    return next.end_step(task.after_taking(step, byte), slot_used, taken, visit)
+    return next.end_step(task.after_taking(step, byte), slot_used, taken)
   }
 
-  if step is :work | :branch { fetched.end_step(task, bus, :untouched, visit) }
-  if step is :jump | :branch {
+  if step is :jump or (step is :branch and guess is :take_branch) {
     next = Candidate { queue: queue.empty, fetch_address: @target(task), task: none }
-    visit(next, Move { bus, queue: :discarded, finished: @event(task, jumped: true) })
+    return (next, Move { bus, queue: :discarded, finished: @event(task, jumped: true) })
   }
+
+  fetched.end_step(task, bus, :untouched)
 }
 
-inline fn Candidate.end_step(
-  self,
-  task: Task,
-  bus: BusUse,
-  used: QueueUse,
-  visit: fn(Candidate, Move),
-) {
+inline fn Candidate.end_step(self, task: Task, bus: BusUse, used: QueueUse) -> (Candidate, Move) {
   if task.step + 1 < task.form.steps().size {
     next = Candidate { ..self, task: Task { ..task, step: task.step + 1 } }
-    visit(next, Move { bus, queue: used, finished: none })
+    (next, Move { bus, queue: used, finished: none })
   } else {
     finished = @event(task, jumped: false)
-    visit(Candidate { ..self, task: none }, Move { bus, queue: used, finished })
+    (Candidate { ..self, task: none }, Move { bus, queue: used, finished })
   }
 }
 
@@ -214,6 +239,8 @@ fn Candidate.event(self, task: Task, jumped: Bool) -> Event? {
     }
   }
 }
+
+fn Task.next_step(self) -> Step { @form.steps()[@step] }
 
 fn Task.after_taking(self, step: Step, byte: u8?) -> Task {
   if @origin is none or step is :take_opcode { return self }

@@ -8,7 +8,9 @@ fn follow(starts: [Candidate], samples: [Sample]) -> List<Candidate> {
   for sample in samples {
     var survivors = List<Candidate>()
     for candidate in candidates {
-      candidate.advance(sample, (next, _) => { survivors.push_unique(next) })
+      for guess in candidate.guesses() {
+        if candidate.advance(sample, guess) is some((next, _)) { survivors.push_unique(next) }
+      }
     }
 
     candidates = survivors

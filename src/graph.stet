@@ -52,17 +52,13 @@ pub fn Graph.cycles(self) -> Int { @rows.size }
 
 // Adds a row for the sample. Returns false, and adds nothing, if it contradicts every candidate.
 pub fn Graph.follow(edit self, sample: Sample) -> Bool {
-  claim before add_edge(_, _, from, next, move) {
-    candidate.is_lawful((old @candidates)[from], sample, next, move)
-  }
-
   first_edge = @edges.size
   @survivors.clear()
   for from, current in @candidates {
-    current.advance(
-      sample,
-      (next, move) => add_edge(edit @edges, edit @survivors, from, next, move),
-    )
+    for guess in current.guesses() {
+      (next, move) = current.advance(sample, guess) else continue
+      add_edge(edit @edges, edit @survivors, from, next, move)
+    }
   }
 
   if @survivors.is_empty() { return false }
