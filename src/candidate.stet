@@ -1,17 +1,20 @@
 // One guess at the processor's state between two cycles, and the ways it can explain the next one.
 // Registers and flags aren't followed, so a branch may go either way and an interrupt may come
 // before any instruction.
+must not panic
+
 import ./capture { Sample }
 import ./isa { Form, Instruction, Source, Step }
-import ./queue { Depth, Queue }
+import ./queue { Queue, Slot }
 
 // `jumped` tells a branch that was taken from one that wasn't.
 pub data Executed { address: u16, instruction: Instruction, operand: u16, jumped: Bool }
+  where instruction.form.size != 2 or operand <= 0xFF
 
 pub type Event = executed(Executed) | interrupt(Source)
 
 // A fetch says which slot of the queue its byte is in when the cycle ends.
-pub type BusUse = idle | fetch(slot: Depth) | read | write | push | pop | vector
+pub type BusUse = idle | fetch(slot: Slot) | read | write | push | pop | vector
 
 pub type QueueUse = untouched | took_opcode | took_operand | discarded
 
@@ -23,7 +26,7 @@ pub data Move { bus: BusUse, queue: QueueUse, finished: Event? }
 pub type Guess = carry_on | take_branch | interrupt | unseen(Form)
 
 // An instruction or an interrupt that's under way.
-data Task {
+type Task {
   form: Form,
   step: u8 = 0,
   // This is none if the task began, or its opcode was fetched, before the capture. Its operand is
@@ -31,6 +34,7 @@ data Task {
   origin: Origin?,
   operand: u16 = 0,
 }
+  claim @step < @form.steps().size
 
 // An interrupt's source is known once it has read its vector. One that began before the capture is
 // followed from there on, as an `earlier_interrupt`, but isn't reported.
@@ -38,6 +42,23 @@ type Origin = instruction(Instruction) | interrupt(Source?) | earlier_interrupt(
 
 // `fetch_address` is none until the bus has shown it.
 pub type Candidate { pub readonly queue: Queue, fetch_address: u16?, task: Task? }
+  // Any fetch in the capture shows the address.
+  claim @fetch_address is not none or @queue.unseen == @queue.depth
+  // The queue can't run dry within a task, so only an opcode is ever waited for.
+  claim if @task is some(task) { @queue.depth > 0 and task.suits(@queue, @fetch_address) }
+
+// If an opcode's fetch was seen, so were its address and all the bytes after it.
+spec fn Task.suits(self, waiting: Queue, fetch_address: u16?) -> Bool {
+  (@form.size != 2 or @operand <= 0xFF) and match @origin {
+    none => true
+    some(:instruction(instruction)) =>
+      @form == instruction.form and waiting.unseen == 0 and fetch_address is not none
+    some(:interrupt(none)) => @form is :interrupt and @step <= vector_step
+    some(:interrupt(_)) | some(:earlier_interrupt(_)) => @form is :interrupt
+  }
+}
+
+const vector_step = Form.interrupt.steps().find(:vector_low) else panic("an interrupt has a vector")
 
 // Every state that the processor can be in when a capture begins.
 pub const at_start: List<Candidate> = list_starts()
@@ -67,6 +88,11 @@ fn list_starts() -> List<Candidate> {
 }
 
 fn unknown_state(depth: Int, task: Task?) -> Candidate {
+  require 0 <= depth <= queue.capacity
+  proved require if task is some(begun) {
+    depth > 0 and begun.origin is none and begun.operand == 0
+  }
+
   Candidate { queue: Queue.of_unseen(u8(depth)), fetch_address: none, task }
 }
 
@@ -136,6 +162,8 @@ fn Candidate.wait_for_opcode(self, sample: Sample) -> (Candidate, Move)? {
 
 // Does the task's next step, if the sample allows it.
 inline fn Candidate.perform(self, task: Task, sample: Sample, guess: Guess) -> (Candidate, Move)? {
+  proved require task.suits(@queue, @fetch_address), @queue.depth > 0 or task.next_step() is :work
+
   step = task.next_step()
   if step.has_bus() {
     bus = try @access(task, step, sample)
@@ -144,7 +172,6 @@ inline fn Candidate.perform(self, task: Task, sample: Sample, guess: Guess) -> (
 
   (fetched, bus) = try @prefetch(sample)
   if step.takes_byte() {
-    // Only an opcode is ever waited for, since the queue can't run dry within an instruction.
     byte = @queue.oldest()
     next = Candidate { ..fetched, queue: fetched.queue.without_oldest() }
     slot_used: BusUse = if bus is :fetch(slot) { :fetch(slot - 1) } else { bus }
@@ -161,6 +188,9 @@ inline fn Candidate.perform(self, task: Task, sample: Sample, guess: Guess) -> (
 }
 
 inline fn Candidate.end_step(self, task: Task, bus: BusUse, used: QueueUse) -> (Candidate, Move) {
+  proved require task.suits(@queue, @fetch_address), @queue.depth > 0
+  proved require task.origin is not some(:interrupt(none)) or task.step < vector_step
+
   if task.step + 1 < task.form.steps().size {
     next = Candidate { ..self, task: Task { ..task, step: task.step + 1 } }
     (next, Move { bus, queue: used, finished: none })
@@ -222,6 +252,8 @@ fn Candidate.next_address(self) -> u16? { (try @fetch_address) -% u16(@queue.dep
 
 // Where the task jumps to. The task has taken all of its bytes.
 fn Candidate.target(self, task: Task) -> u16? {
+  proved require task.suits(@queue, @fetch_address)
+
   if task.origin is none { return none }
   if task.form is not :branch { return task.operand }
   isa.branch_target(try @next_address(), u8(task.operand))
@@ -229,6 +261,8 @@ fn Candidate.target(self, task: Task) -> u16? {
 
 // What to report of a task that has taken all of its bytes and is ending.
 fn Candidate.event(self, task: Task, jumped: Bool) -> Event? {
+  proved require task.suits(@queue, @fetch_address), task.origin is not some(:interrupt(none))
+
   match try task.origin {
     :interrupt(source) => :interrupt(source else panic("an interrupt ends after its vector"))
     :earlier_interrupt(_) => none
@@ -243,6 +277,8 @@ fn Candidate.event(self, task: Task, jumped: Bool) -> Event? {
 fn Task.next_step(self) -> Step { @form.steps()[@step] }
 
 fn Task.after_taking(self, step: Step, byte: u8?) -> Task {
+  proved require @origin is none or byte is not none
+
   if @origin is none or step is :take_opcode { return self }
   seen = byte else panic("an operand is fetched after its opcode")
   @with_operand_byte(seen, is_high: step is :take_high)

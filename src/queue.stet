@@ -4,9 +4,13 @@ pub const capacity = 4
 
 pub type Depth = u8 where it <= capacity
 
+// A place in the queue, counting from its oldest byte.
+pub type Slot = u8 where it < capacity
+
 // The oldest byte is the lowest in `bytes`. The first `unseen` were fetched before the capture
 // began. They and the empty slots are 0, so that queues which mean the same are equal.
-pub type Queue { bytes: u32, pub readonly depth: Depth, unseen: Depth } where unseen <= depth
+pub type Queue { bytes: u32, pub readonly depth: Depth, pub readonly unseen: Depth }
+  where unseen <= depth
 
 pub fn Queue.of_unseen(depth: Depth) -> Queue { Queue { bytes: 0, depth, unseen: depth } }
 
