@@ -3,13 +3,15 @@
 // before any instruction.
 must not panic
 
+part candidate_truth
+
 import ./capture { Sample }
 import ./isa { Form, Instruction, Source, Step }
+import ./k8
 import ./queue { Queue, Slot }
 
 // `jumped` tells a branch that was taken from one that wasn't.
 pub data Executed { address: u16, instruction: Instruction, operand: u16, jumped: Bool }
-  where instruction.form.size != 2 or operand <= 0xFF
 
 pub type Event = executed(Executed) | interrupt(Source)
 

@@ -1,6 +1,6 @@
 import ./candidate { Event }
 import ./labels { Label }
-import ./machine { Action, Code, Machine }
+import ./machine { Code, Machine }
 import ./plain { Ending, Reading }
 
 // A verdict that owns its parts.
@@ -33,19 +33,6 @@ fn keep(verdict: Verdict, all: [Sample]) -> Finding {
   }
 }
 
-fn is_action(event: Event, action: Action, run: Machine) -> Bool {
-  match event {
-    :interrupt(source) => {
-      action.bytes.is_empty() and source.vector == run.cycles[action.last - 2].sample.address
-    }
-    :executed(done) => {
-      bytes = [done.instruction.opcode, u8.wrap(done.operand), u8(done.operand >> 8)]
-      (done.address, done.jumped) == (action.address, action.jumped)
-        and bytes[..done.instruction.form.size] == action.bytes
-    }
-  }
-}
-
 // Decodes the cycles from `start` up to `end`, and compares that with what the machine really did.
 fn check_against_truth(run: Machine, start: Int, end: Int) -> List<Finding> {
   findings = decode(run.samples()[start..end], batch: 16)
@@ -59,7 +46,7 @@ fn check_against_truth(run: Machine, start: Int, end: Int) -> List<Finding> {
 
     action = run.actions.first_where(each => each.last == start + index and each.fetched >= start)
     if action is some(real) {
-      expect finding.events.any(event => is_action(event, real, run))
+      expect finding.events.any(event => run.is_action(event, real))
     } else {
       expect not finding.is_event_certain
     }

@@ -1,4 +1,5 @@
 // What a bus cycle was for.
+import ./queue { Slot }
 
 // The first four are the fates of a fetched byte. It's `queued` if the capture ends too soon to
 // say.
@@ -16,8 +17,11 @@ pub type Label =
   | uncertain
   | unexplained  // The cycle contradicts every reading.
 
+pub type Fate = Label where it is :opcode | :operand | :discarded | :queued
+
 // The labels that the remaining readings give to one cycle.
 pub type Labels { bits: u16 = 0 }
+  claim @bits < 1 << Label.all.size
 
 pub const no_labels = Labels {}
 
@@ -40,14 +44,14 @@ pub type Fates { bits: u16 = 0 }
 
 pub const no_fates = Fates {}
 
-pub fn Fates.all(fate: Label) -> Fates { Fates { bits: Labels.of(fate).bits * 0x1111 } }
+pub fn Fates.all(fate: Fate) -> Fates { Fates { bits: Labels.of(fate).bits * 0x1111 } }
 
 pub fn Fates.union(self, other: Fates) -> Fates { Fates { bits: @bits | other.bits } }
 
-pub fn Fates.of_slot(self, slot: Int) -> Labels { Labels { bits: (@bits >> (4 * slot)) & 0xF } }
+pub fn Fates.of_slot(self, slot: Slot) -> Labels { Labels { bits: (@bits >> (4 * slot)) & 0xF } }
 
 // The fates of the queue as it was before its oldest byte was taken.
-pub fn Fates.before_taking(self, fate: Label) -> Fates {
+pub fn Fates.before_taking(self, fate: Fate) -> Fates {
   Fates { bits: (@bits <<% 4) | Labels.of(fate).bits }
 }
 

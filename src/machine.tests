@@ -1,6 +1,7 @@
 // A whole K8 for the tests, which makes captures and knows the truth about each cycle. It's written
 // from PROCESSOR.md, and deliberately shares no table or rule with the decoder.
 import random
+import ./candidate { Event }
 import ./capture { Sample }
 
 pub type Role = opcode | operand | discarded | queued | read | write | push | pop | vector | idle
@@ -98,6 +99,19 @@ pub fn random_run(seed: Int, cycles: Int, code: Code = :only_opcodes) -> Machine
 }
 
 pub fn Machine.samples(self) -> List<Sample> { @cycles.map(cycle => cycle.sample) }
+
+pub fn Machine.is_action(self, event: Event, action: Action) -> Bool {
+  match event {
+    :interrupt(source) => {
+      action.bytes.is_empty() and source.vector == @cycles[action.last - 2].sample.address
+    }
+    :executed(done) => {
+      bytes = [done.instruction.opcode, u8.wrap(done.operand), u8(done.operand >> 8)]
+      (done.address, done.jumped) == (action.address, action.jumped)
+        and bytes[..done.instruction.form.size] == action.bytes
+    }
+  }
+}
 
 pub fn Machine.run_until(edit self, cycle: Int) {
   while @cycles.size < cycle { @run_instruction() }
