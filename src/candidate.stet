@@ -157,6 +157,11 @@ pub inline fn Candidate.advance(self, sample: Sample, guess: Guess) -> (Candidat
   @perform(task, sample, guess)
 }
 
+pub spec fn Candidate.can_move(self, sample: Sample, next: Candidate, move: Move) -> Bool {
+  opaque
+  any guess in @guesses() { @advance(sample, guess) == (next, move) }
+}
+
 fn Candidate.wait_for_opcode(self, sample: Sample) -> (Candidate, Move)? {
   (next, bus) = try @prefetch(sample)
   (next, Move { bus, queue: :untouched, finished: none })

@@ -2,7 +2,7 @@
 // comes later can change it.
 import ./candidate { Candidate }
 import ./capture { Sample }
-import ./graph { Graph, Opinion }
+import ./graph { Graph, Opinion, Survey }
 import ./labels { Fates, Labels }
 
 pub data Verdict {
@@ -39,9 +39,9 @@ pub fn Decoder.push<E>(edit self, sample: Sample, report: fn(Verdict) fails E) {
   if @until_look_back > 0 { return }
 
   @until_look_back = @batch
-  final_cycles = @graph.look_back(@graph.open_ending())
-  if final_cycles > 0 {
-    @release(final_cycles, report)
+  survey = @graph.look_back(@graph.open_ending())
+  if survey.final_cycles > 0 {
+    @release(survey, survey.final_cycles, report)
     @graph.rebuild([candidate.after_jump], @samples)
   } else {
     @parked.push(Parked { start: @graph.first_candidates, from: @graph_start(), to: @samples.size })
@@ -51,8 +51,7 @@ pub fn Decoder.push<E>(edit self, sample: Sample, report: fn(Verdict) fails E) {
 
 // Ends the capture, and reports all the cycles that are left.
 pub fn Decoder.finish<E>(edit self, report: fn(Verdict) fails E) {
-  _ = @graph.look_back(@graph.open_ending())
-  @release(@graph.cycles(), report)
+  @release(@graph.look_back(@graph.open_ending()), @graph.cycles(), report)
   @graph.rebuild(candidate.at_start, [])
 }
 
@@ -75,40 +74,44 @@ fn Decoder.graph_start(self) -> Int { @samples.size - @graph.cycles() }
 
 // Reports the parked stretches and the first `count` cycles of the graph, and forgets their
 // samples.
-fn Decoder.release<E>(edit self, count: Int, report: fn(Verdict) fails E) {
-  if not @parked.is_empty() { @report_parked(report) }
+fn Decoder.release<E>(edit self, survey: Survey, count: Size, report: fn(Verdict) fails E) {
+  proved require count <= survey.cycles()
+
+  if not @parked.is_empty() { @report_parked(survey.first_fates, report) }
   start = @graph_start()
-  @report_graph(@graph, start, count, report)
+  @report_survey(survey, start, count, report)
   @parked.clear()
   @samples.remove_range(0, start + count)
   @first_cycle += start + count
 }
 
 // Each stretch's ending depends on the stretch after it, so this goes backward and then forward.
-fn Decoder.report_parked<E>(self, report: fn(Verdict) fails E) {
-  var scratch = Graph([]), endings: List<List<Fates>> = [@graph.first_fates]
+fn Decoder.report_parked<E>(self, ending: [Fates], report: fn(Verdict) fails E) {
+  var scratch = Graph([]), endings: List<List<Fates>> = [copy ending]
   for stretch in reverse @parked[1..] {
     scratch.rebuild(stretch.start, @samples[stretch.from..stretch.to])
-    _ = scratch.look_back(endings[endings.size - 1])
-    endings.push(scratch.first_fates)
+    endings.push(scratch.look_back(endings[endings.size - 1]).first_fates)
   }
 
   for index, stretch in @parked {
     scratch.rebuild(stretch.start, @samples[stretch.from..stretch.to])
-    _ = scratch.look_back(endings[endings.size - 1 - index])
-    @report_graph(scratch, stretch.from, scratch.cycles(), report)
+    survey = scratch.look_back(endings[endings.size - 1 - index])
+    @report_survey(survey, stretch.from, scratch.cycles(), report)
   }
 }
 
-fn Decoder.report_graph<E>(
+fn Decoder.report_survey<E>(
   self,
-  readings: Graph,
+  survey: Survey,
   start: Int,
   count: Int,
   report: fn(Verdict) fails E,
 ) {
-  readings.each_opinion(count, (index, opinion) => {
+  proved require count <= survey.cycles()
+
+  for index in 0..count {
     at = start + index
+    opinion = survey.opinion(index)
     report(Verdict { cycle: @first_cycle + at, samples: @samples[..=at], opinion })
-  })
+  }
 }

@@ -4,6 +4,8 @@
 // and keeps each move as an edge. A path through it is a reading. Going backward from the
 // candidates that are left, it drops the edges that lead nowhere, and carries the fate of each byte
 // back to the cycle that fetched it.
+must only panic explicitly
+
 import ./candidate { Candidate, Event, Move }
 import ./capture { Sample }
 import ./labels { Fates, Labels, no_fates }
@@ -19,104 +21,185 @@ pub data Opinion {
 }
 
 // `from` and `to` are positions among the candidates before and after the cycle.
-data Edge { from: u16, to: u16, move: Move, is_live: Bool = true }
+data Edge { from: Size, to: Size, move: Move }
 
-// One cycle. `candidates` counts those that it began with.
-data Row { candidates: u16, edges: u16, live_edges: u16 = 0, labels: Labels }
+// One cycle, whose edges run from `start` up to `end`. `candidates` counts those that it began
+// with.
+data Row { candidates: Size, start: Size, end: Size }
 
 pub type Graph {
   pub readonly first_candidates: List<Candidate>,
   pub readonly candidates: List<Candidate>,
-  // `look_back` sets these, one for each of the first candidates.
-  pub readonly first_fates: List<Fates> = [],
   survivors: List<Candidate> = [],  // This is scratch space, kept to save allocations.
   rows: List<Row> = [],
   edges: List<Edge> = [],
+  layers: ProofOnly<List<List<Candidate>>>,  // These are the candidates on each side of each row.
+  pub readonly samples: ProofOnly<List<Sample>> = proof_only([]),
+}
+  claim @samples.size == @rows.size and @layers.size == @rows.size + 1
+  claim @layers[0] == @first_candidates and @layers[@rows.size] == @candidates
+  claim every index, row in @rows {
+    row.start <= row.end <= @edges.size
+      and row.candidates == @layers[index].size
+      and has_only_moves(
+        @edges[row.start..row.end],
+        @layers[index],
+        @samples[index],
+        @layers[index + 1],
+      )
+  }
+
+// Each edge is a move from one of the candidates in `was` to one of those in `next`.
+spec fn has_only_moves(edges: [Edge], was: [Candidate], sample: Sample, next: [Candidate]) -> Bool {
+  opaque
+  every edge in edges {
+    edge.from < was.size
+      and edge.to < next.size
+      and was[edge.from].can_move(sample, next[edge.to], edge.move)
+  }
+}
+
+// What looking back over a graph found.
+pub type Survey {
+  // These cycles are final whatever comes next: those up to the last jump that all readings share,
+  // since it empties the queue. That leaves at least one, whose fetch shows where the jump went.
+  pub readonly final_cycles: Size,
+  pub readonly first_fates: List<Fates>,  // There's one for each of the first candidates.
+  tallies: List<Tally>,                   // There's one for each row.
+  events: List<Event>,
+}
+  claim @final_cycles == 0 or @final_cycles < @tallies.size
+  claim every tally in @tallies { tally.start <= tally.end <= @events.size }
+
+// What a row's live edges say. Its events run from `start` up to `end`.
+data Tally {
+  live_edges: Size = 0,
+  labels: Labels = labels.no_labels,
+  has_jump: Bool = false,
+  all_finish: Bool = true,
+  start: Size = 0,
+  end: Size = 0,
 }
 
 pub fn Graph.new(start: [Candidate]) -> Graph {
-  Graph { first_candidates: copy start, candidates: copy start }
+  Graph { first_candidates: copy start, candidates: copy start, layers: proof_only([start]) }
 }
 
 // Forgets all cycles, and then follows the samples, which are known to fit.
 pub fn Graph.rebuild(edit self, start: [Candidate], samples: [Sample]) {
+  claim @first_candidates == start and @samples == samples
+
   (@first_candidates, @candidates) = (copy start, copy start)
+  (@layers, @samples) = (proof_only([start]), proof_only([]))
   @rows.clear()
   @edges.clear()
-  for sample in samples {
+  for at, sample in samples {
+    invariant @first_candidates == start and @samples == samples[..at]
+
     if not @follow(sample) { panic("these samples have been followed before") }
   }
 }
 
-pub fn Graph.cycles(self) -> Int { @rows.size }
+pub fn Graph.cycles(self) -> Size { @rows.size }
 
 // Adds a row for the sample. Returns false, and adds nothing, if it contradicts every candidate.
 pub fn Graph.follow(edit self, sample: Sample) -> Bool {
-  first_edge = @edges.size
-  @survivors.clear()
-  for from, current in @candidates {
-    for guess in current.guesses() {
-      (next, move) = current.advance(sample, guess) else continue
-      add_edge(edit @edges, edit @survivors, from, next, move)
-    }
-  }
+  claim @first_candidates == old @first_candidates
+  claim @samples == if result { old @samples + [sample] } else { old @samples }
 
+  start = @edges.size
+  add_edges(edit @edges, edit @survivors, @candidates, sample)
   if @survivors.is_empty() { return false }
-  edges = u16(@edges.size - first_edge)
-  @rows.push(Row { candidates: u16(@candidates.size), edges, labels: labels.no_labels })
+
+  @rows.push(Row { candidates: @candidates.size, start, end: @edges.size })
+  (@layers, @samples) = (proof_only(@layers + [@survivors]), proof_only(@samples + [sample]))
   swap(edit @candidates, edit @survivors)
   true
 }
 
-inline fn add_edge(
+inline fn add_edges(
   edit edges: List<Edge>,
   edit survivors: List<Candidate>,
-  from: Int,
-  next: Candidate,
-  move: Move,
+  candidates: [Candidate],
+  sample: Sample,
 ) {
-  to = survivors.find(next) else survivors.size
-  if to == survivors.size { survivors.push(next) }
-  edges.push(Edge { from: u16(from), to: u16(to), move })
+  spec start = old edges.size
+  claim start <= edges.size and edges[..start] == old edges
+  claim has_only_moves(edges[start..], candidates, sample, survivors)
+
+  survivors.clear()
+  for from, current in candidates {
+    invariant start <= edges.size and edges[..start] == old edges
+    invariant has_only_moves(edges[start..], candidates, sample, survivors)
+
+    for guess in current.guesses() {
+      invariant start <= edges.size and edges[..start] == old edges
+      invariant has_only_moves(edges[start..], candidates, sample, survivors)
+
+      (next, move) = current.advance(sample, guess) else continue
+      to = survivors.find(next) else survivors.size
+      if to == survivors.size { survivors.push(next) }
+      edges.push(Edge { from, to, move })
+    }
+  }
 }
 
 // The fates of the last candidates' bytes if the capture ends here.
 pub fn Graph.open_ending(self) -> List<Fates> { List.filled(@candidates.size, Fates.all(:queued)) }
 
-// Labels every cycle, given the fates for each of the last candidates. Returns how many cycles are
-// final whatever comes next: those up to the last jump that all readings share, since it empties
-// the queue. That leaves at least one cycle, whose fetch shows where the jump went.
-pub fn Graph.look_back(edit self, take ending: List<Fates>) -> Int {
+// Labels every cycle, given the fates for each of the last candidates.
+pub fn Graph.look_back(self, take ending: List<Fates>) -> Survey {
+  require ending.size == @candidates.size
+  claim result.cycles() == @cycles() and result.first_fates.size == @first_candidates.size
+
+  var tallies = List.filled(@rows.size, Tally {}), events = List<Event>(), final_cycles: Size = 0
+
   // A candidate with no fates is one that no surviving reading passes through. The two lists
-  // take turns, and each is wiped once it has been read.
+  // take turns, to save allocations.
   var after = ending, before = List<Fates>()
-  var end = @edges.size, final_rows = 0
-  for index in reverse 0..@rows.size {
-    edit row = @rows[index]
+  for index, row in reverse @rows {
+    invariant after.size >= @layers[index].size
+    invariant final_cycles == 0 or final_cycles < @cycles()
+
     if before.size < row.candidates { before.grow_to(row.candidates, no_fates) }
-    var live_edges = u16(0), found = labels.no_labels, has_jump = false
-    for edit edge in @edges[end - row.edges..end] {
-      fates = after[edge.to]
-      edge.is_live = fates != no_fates
-      if not edge.is_live { continue }
-
-      live_edges += 1
-      found = found.union(labels_of(edge.move, fates))
-      has_jump = has_jump or edge.move.queue is :discarded
-      before[edge.from] = before[edge.from].union(fates_before(edge.move, fates))
-    }
-
-    (row.live_edges, row.labels) = (live_edges, found)
-    is_shared_jump = live_edges == 1 and has_jump
-    if final_rows == 0 and is_shared_jump and index + 1 < @rows.size { final_rows = index + 1 }
-    for edge in @edges[end - row.edges..end] { after[edge.to] = no_fates }
-    end -= row.edges
+    tally = step_back(@edges[row.start..row.end], edit before[..row.candidates], after, edit events)
+    tallies[index] = tally
+    is_shared_jump = tally.live_edges == 1 and tally.has_jump
+    if final_cycles == 0 and is_shared_jump and index + 1 < @rows.size { final_cycles = index + 1 }
     swap(edit before, edit after)
   }
 
   after.truncate(@first_candidates.size)
-  @first_fates = after
-  final_rows
+  Survey { final_cycles, first_fates: after, tallies, events }
+}
+
+// Carries the fates back over one row's edges.
+inline fn step_back(
+  edges: [Edge],
+  edit before: [Fates],
+  after: [Fates],
+  edit events: List<Event>,
+) -> Tally {
+  proved require every edge in edges { edge.from < before.size and edge.to < after.size }
+  claim result.start == old events.size and result.start <= result.end and result.end == events.size
+
+  for edit fates in before { fates = no_fates }
+  var tally = Tally { start: events.size }
+  for edge in edges {
+    fates = after[edge.to]
+    if fates == no_fates { continue }
+
+    before[edge.from] = before[edge.from].union(fates_before(edge.move, fates))
+    tally.live_edges += 1
+    tally.labels = tally.labels.union(labels_of(edge.move, fates))
+    if edge.move.queue is :discarded { tally.has_jump = true }
+    match edge.move.finished {
+      none => tally.all_finish = false
+      some(event) => if not events[tally.start..].has(event) { events.push(event) }
+    }
+  }
+
+  Tally { ..tally, end: events.size }
 }
 
 fn labels_of(move: Move, after: Fates) -> Labels {
@@ -141,23 +224,16 @@ fn fates_before(move: Move, after: Fates) -> Fates {
   }
 }
 
-// Visits the first `count` cycles as `look_back` left them.
-pub fn Graph.each_opinion<E>(self, count: Int, visit: fn(Int, Opinion) fails E) {
-  var start = 0, events = List<Event>()
-  for index, row in @rows[..count] {
-    events.clear()
-    var all_finish = true
-    for edge in @edges[start..start + row.edges] {
-      if not edge.is_live { continue }
-      if edge.move.finished is some(event) { events.push_unique(event) } else { all_finish = false }
-    }
+pub fn Survey.cycles(self) -> Size { @tallies.size }
 
-    start += row.edges
-    visit(index, Opinion {
-      labels: row.labels,
-      is_certain: row.live_edges == 1 and row.labels.agreed() is not :uncertain,
-      events,
-      is_event_certain: all_finish and events.size == 1,
-    })
+pub inline fn Survey.opinion(self, index: Size) -> Opinion {
+  proved require index < @cycles()
+
+  tally = @tallies[index]
+  Opinion {
+    labels: tally.labels,
+    is_certain: tally.live_edges == 1 and tally.labels.agreed() is not :uncertain,
+    events: @events[tally.start..tally.end],
+    is_event_certain: tally.all_finish and tally.end - tally.start == 1,
   }
 }
