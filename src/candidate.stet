@@ -133,7 +133,11 @@ const at_unseen_opcode: List<Guess> = [Guess.interrupt]
 // Each way that the next cycle could go.
 pub inline fn Candidate.guesses(self) -> [Guess] {
   if @task is some(task) {
-    return if task.next_step() is :branch { at_branch } else { within_task }
+    return if task.form is :branch and task.next_step() is :branch {
+      at_branch
+    } else {
+      within_task
+    }
   }
 
   if @queue.is_empty() or @queue.oldest() is not none { between_tasks } else { at_unseen_opcode }
@@ -144,17 +148,16 @@ pub inline fn Candidate.guesses(self) -> [Guess] {
 pub inline fn Candidate.advance(self, sample: Sample, guess: Guess) -> (Candidate, Move)? {
   claim if result is some((next, move)) { is_lawful(self, sample, next, move) }
 
-  task = @task else match guess {
-    :interrupt => Task { form: :interrupt, origin: :interrupt(none) }
-    _ if @queue.is_empty() => return @wait_for_opcode(sample)
-    :unseen(form) => Task { form, origin: none }
+  if @task is some(task) { return @perform(task, sample, guess) }
+  match guess {
+    :interrupt => @perform(Task { form: :interrupt, origin: :interrupt(none) }, sample, guess)
+    _ if @queue.is_empty() => @wait_for_opcode(sample)
+    :unseen(form) => @perform(Task { form, origin: none }, sample, guess)
     :carry_on | :take_branch => {
       instruction = try isa.decode(try @queue.oldest())
-      Task { form: instruction.form, origin: :instruction(instruction) }
+      @perform(Task { form: instruction.form, origin: :instruction(instruction) }, sample, guess)
     }
   }
-
-  @perform(task, sample, guess)
 }
 
 pub spec fn Candidate.can_move(self, sample: Sample, next: Candidate, move: Move) -> Bool {

@@ -32,7 +32,7 @@ pub fn Decoder.new(batch: Int = 1024) -> Decoder {
 }
 
 // Takes the next cycle, and reports any earlier ones that have become final.
-pub fn Decoder.push<E>(edit self, sample: Sample, report: fn(Verdict) fails E) {
+pub inline fn Decoder.push<E>(edit self, sample: Sample, report: fn(Verdict) fails E) {
   if not @graph.follow(sample) { return @start_over(sample, report) }
   @samples.push(sample)
   @until_look_back -= 1

@@ -103,7 +103,7 @@ pub fn Graph.rebuild(edit self, start: [Candidate], samples: [Sample]) {
 pub fn Graph.cycles(self) -> Size { @rows.size }
 
 // Adds a row for the sample. Returns false, and adds nothing, if it contradicts every candidate.
-pub fn Graph.follow(edit self, sample: Sample) -> Bool {
+pub inline fn Graph.follow(edit self, sample: Sample) -> Bool {
   claim @first_candidates == old @first_candidates
   claim @samples == if result { old @samples + [sample] } else { old @samples }
 

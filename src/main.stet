@@ -61,7 +61,7 @@ fn flush(edit listing: Listing) {
   listing.output.clear()
 }
 
-fn print_verdict(edit listing: Listing, verdict: Verdict) {
+inline fn print_verdict(edit listing: Listing, verdict: Verdict) {
   listing.add(verdict)
   if listing.output.size >= flush_bytes { flush(edit listing) }
 }
