@@ -3,7 +3,7 @@
 // before any instruction.
 must not panic
 
-part candidate_truth
+part candidate_proofs
 
 import ./capture { Sample }
 import ./isa { Form, Instruction, Source, Step }

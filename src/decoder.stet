@@ -1,9 +1,12 @@
 // Turns a stream of samples into a verdict on each cycle, holding each one back until nothing that
 // comes later can change it.
+must only panic explicitly
+
 import ./candidate { Candidate }
 import ./capture { Sample }
 import ./graph { Graph, Opinion, Survey }
 import ./labels { Fates, Labels }
+import ./survivors { after_all }
 
 pub data Verdict {
   cycle: Int,
@@ -13,37 +16,60 @@ pub data Verdict {
 
 // A stretch whose graph was dropped before it was final, and can be rebuilt from its samples. A
 // runaway processor can go on forever without a jump, and a graph is far larger than its samples.
-data Parked { start: List<Candidate>, from: Int, to: Int }
+data Parked { start: List<Candidate>, from: Size, to: Size }
 
 // `samples` has the cycles with no verdict yet. The parked stretches come first, and then the
 // graph.
 pub type Decoder {
-  first_cycle: Int = 0,
+  cycles: Int = 0,  // This counts all the samples that it has been given.
   samples: List<Sample> = [],
   parked: List<Parked> = [],
   graph: Graph,
   batch: Int,
   until_look_back: Int,
+  origin: ProofOnly<List<Candidate>>,  // These are the candidates before the first of `samples`.
 }
+  claim @graph.samples.size <= @samples.size <= @cycles
+  claim after_all(@origin, @samples).size > 0
+  claim every index, stretch in @parked {
+    stretch.from == end_of(@parked[..index])
+      and stretch.from <= stretch.to <= @samples.size
+      and stretch.start == after_all(@origin, @samples[..stretch.from])
+  }
+  claim end_of(@parked) == @samples.size - @graph.samples.size
+  claim @graph.samples == @samples[end_of(@parked)..]
+  claim @graph.first_candidates == after_all(@origin, @samples[..end_of(@parked)])
+
+spec fn end_of(parked: [Parked]) -> Int { parked.last()?.to else 0 }
 
 // The decoder looks back once in `batch` cycles. The verdicts don't depend on it.
 pub fn Decoder.new(batch: Int = 1024) -> Decoder {
-  Decoder { graph: Graph(candidate.at_start), batch, until_look_back: batch }
+  start = candidate.at_start
+  Decoder { graph: Graph(start), batch, until_look_back: batch, origin: proof_only(start) }
 }
+
+// The first cycle with no verdict yet.
+fn Decoder.first_cycle(self) -> Int { @cycles - @samples.size }
 
 // Takes the next cycle, and reports any earlier ones that have become final.
 pub inline fn Decoder.push<E>(edit self, sample: Sample, report: fn(Verdict) fails E) {
+  proof survivors.in_two_parts(@origin, @samples + [sample], @graph_start())
   if not @graph.follow(sample) { return @start_over(sample, report) }
   @samples.push(sample)
+  @cycles += 1
   @until_look_back -= 1
-  if @until_look_back > 0 { return }
+  if @until_look_back <= 0 { @release_or_park(report) }
+}
 
+fn Decoder.release_or_park<E>(edit self, report: fn(Verdict) fails E) {
   @until_look_back = @batch
   survey = @graph.look_back(@graph.open_ending())
   if survey.final_cycles > 0 {
+    proof graph.rest_fits(@graph, survey, @graph.open_ending())
     @release(survey, survey.final_cycles, report)
-    @graph.rebuild([candidate.after_jump], @samples)
+    @restart([candidate.after_jump], @graph_start() + survey.final_cycles)
   } else {
+    proof survivors.in_two_parts(@origin, @samples, @graph_start())
     @parked.push(Parked { start: @graph.first_candidates, from: @graph_start(), to: @samples.size })
     @graph.rebuild(copy @graph.candidates, [])
   }
@@ -52,7 +78,7 @@ pub inline fn Decoder.push<E>(edit self, sample: Sample, report: fn(Verdict) fai
 // Ends the capture, and reports all the cycles that are left.
 pub fn Decoder.finish<E>(edit self, report: fn(Verdict) fails E) {
   @release(@graph.look_back(@graph.open_ending()), @graph.cycles(), report)
-  @graph.rebuild(candidate.at_start, [])
+  @restart(candidate.at_start, @samples.size)
 }
 
 // Treats a sample that fits no reading as the end of one capture, and the next as the start of
@@ -66,52 +92,80 @@ fn Decoder.start_over<E>(edit self, sample: Sample, report: fn(Verdict) fails E)
     is_event_certain: false,
   }
 
-  report(Verdict { cycle: @first_cycle, samples: [sample], opinion })
-  @first_cycle += 1
+  report(Verdict { cycle: @cycles, samples: [sample], opinion })
+  @cycles += 1
 }
 
-fn Decoder.graph_start(self) -> Int { @samples.size - @graph.cycles() }
+fn Decoder.graph_start(self) -> Size { @samples.size - @graph.cycles() }
 
-// Reports the parked stretches and the first `count` cycles of the graph, and forgets their
-// samples.
-fn Decoder.release<E>(edit self, survey: Survey, count: Size, report: fn(Verdict) fails E) {
-  proved require count <= survey.cycles()
+// Forgets the first `count` samples, and follows the rest from `start`.
+fn Decoder.restart(edit self, start: [Candidate], count: Size) {
+  proved require count <= @samples.size and after_all(start, @samples[count..]).size > 0
+
+  @parked.clear()
+  @samples.remove_range(0, count)
+  @origin = proof_only(start)
+  @graph.rebuild(start, @samples)
+}
+
+// Reports the parked stretches and the first `count` cycles of the graph.
+fn Decoder.release<E>(self, survey: Survey, count: Size, report: fn(Verdict) fails E) {
+  proved require survey.is_of(@graph, @graph.open_ending()), count <= @graph.cycles()
 
   if not @parked.is_empty() { @report_parked(survey.first_fates, report) }
-  start = @graph_start()
-  @report_survey(survey, start, count, report)
-  @parked.clear()
-  @samples.remove_range(0, start + count)
-  @first_cycle += start + count
+  @report_survey(survey, @graph_start(), count, report)
 }
 
 // Each stretch's ending depends on the stretch after it, so this goes backward and then forward.
 fn Decoder.report_parked<E>(self, ending: [Fates], report: fn(Verdict) fails E) {
-  var scratch = Graph([]), endings: List<List<Fates>> = [copy ending]
-  for stretch in reverse @parked[1..] {
-    scratch.rebuild(stretch.start, @samples[stretch.from..stretch.to])
-    endings.push(scratch.look_back(endings[endings.size - 1]).first_fates)
+  proved require @parked.size > 0, @is_ending(ending, @graph_start())
+
+  var scratch = Graph([]), endings = List.filled(@parked.size, List<Fates>())
+  endings[@parked.size - 1] = copy ending
+  for index in reverse 1..@parked.size {
+    invariant every later in index - 1..@parked.size {
+      @is_ending(endings[later], @parked[later].to)
+    }
+
+    endings[index - 1] = @survey_parked(index, endings[index], edit scratch).first_fates
   }
 
   for index, stretch in @parked {
-    scratch.rebuild(stretch.start, @samples[stretch.from..stretch.to])
-    survey = scratch.look_back(endings[endings.size - 1 - index])
-    @report_survey(survey, stretch.from, scratch.cycles(), report)
+    survey = @survey_parked(index, endings[index], edit scratch)
+    @report_survey(survey, stretch.from, survey.cycles(), report)
   }
+}
+
+// These can be the fates of the candidates after `at` of the samples.
+spec fn Decoder.is_ending(self, fates: [Fates], at: Int) -> Bool {
+  opaque
+  0 <= at <= @samples.size and fates.size == after_all(@origin, @samples[..at]).size
+}
+
+fn Decoder.survey_parked(self, index: Size, ending: [Fates], edit scratch: Graph) -> Survey {
+  proved require index < @parked.size and @is_ending(ending, @parked[index].to)
+  claim result.cycles() == @parked[index].to - @parked[index].from
+  claim @is_ending(result.first_fates, @parked[index].from)
+
+  stretch = @parked[index]
+  proof survivors.none_come_back(@origin, @samples, stretch.to)
+  proof survivors.in_two_parts(@origin, @samples[..stretch.to], stretch.from)
+  scratch.rebuild(stretch.start, @samples[stretch.from..stretch.to])
+  scratch.look_back(copy ending)
 }
 
 fn Decoder.report_survey<E>(
   self,
   survey: Survey,
-  start: Int,
-  count: Int,
+  start: Size,
+  count: Size,
   report: fn(Verdict) fails E,
 ) {
-  proved require count <= survey.cycles()
+  proved require count <= survey.cycles(), start + count <= @samples.size
 
   for index in 0..count {
     at = start + index
     opinion = survey.opinion(index)
-    report(Verdict { cycle: @first_cycle + at, samples: @samples[..=at], opinion })
+    report(Verdict { cycle: @first_cycle() + at, samples: @samples[..=at], opinion })
   }
 }

@@ -4,11 +4,14 @@
 // and keeps each move as an edge. A path through it is a reading. Going backward from the
 // candidates that are left, it drops the edges that lead nowhere, and carries the fate of each byte
 // back to the cycle that fetched it.
-must only panic explicitly
+must not panic
+
+part graph_proofs
 
 import ./candidate { Candidate, Event, Move }
 import ./capture { Sample }
 import ./labels { Fates, Labels, no_fates }
+import ./survivors { after_all }
 
 // What the readings say about one cycle.
 pub data Opinion {
@@ -37,6 +40,7 @@ pub type Graph {
   pub readonly samples: ProofOnly<List<Sample>> = proof_only([]),
 }
   claim @samples.size == @rows.size and @layers.size == @rows.size + 1
+  claim every index, layer in @layers { layer == after_all(@first_candidates, @samples[..index]) }
   claim @layers[0] == @first_candidates and @layers[@rows.size] == @candidates
   claim every index, row in @rows {
     row.start <= row.end <= @edges.size
@@ -49,16 +53,6 @@ pub type Graph {
       )
   }
 
-// Each edge is a move from one of the candidates in `was` to one of those in `next`.
-spec fn has_only_moves(edges: [Edge], was: [Candidate], sample: Sample, next: [Candidate]) -> Bool {
-  opaque
-  every edge in edges {
-    edge.from < was.size
-      and edge.to < next.size
-      and was[edge.from].can_move(sample, next[edge.to], edge.move)
-  }
-}
-
 // What looking back over a graph found.
 pub type Survey {
   // These cycles are final whatever comes next: those up to the last jump that all readings share,
@@ -67,8 +61,10 @@ pub type Survey {
   pub readonly first_fates: List<Fates>,  // There's one for each of the first candidates.
   tallies: List<Tally>,                   // There's one for each row.
   events: List<Event>,
+  fates: ProofOnly<List<List<Fates>>>,
 }
-  claim @final_cycles == 0 or @final_cycles < @tallies.size
+  claim @final_cycles == 0
+    or (@final_cycles < @tallies.size and @tallies[@final_cycles - 1].is_shared_jump())
   claim every tally in @tallies { tally.start <= tally.end <= @events.size }
 
 // What a row's live edges say. Its events run from `start` up to `end`.
@@ -81,12 +77,15 @@ data Tally {
   end: Size = 0,
 }
 
+fn Tally.is_shared_jump(self) -> Bool { @live_edges == 1 and @has_jump }
+
 pub fn Graph.new(start: [Candidate]) -> Graph {
   Graph { first_candidates: copy start, candidates: copy start, layers: proof_only([start]) }
 }
 
 // Forgets all cycles, and then follows the samples, which are known to fit.
 pub fn Graph.rebuild(edit self, start: [Candidate], samples: [Sample]) {
+  proved require after_all(start, samples).size > 0
   claim @first_candidates == start and @samples == samples
 
   (@first_candidates, @candidates) = (copy start, copy start)
@@ -96,6 +95,7 @@ pub fn Graph.rebuild(edit self, start: [Candidate], samples: [Sample]) {
   for at, sample in samples {
     invariant @first_candidates == start and @samples == samples[..at]
 
+    proof survivors.none_come_back(start, samples, at + 1)
     if not @follow(sample) { panic("these samples have been followed before") }
   }
 }
@@ -104,6 +104,7 @@ pub fn Graph.cycles(self) -> Size { @rows.size }
 
 // Adds a row for the sample. Returns false, and adds nothing, if it contradicts every candidate.
 pub inline fn Graph.follow(edit self, sample: Sample) -> Bool {
+  claim result == (after_all(old @first_candidates, old @samples + [sample]).size > 0)
   claim @first_candidates == old @first_candidates
   claim @samples == if result { old @samples + [sample] } else { old @samples }
 
@@ -119,26 +120,31 @@ pub inline fn Graph.follow(edit self, sample: Sample) -> Bool {
 
 inline fn add_edges(
   edit edges: List<Edge>,
-  edit survivors: List<Candidate>,
-  candidates: [Candidate],
+  edit found: List<Candidate>,
+  was: [Candidate],
   sample: Sample,
 ) {
   spec start = old edges.size
   claim start <= edges.size and edges[..start] == old edges
-  claim has_only_moves(edges[start..], candidates, sample, survivors)
+  claim has_only_moves(edges[start..], was, sample, found)
+  claim found == survivors.after_one(was, sample)
 
-  survivors.clear()
-  for from, current in candidates {
+  found.clear()
+  for from, current in was {
+    spec earlier = survivors.after_one(was[..from], sample)
+
     invariant start <= edges.size and edges[..start] == old edges
-    invariant has_only_moves(edges[start..], candidates, sample, survivors)
+    invariant has_only_moves(edges[start..], was, sample, found)
+    invariant found == earlier
 
-    for guess in current.guesses() {
+    for count, guess in current.guesses() {
       invariant start <= edges.size and edges[..start] == old edges
-      invariant has_only_moves(edges[start..], candidates, sample, survivors)
+      invariant has_only_moves(edges[start..], was, sample, found)
+      invariant found == survivors.with_guesses(earlier, current, sample, count)
 
       (next, move) = current.advance(sample, guess) else continue
-      to = survivors.find(next) else survivors.size
-      if to == survivors.size { survivors.push(next) }
+      to = found.find(next) else found.size
+      if to == found.size { found.push(next) }
       edges.push(Edge { from, to, move })
     }
   }
@@ -150,6 +156,7 @@ pub fn Graph.open_ending(self) -> List<Fates> { List.filled(@candidates.size, Fa
 // Labels every cycle, given the fates for each of the last candidates.
 pub fn Graph.look_back(self, take ending: List<Fates>) -> Survey {
   require ending.size == @candidates.size
+  claim result.is_of(self, old ending)
   claim result.cycles() == @cycles() and result.first_fates.size == @first_candidates.size
 
   var tallies = List.filled(@rows.size, Tally {}), events = List<Event>(), final_cycles: Size = 0
@@ -157,20 +164,27 @@ pub fn Graph.look_back(self, take ending: List<Fates>) -> Survey {
   // A candidate with no fates is one that no surviving reading passes through. The two lists
   // take turns, to save allocations.
   var after = ending, before = List<Fates>()
+  spec var fates = @layers.map(_ => after)
   for index, row in reverse @rows {
     invariant after.size >= @layers[index].size
-    invariant final_cycles == 0 or final_cycles < @cycles()
+    invariant @is_tallied(index, tallies, events, fates)
+    invariant fates[index] == after[..@layers[index].size] and fates[@rows.size] == old ending
+    invariant final_cycles == 0
+      or (index < final_cycles < @cycles() and tallies[final_cycles - 1].is_shared_jump())
 
     if before.size < row.candidates { before.grow_to(row.candidates, no_fates) }
     tally = step_back(@edges[row.start..row.end], edit before[..row.candidates], after, edit events)
     tallies[index] = tally
-    is_shared_jump = tally.live_edges == 1 and tally.has_jump
-    if final_cycles == 0 and is_shared_jump and index + 1 < @rows.size { final_cycles = index + 1 }
+    spec fates = fates.with_item_at(index, before[..row.candidates])
+    if final_cycles == 0 and tally.is_shared_jump() and index + 1 < @rows.size {
+      final_cycles = index + 1
+    }
+
     swap(edit before, edit after)
   }
 
   after.truncate(@first_candidates.size)
-  Survey { final_cycles, first_fates: after, tallies, events }
+  Survey { final_cycles, first_fates: after, tallies, events, fates: proof_only(fates) }
 }
 
 // Carries the fates back over one row's edges.
@@ -182,10 +196,17 @@ inline fn step_back(
 ) -> Tally {
   proved require every edge in edges { edge.from < before.size and edge.to < after.size }
   claim result.start == old events.size and result.start <= result.end and result.end == events.size
+  claim events[..result.start] == old events
+  claim result.adds_nothing(events[result.start..], edges, before, after)
 
   for edit fates in before { fates = no_fates }
   var tally = Tally { start: events.size }
-  for edge in edges {
+  for at, edge in edges {
+    invariant tally.start == old events.size
+      and tally.start <= events.size
+      and events[..tally.start] == old events
+    invariant tally.adds_nothing(events[tally.start..], edges[..at], before, after)
+
     fates = after[edge.to]
     if fates == no_fates { continue }
 

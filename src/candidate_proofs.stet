@@ -1,4 +1,5 @@
-// The proof that the candidates never lose the real processor.
+// What follows from the rules for one cycle. Above all, the candidates never lose the real
+// processor.
 part of candidate
 
 // Whether the candidate is right about the real processor, in all that it knows.
@@ -102,4 +103,16 @@ pub proof fn after_jump_is_true(state: k8.State, cycle: k8.Cycle) {
   require state.move(cycle).queue is :discarded
 
   claim after_jump.is_true_of(state.after(cycle))
+}
+
+pub proof fn jump_empties(was: Candidate, sample: Sample, next: Candidate, move: Move) {
+  require was.can_move(sample, next, move), move.queue is :discarded
+
+  claim next.queue.depth == 0
+}
+
+pub proof fn after_jump_stands_in(was: Candidate, sample: Sample, next: Candidate, move: Move) {
+  require was.can_move(sample, next, move), was.queue.depth == 0
+
+  claim after_jump.can_move(sample, next, move)
 }

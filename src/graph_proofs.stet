@@ -1,0 +1,137 @@
+// What a graph and its survey hold, and what follows from that.
+part of graph
+
+// Each edge is a move from one of the candidates in `was` to one of those in `next`.
+spec fn has_only_moves(edges: [Edge], was: [Candidate], sample: Sample, next: [Candidate]) -> Bool {
+  opaque
+  every edge in edges {
+    edge.from < was.size
+      and edge.to < next.size
+      and was[edge.from].can_move(sample, next[edge.to], edge.move)
+  }
+}
+
+spec fn Graph.edges_of(self, index: Int) -> [Edge] {
+  row = @rows.get(index) else return []
+  @edges[row.start..row.end]
+}
+
+spec fn fates_at(layer: [Fates], at: Int) -> Fates { layer.get(at) else no_fates }
+
+spec fn Edge.is_live(self, after: [Fates]) -> Bool { fates_at(after, @to) != no_fates }
+
+// The tally, its events and the fates in `before` say nothing that no live edge says.
+spec fn Tally.adds_nothing(
+  self,
+  events: [Event],
+  edges: [Edge],
+  before: [Fates],
+  after: [Fates],
+) -> Bool {
+  opaque
+  @live_edges == edges.count(edge => edge.is_live(after))
+    and events.size <= @live_edges
+    and (not @has_jump
+      or any edge in edges { edge.is_live(after) and edge.move.queue is :discarded })
+    and (@all_finish or any edge in edges { edge.is_live(after) and edge.move.finished is none })
+    and every event in events {
+      any edge in edges { edge.is_live(after) and edge.move.finished == event }
+    }
+    and every from, fates in before {
+      fates == no_fates or any edge in edges { edge.is_live(after) and edge.from == from }
+    }
+}
+
+// The rows from `first` on are tallied. `fates` has those of the candidates on each side of each
+// row.
+spec fn Graph.is_tallied(
+  self,
+  first: Int,
+  tallies: [Tally],
+  events: [Event],
+  fates: [List<Fates>],
+) -> Bool {
+  0 <= first
+    and tallies.size == @rows.size
+    and fates.size == @rows.size + 1
+    and every index in first..@rows.size {
+      tally = tallies[index]
+      tally.start <= tally.end <= events.size
+        and tally.adds_nothing(
+          events[tally.start..tally.end],
+          @edges_of(index),
+          fates[index],
+          fates[index + 1],
+        )
+    }
+}
+
+// This is what looking back over the graph from that ending finds.
+pub spec fn Survey.is_of(self, graph: Graph, ending: [Fates]) -> Bool {
+  opaque
+  graph.is_tallied(0, @tallies, @events, @fates)
+    and @first_fates.size == graph.first_candidates.size
+    and @fates[0] == @first_fates
+    and @fates[graph.rows.size] == ending
+}
+
+// A live candidate has a way through all of the later samples.
+proof fn live_goes_on(
+  graph: Graph,
+  survey: Survey,
+  ending: [Fates],
+  first: Int,
+  index: Int,
+  at: Int,
+) {
+  require survey.is_of(graph, ending), 0 <= first <= index <= graph.rows.size
+  require index < survey.fates.size, 0 <= at < graph.layers[index].size
+  require fates_at(survey.fates[index], at) != no_fates
+  require after_all([candidate.after_jump], graph.samples[first..index])
+    .has(graph.layers[index][at])
+  decreases graph.rows.size - index
+
+  claim after_all([candidate.after_jump], graph.samples[first..]).size > 0
+
+  if index == graph.rows.size { return }
+  after = survey.fates[index + 1]
+  if graph.edges_of(index).first_where(each => each.is_live(after) and each.from == at)
+      is some(edge) {
+    (was, next) = (graph.layers[index][at], graph.layers[index + 1][edge.to])
+    so_far = after_all([candidate.after_jump], graph.samples[first..index])
+    survivors.move_survives(so_far, was, graph.samples[index], next, edge.move)
+    live_goes_on(graph, survey, ending, first, index + 1, edge.to)
+  }
+}
+
+// The cycles after the final ones can be followed again, knowing only that there was a jump.
+pub proof fn rest_fits(graph: Graph, survey: Survey, ending: [Fates]) {
+  require survey.is_of(graph, ending), 0 < survey.final_cycles <= graph.samples.size
+
+  claim after_all([candidate.after_jump], graph.samples[survey.final_cycles..]).size > 0
+
+  first = survey.final_cycles
+  (landed, after) = (survey.fates[first], survey.fates[first + 1])
+  if graph.edges_of(first - 1)
+          .first_where(each => each.is_live(landed) and each.move.queue is :discarded)
+        is some(jump)
+      and graph.edges_of(first).first_where(each => each.is_live(after) and each.from == jump.to)
+        is some(edge) {
+    (target, next) = (graph.layers[first][jump.to], graph.layers[first + 1][edge.to])
+    candidate.jump_empties(
+      graph.layers[first - 1][jump.from],
+      graph.samples[first - 1],
+      target,
+      jump.move,
+    )
+    candidate.after_jump_stands_in(target, graph.samples[first], next, edge.move)
+    survivors.move_survives(
+      [candidate.after_jump],
+      candidate.after_jump,
+      graph.samples[first],
+      next,
+      edge.move,
+    )
+    live_goes_on(graph, survey, ending, first, first + 1, edge.to)
+  }
+}

@@ -1,0 +1,73 @@
+// Which candidates are left after some samples, and in what order. This is only for proofs. The
+// decoder drops a graph and builds it again from its samples, and relies on getting the same one.
+import ./candidate { Candidate }
+import ./capture { Sample }
+
+// Adds the states that the candidate's first `count` guesses lead to.
+pub spec fn with_guesses(
+  found: [Candidate],
+  was: Candidate,
+  sample: Sample,
+  count: Int,
+) -> [Candidate] {
+  guess = was.guesses().get(count - 1) else return found
+  earlier = with_guesses(found, was, sample, count - 1)
+  (next, _) = was.advance(sample, guess) else return earlier
+  if earlier.has(next) { earlier } else { earlier + [next] }
+}
+
+pub spec fn after_one(start: [Candidate], sample: Sample) -> [Candidate] {
+  last = start.last() else return []
+  with_guesses(after_one(start[..start.size - 1], sample), last, sample, last.guesses().size)
+}
+
+pub spec fn after_all(start: [Candidate], samples: [Sample]) -> [Candidate] {
+  opaque
+  last = samples.last() else return start
+  after_one(after_all(start, samples[..samples.size - 1]), last)
+}
+
+pub proof fn in_two_parts(start: [Candidate], samples: [Sample], at: Int) {
+  require 0 <= at <= samples.size
+
+  claim after_all(start, samples) == after_all(after_all(start, samples[..at]), samples[at..])
+
+  if at < samples.size { in_two_parts(start, samples[..samples.size - 1], at) }
+}
+
+pub proof fn none_come_back(start: [Candidate], samples: [Sample], at: Int) {
+  require 0 <= at <= samples.size, after_all(start, samples).size > 0
+
+  claim after_all(start, samples[..at]).size > 0
+
+  if at < samples.size { none_come_back(start, samples[..samples.size - 1], at) }
+}
+
+proof fn guesses_survive(found: [Candidate], was: Candidate, sample: Sample, count: Int) {
+  require 0 <= count <= was.guesses().size
+
+  claim found.is_prefix_of(with_guesses(found, was, sample, count))
+  claim every at in 0..count {
+    if was.advance(sample, was.guesses()[at]) is some((next, _)) {
+      with_guesses(found, was, sample, count).has(next)
+    }
+  }
+
+  if count > 0 { guesses_survive(found, was, sample, count - 1) }
+}
+
+pub proof fn move_survives(
+  start: [Candidate],
+  was: Candidate,
+  sample: Sample,
+  next: Candidate,
+  move: candidate.Move,
+) {
+  require start.has(was), was.can_move(sample, next, move)
+
+  claim after_one(start, sample).has(next)
+
+  (others, last) = (start[..start.size - 1], start[start.size - 1])
+  guesses_survive(after_one(others, sample), last, sample, last.guesses().size)
+  if last != was { move_survives(others, was, sample, next, move) }
+}
