@@ -15,6 +15,21 @@ pub data Executed { address: u16, instruction: Instruction, operand: u16, jumped
 
 pub type Event = executed(Executed) | interrupt(Source)
 
+pub fn Event.form(self) -> Form {
+  match self {
+    :executed(done) => done.instruction.form
+    :interrupt(_) => :interrupt
+  }
+}
+
+// That many samples are enough for all of its steps, and its operand is no wider than its form's.
+pub spec fn Event.is_printable(self, samples: Int) -> Bool {
+  @form().steps().size <= samples and match self {
+    :executed(done) => @form().size != 2 or done.operand <= 0xFF
+    :interrupt(_) => true
+  }
+}
+
 // A fetch says which slot of the queue its byte is in when the cycle ends.
 pub type BusUse = idle | fetch(slot: Slot) | read | write | push | pop | vector
 
@@ -297,7 +312,8 @@ fn Task.after_taking(self, step: Step, byte: u8?) -> Task {
 // A return address or a vector is gathered in `operand`, since it's where the task will jump.
 fn Task.after_access(self, step: Step, sample: Sample) -> Task {
   if step is :vector_low and isa.source_with_vector(sample.address) is some(source) {
-    origin: Origin = if @origin is none { :earlier_interrupt(source) } else { :interrupt(source) }
+    is_whole = @origin is some(:interrupt(_))
+    origin: Origin = if is_whole { :interrupt(source) } else { :earlier_interrupt(source) }
     return Task { ..self, origin, operand: sample.byte }
   }
 

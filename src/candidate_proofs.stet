@@ -116,3 +116,34 @@ pub proof fn after_jump_stands_in(was: Candidate, sample: Sample, next: Candidat
 
   claim after_jump.can_move(sample, next, move)
 }
+
+// How many cycles back the candidate's event would begin, if it has one under way.
+spec fn Candidate.reach(self) -> Int {
+  if @task is some(task) and task.origin is some(:instruction(_) | :interrupt(_)) {
+    task.step
+  } else {
+    0
+  }
+}
+
+pub spec fn reach_within(candidates: [Candidate], cycles: Int) -> Bool {
+  opaque
+  every current in candidates { current.reach() <= cycles }
+}
+
+pub proof fn starts_reach_nowhere() {
+  claim reach_within(at_start, 0) and reach_within([after_jump], 0)
+}
+
+pub proof fn move_reaches_one_more(
+  was: Candidate,
+  sample: Sample,
+  next: Candidate,
+  move: Move,
+  cycles: Int,
+) {
+  require was.can_move(sample, next, move), reach_within([was], cycles)
+
+  claim reach_within([next], cycles + 1)
+  claim if move.finished is some(event) { event.is_printable(cycles + 1) }
+}

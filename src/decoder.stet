@@ -1,18 +1,19 @@
 // Turns a stream of samples into a verdict on each cycle, holding each one back until nothing that
 // comes later can change it.
-must only panic explicitly
-
 import ./candidate { Candidate }
 import ./capture { Sample }
 import ./graph { Graph, Opinion, Survey }
 import ./labels { Fates, Labels }
 import ./survivors { after_all }
 
-pub data Verdict {
-  cycle: Int,
-  samples: [Sample],  // These end with this cycle's, and include all the cycles of its events.
-  opinion: Opinion,
+// `samples` ends with this cycle's, and includes all the cycles of its events.
+pub type Verdict {
+  pub readonly cycle: Int,
+  pub readonly samples: [Sample],
+  pub readonly opinion: Opinion,
 }
+  claim 0 < @samples.size <= @cycle + 1
+  claim every event in @opinion.events { event.is_printable(@samples.size) }
 
 // A stretch whose graph was dropped before it was final, and can be rebuilt from its samples. A
 // runaway processor can go on forever without a jump, and a graph is far larger than its samples.
@@ -30,7 +31,7 @@ pub type Decoder {
   origin: ProofOnly<List<Candidate>>,  // These are the candidates before the first of `samples`.
 }
   claim @graph.samples.size <= @samples.size <= @cycles
-  claim after_all(@origin, @samples).size > 0
+  claim after_all(@origin, @samples).size > 0 and candidate.reach_within(@origin, 0)
   claim every index, stretch in @parked {
     stretch.from == end_of(@parked[..index])
       and stretch.from <= stretch.to <= @samples.size
@@ -45,6 +46,7 @@ spec fn end_of(parked: [Parked]) -> Int { parked.last()?.to else 0 }
 // The decoder looks back once in `batch` cycles. The verdicts don't depend on it.
 pub fn Decoder.new(batch: Int = 1024) -> Decoder {
   start = candidate.at_start
+  proof candidate.starts_reach_nowhere()
   Decoder { graph: Graph(start), batch, until_look_back: batch, origin: proof_only(start) }
 }
 
@@ -101,7 +103,9 @@ fn Decoder.graph_start(self) -> Size { @samples.size - @graph.cycles() }
 // Forgets the first `count` samples, and follows the rest from `start`.
 fn Decoder.restart(edit self, start: [Candidate], count: Size) {
   proved require count <= @samples.size and after_all(start, @samples[count..]).size > 0
+  proved require start == candidate.at_start or start == [candidate.after_jump]
 
+  proof candidate.starts_reach_nowhere()
   @parked.clear()
   @samples.remove_range(0, count)
   @origin = proof_only(start)
@@ -113,6 +117,8 @@ fn Decoder.release<E>(self, survey: Survey, count: Size, report: fn(Verdict) fai
   proved require survey.is_of(@graph, @graph.open_ending()), count <= @graph.cycles()
 
   if not @parked.is_empty() { @report_parked(survey.first_fates, report) }
+  proof survivors.all_reach(@origin, @samples[..@graph_start()], 0)
+  proof graph.survey_is_printable(@graph, survey, @graph.open_ending(), @graph_start())
   @report_survey(survey, @graph_start(), count, report)
 }
 
@@ -145,13 +151,17 @@ spec fn Decoder.is_ending(self, fates: [Fates], at: Int) -> Bool {
 fn Decoder.survey_parked(self, index: Size, ending: [Fates], edit scratch: Graph) -> Survey {
   proved require index < @parked.size and @is_ending(ending, @parked[index].to)
   claim result.cycles() == @parked[index].to - @parked[index].from
+  claim result.is_printable(@parked[index].from)
   claim @is_ending(result.first_fates, @parked[index].from)
 
   stretch = @parked[index]
   proof survivors.none_come_back(@origin, @samples, stretch.to)
   proof survivors.in_two_parts(@origin, @samples[..stretch.to], stretch.from)
   scratch.rebuild(stretch.start, @samples[stretch.from..stretch.to])
-  scratch.look_back(copy ending)
+  survey = scratch.look_back(copy ending)
+  proof survivors.all_reach(@origin, @samples[..stretch.from], 0)
+  proof graph.survey_is_printable(scratch, survey, ending, stretch.from)
+  survey
 }
 
 fn Decoder.report_survey<E>(
@@ -161,7 +171,9 @@ fn Decoder.report_survey<E>(
   count: Size,
   report: fn(Verdict) fails E,
 ) {
-  proved require count <= survey.cycles(), start + count <= @samples.size
+  proved require count <= survey.cycles(),
+    start + count <= @samples.size,
+    survey.is_printable(start)
 
   for index in 0..count {
     at = start + index

@@ -135,3 +135,38 @@ pub proof fn rest_fits(graph: Graph, survey: Survey, ending: [Fates]) {
     live_goes_on(graph, survey, ending, first, first + 1, edge.to)
   }
 }
+
+// Each event can be printed from the samples up to its cycle, if `lead` more come before the first.
+pub spec fn Survey.is_printable(self, lead: Int) -> Bool {
+  opaque
+  every index in 0..@cycles() {
+    every event in @opinion(index).events { event.is_printable(lead + index + 1) }
+  }
+}
+
+proof fn row_is_printable(graph: Graph, survey: Survey, ending: [Fates], lead: Int, index: Size) {
+  require survey.is_of(graph, ending), candidate.reach_within(graph.first_candidates, lead)
+  require index < survey.cycles()
+
+  claim every event in survey.opinion(index).events { event.is_printable(lead + index + 1) }
+
+  survivors.all_reach(graph.first_candidates, graph.samples[..index], lead)
+  (was, sample, next) = (graph.layers[index], graph.samples[index], graph.layers[index + 1])
+  prove every edge in graph.edges_of(index) {
+    if edge.move.finished is some(event) { event.is_printable(lead + index + 1) }
+  } by {
+    candidate.move_reaches_one_more(was[edge.from], sample, next[edge.to], edge.move, lead + index)
+  }
+}
+
+pub proof fn survey_is_printable(graph: Graph, survey: Survey, ending: [Fates], lead: Int) {
+  require survey.is_of(graph, ending), candidate.reach_within(graph.first_candidates, lead)
+
+  claim survey.is_printable(lead)
+
+  prove every index in 0..survey.cycles() {
+    every event in survey.opinion(index).events { event.is_printable(lead + index + 1) }
+  } by {
+    row_is_printable(graph, survey, ending, lead, index)
+  }
+}

@@ -28,6 +28,8 @@ pub type Listing {
 pub fn Listing.new(view: View) -> Listing { Listing { view } }
 
 pub fn Listing.add(edit self, verdict: Verdict) {
+  claim terminates
+
   if verdict.cycle == 0 { @output.extend(@view.heading) }
   @mark_change(verdict)
   match @view {
@@ -70,9 +72,9 @@ fn Listing.add_cycle_line(edit self, verdict: Verdict) {
 
 fn Listing.add_event_lines(edit self, verdict: Verdict) {
   for event in verdict.opinion.events {
-    samples = verdict.samples.last_items(form_of(event).steps().size)
+    samples = verdict.samples.last_items(event.form().steps().size)
     @output.push(if verdict.opinion.is_event_certain { ' ' } else { '?' })
-    @add_decimal(verdict.cycle + 1 - samples.size, width: 8)
+    @add_decimal(verdict.cycle - (samples.size - 1), width: 8)
     @add_decimal(verdict.cycle, width: 8)
     @output.extend("  ")
     @add_event(event, samples)
@@ -80,15 +82,9 @@ fn Listing.add_event_lines(edit self, verdict: Verdict) {
   }
 }
 
-fn form_of(event: Event) -> Form {
-  match event {
-    :executed(done) => done.instruction.form
-    :interrupt(_) => :interrupt
-  }
-}
-
-// `samples` has one sample for each of the event's steps.
 fn Listing.add_event(edit self, event: Event, samples: [Sample]) {
+  proved require samples.size == event.form().steps().size, event.is_printable(samples.size)
+
   start = @output.size
   match event {
     :executed(done) => {
@@ -114,7 +110,7 @@ fn Listing.add_event(edit self, event: Event, samples: [Sample]) {
     }
   }
 
-  for index, step in form_of(event).steps() {
+  for index, step in event.form().steps() {
     if step.has_bus() {
       @pad_to(start + data_column)
       @add_access(samples[index])
@@ -131,6 +127,8 @@ fn Listing.add_bytes(edit self, done: Executed) {
 }
 
 fn Listing.add_assembly(edit self, done: Executed) {
+  proved require done.instruction.form.size != 2 or done.operand <= 0xFF
+
   @output.extend(done.instruction.mnemonic)
   match done.instruction.form {
     :implied | :multiply | :push | :pop | :leave_call | :leave_interrupt | :interrupt => {}
@@ -174,8 +172,12 @@ fn Listing.add_word(edit self, word: u16) {
 
 // Adds a space, and then the number, aligned to the right.
 fn Listing.add_decimal(edit self, number: Int, width: Int) {
+  proved require number >= 0, 0 < width < 20
+
   var digits = [u8(' '); 20], start = digits.size, left = u64(number)
   loop {
+    invariant 2 <= start <= 20 and left < 10.power(start - 1)
+
     start -= 1
     digits[start] = '0' + u8(left % 10)
     left /= 10

@@ -1,6 +1,8 @@
 // busdecode [--binary] [--cycles] [FILE]
 //
 // Reads a capture of a K8's bus from the file or from standard input, and prints what ran.
+must only panic explicitly
+
 import cli
 import io
 import ./capture { Sample }

@@ -45,7 +45,7 @@ pub fn Queue.with_newest(self, byte: u8) -> Queue {
 
 pub fn Queue.without_oldest(self) -> Queue {
   require not @is_empty()
-  claim every slot in 0..result.depth { result.byte_at(slot) == @byte_at(slot + 1) }
+  claim every slot in 0..@depth - 1 { result.byte_at(slot) == @byte_at(slot + 1) }
 
   Queue { bytes: @bytes >> 8, depth: @depth - 1, unseen: if @unseen > 0 { @unseen - 1 } else { 0 } }
 }

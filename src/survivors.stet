@@ -1,6 +1,6 @@
 // Which candidates are left after some samples, and in what order. This is only for proofs. The
 // decoder drops a graph and builds it again from its samples, and relies on getting the same one.
-import ./candidate { Candidate }
+import ./candidate { Candidate, Move, reach_within }
 import ./capture { Sample }
 
 // Adds the states that the candidate's first `count` guesses lead to.
@@ -61,7 +61,7 @@ pub proof fn move_survives(
   was: Candidate,
   sample: Sample,
   next: Candidate,
-  move: candidate.Move,
+  move: Move,
 ) {
   require start.has(was), was.can_move(sample, next, move)
 
@@ -70,4 +70,48 @@ pub proof fn move_survives(
   (others, last) = (start[..start.size - 1], start[start.size - 1])
   guesses_survive(after_one(others, sample), last, sample, last.guesses().size)
   if last != was { move_survives(others, was, sample, next, move) }
+}
+
+proof fn guesses_reach(
+  found: [Candidate],
+  was: Candidate,
+  sample: Sample,
+  count: Int,
+  cycles: Int,
+) {
+  require reach_within(found, cycles + 1), reach_within([was], cycles)
+
+  claim reach_within(with_guesses(found, was, sample, count), cycles + 1)
+
+  if was.guesses().get(count - 1) is some(guess) {
+    guesses_reach(found, was, sample, count - 1, cycles)
+    if was.advance(sample, guess) is some((next, move)) {
+      candidate.move_reaches_one_more(was, sample, next, move, cycles)
+    }
+  }
+}
+
+proof fn one_reaches(start: [Candidate], sample: Sample, cycles: Int) {
+  require reach_within(start, cycles)
+
+  claim reach_within(after_one(start, sample), cycles + 1)
+
+  if start.last() is some(last) {
+    others = start[..start.size - 1]
+    one_reaches(others, sample, cycles)
+    guesses_reach(after_one(others, sample), last, sample, last.guesses().size, cycles)
+  }
+}
+
+// No event begins before the samples that the decoder still holds.
+pub proof fn all_reach(start: [Candidate], samples: [Sample], cycles: Int) {
+  require reach_within(start, cycles)
+
+  claim reach_within(after_all(start, samples), cycles + samples.size)
+
+  if samples.last() is some(last) {
+    earlier = samples[..samples.size - 1]
+    all_reach(start, earlier, cycles)
+    one_reaches(after_all(start, earlier), last, cycles + earlier.size)
+  }
 }
