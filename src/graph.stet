@@ -6,10 +6,11 @@
 // back to the cycle that fetched it.
 must not panic
 
-part graph_proofs
+part graph_proofs, graph_truth
 
-import ./candidate { Candidate, Event, Move }
+import ./candidate { Candidate, Event, Guess, Move }
 import ./capture { Sample }
+import ./k8 { Run }
 import ./labels { Fates, Labels, no_fates }
 import ./survivors { after_all }
 
@@ -21,6 +22,18 @@ pub data Opinion {
   // What ends in this cycle in any reading, and whether it's the same one event in all of them.
   events: [Event],
   is_event_certain: Bool,
+}
+
+// The opinion has the true label and event of the run's cycle `at`, and is sure of nothing else.
+pub spec fn Opinion.is_true_of(self, run: Run, at: Int) -> Bool {
+  opaque
+  @labels.has(run.label(at))
+    and (not @is_certain or @labels.agreed() == run.label(at))
+    and match run.move(at).finished {
+      some(event) if @is_event_certain => @events == [event]
+      some(event) => @events.has(event) and not @is_certain
+      none => not @is_event_certain and (@events.size == 0 or not @is_certain)
+    }
 }
 
 // `from` and `to` are positions among the candidates before and after the cycle.
@@ -51,6 +64,9 @@ pub type Graph {
         @samples[index],
         @layers[index + 1],
       )
+  }
+  claim every index, row in @rows {
+    has_all_moves(@edges[row.start..row.end], @layers[index], @samples[index], @layers[index + 1])
   }
 
 // What looking back over a graph found.
@@ -127,6 +143,7 @@ inline fn add_edges(
   spec start = old edges.size
   claim start <= edges.size and edges[..start] == old edges
   claim has_only_moves(edges[start..], was, sample, found)
+  claim has_all_moves(edges[start..], was, sample, found)
   claim found == survivors.after_one(was, sample)
 
   found.clear()
@@ -135,11 +152,17 @@ inline fn add_edges(
 
     invariant start <= edges.size and edges[..start] == old edges
     invariant has_only_moves(edges[start..], was, sample, found)
+    invariant has_all_moves(edges[start..], was[..from], sample, found)
     invariant found == earlier
 
     for count, guess in current.guesses() {
       invariant start <= edges.size and edges[..start] == old edges
       invariant has_only_moves(edges[start..], was, sample, found)
+      invariant has_all_moves(edges[start..], was[..from], sample, found)
+      invariant every tried in current.guesses()[..count] {
+        has_move(edges[start..], from, current, sample, tried, found)
+      }
+
       invariant found == survivors.with_guesses(earlier, current, sample, count)
 
       (next, move) = current.advance(sample, guess) else continue
@@ -197,6 +220,7 @@ inline fn step_back(
   proved require every edge in edges { edge.from < before.size and edge.to < after.size }
   claim result.start == old events.size and result.start <= result.end and result.end == events.size
   claim events[..result.start] == old events
+  claim result.misses_nothing(events[result.start..], edges, before, after)
   claim result.adds_nothing(events[result.start..], edges, before, after)
 
   for edit fates in before { fates = no_fates }
@@ -205,6 +229,7 @@ inline fn step_back(
     invariant tally.start == old events.size
       and tally.start <= events.size
       and events[..tally.start] == old events
+    invariant tally.misses_nothing(events[tally.start..], edges[..at], before, after)
     invariant tally.adds_nothing(events[tally.start..], edges[..at], before, after)
 
     fates = after[edge.to]

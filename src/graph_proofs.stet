@@ -57,6 +57,12 @@ spec fn Graph.is_tallied(
     and every index in first..@rows.size {
       tally = tallies[index]
       tally.start <= tally.end <= events.size
+        and tally.misses_nothing(
+          events[tally.start..tally.end],
+          @edges_of(index),
+          fates[index],
+          fates[index + 1],
+        )
         and tally.adds_nothing(
           events[tally.start..tally.end],
           @edges_of(index),

@@ -192,6 +192,14 @@ pub spec fn Run.is_real(self) -> Bool {
   @start.can_begin_capture() and every at, cycle in @cycles { @state(at).allows(cycle) }
 }
 
+// The run is real, and these are its samples from the cycle `offset` on. It may have more.
+pub spec fn Run.shows(self, samples: [Sample], offset: Int) -> Bool {
+  @is_real()
+    and 0 <= offset
+    and offset + samples.size <= @cycles.size
+    and every at, sample in samples { @cycles[offset + at].sample == sample }
+}
+
 // Nothing happens outside the capture.
 pub spec fn Run.move(self, at: Int) -> Move {
   opaque

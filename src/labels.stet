@@ -31,10 +31,14 @@ pub fn Labels.has(self, label: Label) -> Bool { @bits & Labels.of(label).bits !=
 
 pub fn Labels.union(self, other: Labels) -> Labels { Labels { bits: @bits | other.bits } }
 
+pub spec fn Labels.includes(self, other: Labels) -> Bool { @bits | other.bits == @bits }
+
 pub fn Labels.list(self) -> List<Label> { Label.all.filter(label => @has(label)) }
 
 // The cycle's one label.
 pub fn Labels.agreed(self) -> Label {
+  claim result is :uncertain or self == Labels.of(result)
+
   if @bits.count_ones() == 1 { Label.all[@bits.trailing_zeros()] } else { :uncertain }
 }
 
@@ -48,11 +52,34 @@ pub fn Fates.all(fate: Fate) -> Fates { Fates { bits: Labels.of(fate).bits * 0x1
 
 pub fn Fates.union(self, other: Fates) -> Fates { Fates { bits: @bits | other.bits } }
 
+pub spec fn Fates.includes(self, other: Fates) -> Bool { @bits | other.bits == @bits }
+
 pub fn Fates.of_slot(self, slot: Slot) -> Labels { Labels { bits: (@bits >> (4 * slot)) & 0xF } }
 
 // The fates of the queue as it was before its oldest byte was taken.
 pub fn Fates.before_taking(self, fate: Fate) -> Fates {
+  claim result.of_slot(0) == Labels.of(fate)
+  claim every slot in 1..4 { result.of_slot(u8(slot)) == @of_slot(u8(slot - 1)) }
+
   Fates { bits: (@bits <<% 4) | Labels.of(fate).bits }
 }
 
 pub Fates is Equal
+
+pub proof fn more_labels_have(more: Labels, fewer: Labels, label: Label) {
+  require more.includes(fewer), fewer.has(label)
+
+  claim more.has(label)
+}
+
+pub proof fn more_fates_have(more: Fates, fewer: Fates, slot: Slot, label: Label) {
+  require more.includes(fewer), fewer.of_slot(slot).has(label)
+
+  claim more.of_slot(slot).has(label) by { cases slot, label }
+}
+
+pub proof fn agreed_is_the_only_one(found: Labels, label: Label) {
+  require found.has(label)
+
+  claim found.agreed() is :uncertain or found.agreed() == label
+}

@@ -2,6 +2,7 @@
 // decoder drops a graph and builds it again from its samples, and relies on getting the same one.
 import ./candidate { Candidate, Move, reach_within }
 import ./capture { Sample }
+import ./k8 { Run }
 
 // Adds the states that the candidate's first `count` guesses lead to.
 pub spec fn with_guesses(
@@ -113,5 +114,28 @@ pub proof fn all_reach(start: [Candidate], samples: [Sample], cycles: Int) {
     earlier = samples[..samples.size - 1]
     all_reach(start, earlier, cycles)
     one_reaches(after_all(start, earlier), last, cycles + earlier.size)
+  }
+}
+
+// One of the candidates is true before the run's cycle `at`.
+pub spec fn has_truth(candidates: [Candidate], run: Run, at: Int) -> Bool {
+  opaque
+  any current in candidates { current.is_true_of(run.state(at)) }
+}
+
+pub proof fn truth_is_left(start: [Candidate], samples: [Sample], run: Run, offset: Int) {
+  require run.shows(samples, offset), has_truth(start, run, offset)
+
+  claim has_truth(after_all(start, samples), run, offset + samples.size)
+
+  if samples.size == 0 { return }
+  earlier = samples[..samples.size - 1]
+  (state, cycle) = (run.state(offset + earlier.size), run.cycles[offset + earlier.size])
+  truth_is_left(start, earlier, run, offset)
+  if after_all(start, earlier).first_where(each => each.is_true_of(state)) is some(was) {
+    candidate.truth_survives(was, state, cycle)
+    if was.advance(cycle.sample, candidate.right_guess(state, cycle)) is some((next, move)) {
+      move_survives(after_all(start, earlier), was, cycle.sample, next, move)
+    }
   }
 }
