@@ -55,6 +55,17 @@ fn Decoder.first_cycle(self) -> Int { @cycles - @samples.size }
 
 // Takes the next cycle, and reports any earlier ones that have become final.
 pub inline fn Decoder.push<E>(edit self, sample: Sample, report: fn(Verdict) fails E) {
+  // Each verdict is on the first cycle that has none yet.
+  claim before deliver(verdict, _) {
+    verdict.cycle == (old self).first_cycle() + deliver.calls.size
+  }
+
+  claim if succeeds {
+    @first_cycle() == (old self).first_cycle() + deliver.calls.size
+  }
+
+  claim if succeeds { @cycles == old @cycles + 1 }
+
   proof survivors.in_two_parts(@origin, @samples + [sample], @graph_start())
   if not @graph.follow(sample) { return @start_over(sample, report) }
   @samples.push(sample)
@@ -79,6 +90,17 @@ fn Decoder.release_or_park<E>(edit self, report: fn(Verdict) fails E) {
 
 // Ends the capture, and reports all the cycles that are left.
 pub fn Decoder.finish<E>(edit self, report: fn(Verdict) fails E) {
+  // Every cycle that has no verdict yet gets one, in order.
+  claim before deliver(verdict, _) {
+    verdict.cycle == (old self).first_cycle() + deliver.calls.size
+  }
+
+  claim if succeeds {
+    @first_cycle() == (old self).first_cycle() + deliver.calls.size
+  }
+
+  claim if succeeds { @first_cycle() == @cycles and @cycles == old @cycles }
+
   @release(@graph.look_back(@graph.open_ending()), @graph.cycles(), report)
   @restart(candidate.at_start, @samples.size)
 }
@@ -94,7 +116,7 @@ fn Decoder.start_over<E>(edit self, sample: Sample, report: fn(Verdict) fails E)
     is_event_certain: false,
   }
 
-  report(Verdict { cycle: @cycles, samples: [sample], opinion })
+  deliver(Verdict { cycle: @cycles, samples: [sample], opinion }, report)
   @cycles += 1
 }
 
@@ -125,6 +147,8 @@ fn Decoder.release<E>(self, survey: Survey, count: Size, report: fn(Verdict) fai
 // Each stretch's ending depends on the stretch after it, so this goes backward and then forward.
 fn Decoder.report_parked<E>(self, ending: [Fates], report: fn(Verdict) fails E) {
   proved require @parked.size > 0, @is_ending(ending, @graph_start())
+  claim before deliver(verdict, _) { verdict.cycle == @first_cycle() + deliver.calls.size }
+  claim if succeeds { deliver.calls.size == @graph_start() }
 
   var scratch = Graph([]), endings = List.filled(@parked.size, List<Fates>())
   endings[@parked.size - 1] = copy ending
@@ -137,6 +161,8 @@ fn Decoder.report_parked<E>(self, ending: [Fates], report: fn(Verdict) fails E) 
   }
 
   for index, stretch in @parked {
+    invariant deliver.calls.size == end_of(@parked[..index])
+
     survey = @survey_parked(index, endings[index], edit scratch)
     @report_survey(survey, stretch.from, survey.cycles(), report)
   }
@@ -174,10 +200,15 @@ fn Decoder.report_survey<E>(
   proved require count <= survey.cycles(),
     start + count <= @samples.size,
     survey.is_printable(start)
+  claim before deliver(verdict, _) { verdict.cycle == @first_cycle() + start + deliver.calls.size }
+  claim if succeeds { deliver.calls.size == count }
 
   for index in 0..count {
     at = start + index
     opinion = survey.opinion(index)
-    report(Verdict { cycle: @first_cycle() + at, samples: @samples[..=at], opinion })
+    deliver(Verdict { cycle: @first_cycle() + at, samples: @samples[..=at], opinion }, report)
   }
 }
+
+// Every verdict leaves through here, so that claims can speak of them.
+fn deliver<E>(verdict: Verdict, report: fn(Verdict) fails E) { report(verdict) }
