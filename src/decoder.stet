@@ -1,10 +1,13 @@
 // Turns a stream of samples into a verdict on each cycle, holding each one back until nothing that
 // comes later can change it.
+part decoder_proofs
+
 import ./candidate { Candidate }
 import ./capture { Sample }
 import ./graph { Graph, Opinion, Survey }
+import ./k8 { Run }
 import ./labels { Fates, Labels }
-import ./survivors { after_all }
+import ./survivors { after_all, has_truth }
 
 // `samples` ends with this cycle's, and includes all the cycles of its events.
 pub type Verdict {
@@ -14,6 +17,18 @@ pub type Verdict {
 }
   claim 0 < @samples.size <= @cycle + 1
   claim every event in @opinion.events { event.is_printable(@samples.size) }
+
+// The verdict has the samples up to its cycle, and is true of every reading of `heard`. That's the
+// capture so far, which began at the cycle `first`.
+pub spec fn Verdict.is_true(self, heard: [Sample], first: Int, is_over: Bool) -> Bool {
+  opaque
+  at = @cycle - first
+  @samples.size <= at + 1 <= heard.size
+    and @samples == heard[at + 1 - @samples.size..at + 1]
+    and every run: Run {
+      if run.is_reading_of(heard, is_over) { @opinion.is_true_of(run, at) }
+    }
+}
 
 // A stretch whose graph was dropped before it was final, and can be rebuilt from its samples. A
 // runaway processor can go on forever without a jump, and a graph is far larger than its samples.
@@ -29,7 +44,11 @@ pub type Decoder {
   batch: Int,
   until_look_back: Int,
   origin: ProofOnly<List<Candidate>>,  // These are the candidates before the first of `samples`.
+  // These are all the samples since the capture began, or since its last unexplained cycle.
+  heard: ProofOnly<List<Sample>> = proof_only([]),
 }
+  claim @samples.size <= @heard.size and @samples == @heard[@heard.size - @samples.size..]
+  claim starts_truly(@origin, @heard, @heard.size - @samples.size)
   claim @graph.samples.size <= @samples.size <= @cycles
   claim after_all(@origin, @samples).size > 0 and candidate.reach_within(@origin, 0)
   claim every index, stretch in @parked {
@@ -45,13 +64,18 @@ spec fn end_of(parked: [Parked]) -> Int { parked.last()?.to else 0 }
 
 // The decoder looks back once in `batch` cycles. The verdicts don't depend on it.
 pub fn Decoder.new(batch: Int = 1024) -> Decoder {
+  claim result.cycles == 0 and result.heard == []
+
   start = candidate.at_start
+  proof any_start_is_true()
   proof candidate.starts_reach_nowhere()
   Decoder { graph: Graph(start), batch, until_look_back: batch, origin: proof_only(start) }
 }
 
 // The first cycle with no verdict yet.
 fn Decoder.first_cycle(self) -> Int { @cycles - @samples.size }
+
+spec fn Decoder.first_heard(self) -> Int { @cycles - @heard.size }
 
 // Takes the next cycle, and reports any earlier ones that have become final.
 pub inline fn Decoder.push<E>(edit self, sample: Sample, report: fn(Verdict) fails E) {
@@ -66,21 +90,44 @@ pub inline fn Decoder.push<E>(edit self, sample: Sample, report: fn(Verdict) fai
 
   claim if succeeds { @cycles == old @cycles + 1 }
 
+  // Each verdict is true, however the capture goes on.
+  claim before deliver(verdict, _) {
+    verdict.is_true(old @heard + [sample], (old self).first_heard(), is_over: false)
+  }
+
+  // It only starts over at a sample that no run of the processor could have led to.
+  claim every run: Run {
+    if succeeds and run.is_reading_of(old @heard + [sample], is_over: false) {
+      @heard == old @heard + [sample]
+    }
+  }
+
+  claim if succeeds { @heard == old @heard + [sample] or @heard == [] }
+
   proof survivors.in_two_parts(@origin, @samples + [sample], @graph_start())
+  proof readings_leave_a_candidate(self, sample)
   if not @graph.follow(sample) { return @start_over(sample, report) }
   @samples.push(sample)
+  @heard = proof_only(@heard + [sample])
   @cycles += 1
   @until_look_back -= 1
   if @until_look_back <= 0 { @release_or_park(report) }
 }
 
 fn Decoder.release_or_park<E>(edit self, report: fn(Verdict) fails E) {
+  claim before deliver(verdict, _) {
+    verdict.is_true(old @heard, (old self).first_heard(), is_over: false)
+  }
+
+  claim @heard == old @heard
+
   @until_look_back = @batch
   survey = @graph.look_back(@graph.open_ending())
   if survey.final_cycles > 0 {
     proof graph.rest_fits(@graph, survey, @graph.open_ending())
+    proof jump_is_true(self, survey)
     @release(survey, survey.final_cycles, report)
-    @restart([candidate.after_jump], @graph_start() + survey.final_cycles)
+    @restart([candidate.after_jump], @graph_start() + survey.final_cycles, proof_only(@heard))
   } else {
     proof survivors.in_two_parts(@origin, @samples, @graph_start())
     @parked.push(Parked { start: @graph.first_candidates, from: @graph_start(), to: @samples.size })
@@ -101,8 +148,16 @@ pub fn Decoder.finish<E>(edit self, report: fn(Verdict) fails E) {
 
   claim if succeeds { @first_cycle() == @cycles and @cycles == old @cycles }
 
+  // Each verdict is true, given that the capture ends here.
+  claim before deliver(verdict, _) {
+    verdict.is_true(old @heard, (old self).first_heard(), is_over: true)
+  }
+
+  claim if succeeds { @heard == [] }
+
   @release(@graph.look_back(@graph.open_ending()), @graph.cycles(), report)
-  @restart(candidate.at_start, @samples.size)
+  proof any_start_is_true()
+  @restart(candidate.at_start, @samples.size, proof_only([]))
 }
 
 // Treats a sample that fits no reading as the end of one capture, and the next as the start of
@@ -123,30 +178,44 @@ fn Decoder.start_over<E>(edit self, sample: Sample, report: fn(Verdict) fails E)
 fn Decoder.graph_start(self) -> Size { @samples.size - @graph.cycles() }
 
 // Forgets the first `count` samples, and follows the rest from `start`.
-fn Decoder.restart(edit self, start: [Candidate], count: Size) {
+fn Decoder.restart(edit self, start: [Candidate], count: Size, heard: ProofOnly<List<Sample>>) {
   proved require count <= @samples.size and after_all(start, @samples[count..]).size > 0
   proved require start == candidate.at_start or start == [candidate.after_jump]
+  proved require heard == @heard or (heard == [] and count == @samples.size)
+  proved require starts_truly(start, heard, heard.size - (@samples.size - count))
 
   proof candidate.starts_reach_nowhere()
   @parked.clear()
   @samples.remove_range(0, count)
-  @origin = proof_only(start)
+  (@origin, @heard) = (proof_only(start), heard)
   @graph.rebuild(start, @samples)
 }
 
 // Reports the parked stretches and the first `count` cycles of the graph.
 fn Decoder.release<E>(self, survey: Survey, count: Size, report: fn(Verdict) fails E) {
   proved require survey.is_of(@graph, @graph.open_ending()), count <= @graph.cycles()
+  proved require count == @graph.cycles() or (count > 0 and count == survey.final_cycles)
+  claim before deliver(verdict, _) {
+    verdict.is_true(@heard, @first_heard(), is_over: count == @graph.cycles())
+  }
 
-  if not @parked.is_empty() { @report_parked(survey.first_fates, report) }
+  is_over: ProofOnly<Bool> = proof_only(count == @graph.cycles())
+  proof graph_is_true(self, survey, count)
+  if not @parked.is_empty() { @report_parked(survey.first_fates, is_over, report) }
   proof survivors.all_reach(@origin, @samples[..@graph_start()], 0)
   proof graph.survey_is_printable(@graph, survey, @graph.open_ending(), @graph_start())
-  @report_survey(survey, @graph_start(), count, report)
+  @report_survey(survey, @graph_start(), count, is_over, report)
 }
 
 // Each stretch's ending depends on the stretch after it, so this goes backward and then forward.
-fn Decoder.report_parked<E>(self, ending: [Fates], report: fn(Verdict) fails E) {
-  proved require @parked.size > 0, @is_ending(ending, @graph_start())
+fn Decoder.report_parked<E>(
+  self,
+  ending: [Fates],
+  is_over: ProofOnly<Bool>,
+  report: fn(Verdict) fails E,
+) {
+  proved require @parked.size > 0, @is_ending(ending, @graph_start(), is_over)
+  claim before deliver(verdict, _) { verdict.is_true(@heard, @first_heard(), is_over) }
   claim before deliver(verdict, _) { verdict.cycle == @first_cycle() + deliver.calls.size }
   claim if succeeds { deliver.calls.size == @graph_start() }
 
@@ -154,31 +223,32 @@ fn Decoder.report_parked<E>(self, ending: [Fates], report: fn(Verdict) fails E) 
   endings[@parked.size - 1] = copy ending
   for index in reverse 1..@parked.size {
     invariant every later in index - 1..@parked.size {
-      @is_ending(endings[later], @parked[later].to)
+      @is_ending(endings[later], @parked[later].to, is_over)
     }
 
-    endings[index - 1] = @survey_parked(index, endings[index], edit scratch).first_fates
+    endings[index - 1] = @survey_parked(index, endings[index], is_over, edit scratch).first_fates
   }
 
   for index, stretch in @parked {
     invariant deliver.calls.size == end_of(@parked[..index])
 
-    survey = @survey_parked(index, endings[index], edit scratch)
-    @report_survey(survey, stretch.from, survey.cycles(), report)
+    survey = @survey_parked(index, endings[index], is_over, edit scratch)
+    @report_survey(survey, stretch.from, survey.cycles(), is_over, report)
   }
 }
 
-// These can be the fates of the candidates after `at` of the samples.
-spec fn Decoder.is_ending(self, fates: [Fates], at: Int) -> Bool {
-  opaque
-  0 <= at <= @samples.size and fates.size == after_all(@origin, @samples[..at]).size
-}
-
-fn Decoder.survey_parked(self, index: Size, ending: [Fates], edit scratch: Graph) -> Survey {
-  proved require index < @parked.size and @is_ending(ending, @parked[index].to)
+fn Decoder.survey_parked(
+  self,
+  index: Size,
+  ending: [Fates],
+  is_over: ProofOnly<Bool>,
+  edit scratch: Graph,
+) -> Survey {
+  proved require index < @parked.size and @is_ending(ending, @parked[index].to, is_over)
   claim result.cycles() == @parked[index].to - @parked[index].from
   claim result.is_printable(@parked[index].from)
-  claim @is_ending(result.first_fates, @parked[index].from)
+  claim @is_true(result, @parked[index].from, result.cycles(), is_over)
+  claim @is_ending(result.first_fates, @parked[index].from, is_over)
 
   stretch = @parked[index]
   proof survivors.none_come_back(@origin, @samples, stretch.to)
@@ -187,6 +257,7 @@ fn Decoder.survey_parked(self, index: Size, ending: [Fates], edit scratch: Graph
   survey = scratch.look_back(copy ending)
   proof survivors.all_reach(@origin, @samples[..stretch.from], 0)
   proof graph.survey_is_printable(scratch, survey, ending, stretch.from)
+  proof stretch_is_true(self, scratch, survey, ending, stretch.from, is_over)
   survey
 }
 
@@ -195,11 +266,14 @@ fn Decoder.report_survey<E>(
   survey: Survey,
   start: Size,
   count: Size,
+  is_over: ProofOnly<Bool>,
   report: fn(Verdict) fails E,
 ) {
   proved require count <= survey.cycles(),
     start + count <= @samples.size,
     survey.is_printable(start)
+  proved require @is_true(survey, start, count, is_over)
+  claim before deliver(verdict, _) { verdict.is_true(@heard, @first_heard(), is_over) }
   claim before deliver(verdict, _) { verdict.cycle == @first_cycle() + start + deliver.calls.size }
   claim if succeeds { deliver.calls.size == count }
 

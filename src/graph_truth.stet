@@ -276,3 +276,33 @@ pub proof fn survey_is_true(
 pub proof fn open_ending_is_true(graph: Graph, run: Run) {
   claim has_true_fates(graph.candidates, graph.open_ending(), run, run.cycles.size)
 }
+
+// The real processor jumps in the last of the final cycles.
+pub proof fn shared_jump_is_true(graph: Graph, survey: Survey, run: Run, offset: Int) {
+  require survey.is_of(graph, graph.open_ending()),
+    graph.follows(run, offset),
+    survey.final_cycles > 0
+
+  claim survivors.has_truth([candidate.after_jump], run, offset + survey.final_cycles)
+
+  index = survey.final_cycles - 1
+  state = run.state(offset + index)
+  survivors.truth_is_left(graph.first_candidates, graph.samples[..index], run, offset)
+  if graph.layers[index].find_where(each => each.is_true_of(state)) is some(from) {
+    has_true_edge(graph, run, offset, index, from)
+    if graph.true_edge(run, offset, index, from) is some(edge) {
+      truth_is_live(graph, survey, run, offset, index + 1, edge.to)
+      (before, after, events) =
+        (survey.fates[index], survey.fates[index + 1], survey.opinion(index).events)
+      live_edge_is_tallied(
+        survey.tallies[index],
+        events,
+        graph.edges_of(index),
+        before,
+        after,
+        edge,
+      )
+      candidate.after_jump_is_true(state, run.cycles[offset + index])
+    }
+  }
+}

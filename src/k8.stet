@@ -200,6 +200,11 @@ pub spec fn Run.shows(self, samples: [Sample], offset: Int) -> Bool {
     and every at, sample in samples { @cycles[offset + at].sample == sample }
 }
 
+// The run could be what the capture shows. It may go on for longer, unless the capture is over.
+pub spec fn Run.is_reading_of(self, samples: [Sample], is_over: Bool) -> Bool {
+  @shows(samples, 0) and (not is_over or @cycles.size == samples.size)
+}
+
 // Nothing happens outside the capture.
 pub spec fn Run.move(self, at: Int) -> Move {
   opaque
