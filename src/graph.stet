@@ -36,6 +36,29 @@ pub spec fn Opinion.is_true_of(self, run: Run, at: Int) -> Bool {
     }
 }
 
+// What's given as certain really ran, so it's never made of bytes that were discarded.
+pub proof fn only_what_ran_is_certain(opinion: Opinion, run: Run, at: Int) {
+  require opinion.is_true_of(run, at), opinion.is_event_certain or opinion.is_certain
+
+  claim every event in opinion.events { run.move(at).finished == event }
+}
+
+// Wherever two readings differ in a label or an event, the opinion says that it's uncertain.
+pub proof fn two_readings_are_uncertain(opinion: Opinion, one: Run, other: Run, at: Int) {
+  require opinion.is_true_of(one, at), opinion.is_true_of(other, at)
+
+  claim if one.label(at) != other.label(at) {
+    not opinion.is_certain and opinion.labels.agreed() is :uncertain
+  }
+
+  claim if one.move(at).finished != other.move(at).finished {
+    not opinion.is_certain and not opinion.is_event_certain
+  }
+
+  labels.agreed_is_the_only_one(opinion.labels, one.label(at))
+  labels.agreed_is_the_only_one(opinion.labels, other.label(at))
+}
+
 // `from` and `to` are positions among the candidates before and after the cycle.
 data Edge { from: Size, to: Size, move: Move }
 

@@ -29,6 +29,8 @@ pub fn Listing.new(view: View) -> Listing { Listing { view } }
 
 pub fn Listing.add(edit self, verdict: Verdict) {
   claim terminates
+  claim @is_uncertain
+    == not (verdict.opinion.is_certain or verdict.opinion.labels.has(:unexplained))
 
   if verdict.cycle == 0 { @output.extend(@view.heading) }
   @mark_change(verdict)
@@ -40,6 +42,16 @@ pub fn Listing.add(edit self, verdict: Verdict) {
 
 // Adds a line where a stretch of uncertainty begins or ends, or where the readings ran out.
 fn Listing.mark_change(edit self, verdict: Verdict) {
+  spec is_unexplained = verdict.opinion.labels.has(:unexplained)
+  claim @unexplained == old @unexplained + Int(is_unexplained)
+  claim @is_uncertain == not (verdict.opinion.is_certain or is_unexplained)
+
+  // An uncertain stretch is marked at its first cycle, and no mark ends it early.
+  claim if @is_uncertain {
+    mark = "-- uncertain from cycle {verdict.cycle}\n"
+    @output == if old @is_uncertain { old @output } else { old @output + mark.bytes }
+  }
+
   if verdict.opinion.labels.has(:unexplained) {
     @unexplained += 1
     @is_uncertain = false
