@@ -15,6 +15,15 @@ expect_count interrupts 200000 "$(grep -c '^ .*interrupt timer' out)"
 expect_count "skipped instructions" 0 "$(grep -c 'LDA #$00' out)"
 rm loop.txt
 
+# A pipe hands over a binary capture in pieces that end partway through a cycle.
+records=$(echo "$turn" | while read -r strobe address byte; do
+  case $strobe in R) bits=1 ;; W) bits=2 ;; *) bits=0 address=0 byte=0 ;; esac
+  printf '\\%03o' $((0x$address % 256)) $((0x$address / 256)) $((0x$byte)) $bits
+done)
+yes "$turn" | head -n 110000 | "$PROGRAM" > from_text
+for _ in $(seq 2000); do printf "$records"; done | dd obs=1001 2> err | "$PROGRAM" --binary > out
+cmp from_text out
+
 # With $10 on the data bus the processor never jumps, and each byte may be an opcode or an operand.
 awk 'BEGIN { for (i = 0; i < 1000000; i++) printf "R %04X 10\n", i % 65536 }' > runaway.txt
 "$PROGRAM" --cycles runaway.txt > out
