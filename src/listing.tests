@@ -245,6 +245,17 @@ test "the marks show each uncertain stretch and each unexplained cycle" (
   expect read_marks(print_lines(samples, view), view, samples.size) == expected
 }
 
+test "a line has a `?` just when some reading lacks it" (seed: Int, code: Code, start: u8) {
+  samples = copy machine.random_run(seed, 300, code).samples()[start..Int(start) + 40]
+  var expected = List<Bool>()
+  each_verdict(samples, verdict => {
+    expected.grow_by(verdict.opinion.events.size, not verdict.opinion.is_event_certain)
+  })
+
+  lines = print_lines(samples, :events)[1..].filter(line => not line.starts_with("--"))
+  expect lines.map(line => line[0] == '?') == expected
+}
+
 test "an uncertain stretch is marked again after an unexplained cycle" {
   glitch = Sample { strobe: :both, address: 0, byte: 0 }
   expect print_lines([capture.idle, glitch, capture.idle], :cycles)[1..] == [
