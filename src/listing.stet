@@ -35,7 +35,7 @@ pub fn Listing.add(edit self, verdict: Verdict) {
   if verdict.cycle == 0 { @output.extend(@view.heading) }
   @mark_change(verdict)
   match @view {
-    :events => @add_event_lines(verdict)
+    :events => for event in verdict.opinion.events { @add_event_line(event, verdict) }
     :cycles => @add_cycle_line(verdict)
   }
 }
@@ -82,20 +82,24 @@ fn Listing.add_cycle_line(edit self, verdict: Verdict) {
   @output.push('\n')
 }
 
-fn Listing.add_event_lines(edit self, verdict: Verdict) {
-  for event in verdict.opinion.events {
-    samples = verdict.samples.last_items(event.form().steps().size)
-    @output.push(if verdict.opinion.is_event_certain { ' ' } else { '?' })
-    @add_decimal(verdict.cycle - (samples.size - 1), width: 8)
-    @add_decimal(verdict.cycle, width: 8)
-    @output.extend("  ")
-    @add_event(event, samples)
-    @output.push('\n')
-  }
+fn Listing.add_event_line(edit self, event: Event, verdict: Verdict) {
+  proved require verdict.opinion.events.has(event)
+
+  // The line begins with `?` unless all readings have the event.
+  claim @output.get(old @output.size) == if verdict.opinion.is_event_certain { ' ' } else { '?' }
+
+  samples = verdict.samples.last_items(event.form().steps().size)
+  @output.push(if verdict.opinion.is_event_certain { ' ' } else { '?' })
+  @add_decimal(verdict.cycle - (samples.size - 1), width: 8)
+  @add_decimal(verdict.cycle, width: 8)
+  @output.extend("  ")
+  @add_event(event, samples)
+  @output.push('\n')
 }
 
 fn Listing.add_event(edit self, event: Event, samples: [Sample]) {
   proved require samples.size == event.form().steps().size, event.is_printable(samples.size)
+  claim (old @output).is_prefix_of(@output)
 
   start = @output.size
   match event {
