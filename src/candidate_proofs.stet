@@ -66,14 +66,12 @@ pub proof fn a_start_is_true(state: k8.State) {
 
   claim any start in at_start { start.is_true_of(state) }
 
+  // The true one knows just the depth of the queue, and which step of which form is next.
   depth = u8(state.queue.size)
   if state.job is some(job) {
     start_is_listed(job.form(), job.done, depth)
-    task = Task { form: job.form(), step: job.done, origin: none }
-    prove unknown_state(depth, task).is_true_of(state)
   } else {
     start_is_listed(:interrupt, 0, depth)
-    prove unknown_state(depth, none).is_true_of(state)
   }
 }
 

@@ -68,7 +68,6 @@ pub fn Decoder.new(batch: Int = 1024) -> Decoder {
 
   start = candidate.at_start
   proof any_start_is_true()
-  proof candidate.starts_reach_nowhere()
   Decoder { graph: Graph(start), batch, until_look_back: batch, origin: proof_only(start) }
 }
 

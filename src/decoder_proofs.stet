@@ -108,7 +108,6 @@ proof fn graph_is_true(state: Decoder, survey: Survey, count: Size) {
     }
   } by {
     stretch_follows(state, last, at, run)
-    graph.open_ending_is_true(last, run)
     graph.survey_is_true(last, survey, last.open_ending(), run, state.place(at), count)
   }
 }

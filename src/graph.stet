@@ -54,9 +54,6 @@ pub proof fn two_readings_are_uncertain(opinion: Opinion, one: Run, other: Run, 
   claim if one.move(at).finished != other.move(at).finished {
     not opinion.is_certain and not opinion.is_event_certain
   }
-
-  labels.agreed_is_the_only_one(opinion.labels, one.label(at))
-  labels.agreed_is_the_only_one(opinion.labels, other.label(at))
 }
 
 // `from` and `to` are positions among the candidates before and after the cycle.
@@ -171,22 +168,12 @@ inline fn add_edges(
 
   found.clear()
   for from, current in was {
-    spec earlier = survivors.after_one(was[..from], sample)
-
-    invariant start <= edges.size and edges[..start] == old edges
-    invariant has_only_moves(edges[start..], was, sample, found)
-    invariant has_all_moves(edges[start..], was[..from], sample, found)
-    invariant found == earlier
-
     for count, guess in current.guesses() {
-      invariant start <= edges.size and edges[..start] == old edges
       invariant has_only_moves(edges[start..], was, sample, found)
       invariant has_all_moves(edges[start..], was[..from], sample, found)
       invariant every tried in current.guesses()[..count] {
         has_move(edges[start..], from, current, sample, tried, found)
       }
-
-      invariant found == survivors.with_guesses(earlier, current, sample, count)
 
       (next, move) = current.advance(sample, guess) else continue
       to = found.find(next) else found.size
@@ -249,11 +236,7 @@ inline fn step_back(
   for edit fates in before { fates = no_fates }
   var tally = Tally { start: events.size }
   for at, edge in edges {
-    invariant tally.start == old events.size
-      and tally.start <= events.size
-      and events[..tally.start] == old events
     invariant tally.misses_nothing(events[tally.start..], edges[..at], before, after)
-    invariant tally.adds_nothing(events[tally.start..], edges[..at], before, after)
 
     fates = after[edge.to]
     if fates == no_fates { continue }

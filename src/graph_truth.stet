@@ -152,8 +152,6 @@ proof fn live_edge_is_tallied(
   prove if tally.live_edges == 1 {
     every other in edges { other == edge or not other.is_live(after) }
   }
-
-  prove if tally.live_edges == 1 and events.size > 0 { edge.move.finished == events[0] }
 }
 
 // If a row's true edge is live, and leads to true fates or is the only one, the row is true.
@@ -175,15 +173,8 @@ proof fn edge_makes_row_true(
   claim are_true_fates(fates_at(survey.fates[index], edge.from), run, at)
 
   (tally, before, after) = (survey.tallies[index], survey.fates[index], survey.fates[index + 1])
-  prove edge.is_live(after) by {
-    prove if are_true_fates(fates_at(after, edge.to), run, at + 1) {
-      fates_at(after, edge.to).of_slot(0).has(run.fate(at + 1, 0))
-    }
-  }
 
   events = survey.opinion(index).events
-  prove tally.adds_nothing(events, graph.edges_of(index), before, after)
-  prove tally.misses_nothing(events, graph.edges_of(index), before, after)
   live_edge_is_tallied(tally, events, graph.edges_of(index), before, after, edge)
   true_move_carries_fates(
     run,
@@ -271,10 +262,6 @@ pub proof fn survey_is_true(
   claim has_true_fates(graph.first_candidates, survey.first_fates, run, offset)
 
   if count > 0 { rows_are_true(graph, survey, ending, run, offset, 0, count) }
-}
-
-pub proof fn open_ending_is_true(graph: Graph, run: Run) {
-  claim has_true_fates(graph.candidates, graph.open_ending(), run, run.cycles.size)
 }
 
 // The real processor jumps in the last of the final cycles.

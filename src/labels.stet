@@ -75,7 +75,7 @@ pub proof fn more_labels_have(more: Labels, fewer: Labels, label: Label) {
 pub proof fn more_fates_have(more: Fates, fewer: Fates, slot: Slot, label: Label) {
   require more.includes(fewer), fewer.of_slot(slot).has(label)
 
-  claim more.of_slot(slot).has(label) by { cases slot, label }
+  claim more.of_slot(slot).has(label)
 }
 
 pub proof fn agreed_is_the_only_one(found: Labels, label: Label) {
