@@ -61,6 +61,13 @@ test "the example is listed, from a file or from standard input" with scenarios 
   })
 }
 
+test "a capture whose lines end in CR is listed, though it begins with a comment" with scenarios {
+  with_tool(() => {
+    expect run_command("", input: kiln_capture.replace("\n", "\r"))
+      == CommandResult { stdout: kiln_listing.utf8_lossy() }
+  })
+}
+
 test "--cycles labels the bytes that a branch skipped as discarded" with scenarios {
   with_tool(() => {
     expect run_command("--cycles kiln.txt").stdout.lines()[15..20] == [
