@@ -96,6 +96,41 @@ test "a binary capture gives the same listing as its text" with scenarios {
   })
 }
 
+table Ending | text: Str {
+  lf         | "\n"
+  cr_lf      | "\r\n"
+  cr         | "\r"
+}
+
+// How one line is written. It's blank, or only a comment, unless it has a cycle.
+data Layout { has_cycle: Bool, tabs: u8, spaces: u8, comment: List<u8>?, ending: Ending }
+
+fn Layout.line(self, sample: Sample) -> List<u8> {
+  words = if @has_cycle { as_text([sample]).trim() } else { "" }
+  comment = @comment.map(bytes => concat(["#", bytes.filter(byte => byte is not '\r' | '\n')]))
+  spaced = words.replace(" ", " ".repeat(1 + @spaces % 20))
+  concat(["\t".repeat(@tabs % 3), spaced, " ".repeat(@spaces % 2), comment else [], @ending.text])
+}
+
+test "each cycle of a text is read, however its lines are spaced, commented and ended" (
+  has_byte_order_mark: Bool,
+  layouts: List<Layout>,
+) with scenarios {
+  var text = List<u8>(), samples = List<Sample>()
+  if has_byte_order_mark { text.extend("\u{FEFF}") }
+  kiln = kiln_samples()
+  for layout in layouts {
+    sample = kiln[samples.size % kiln.size]
+    text.extend(layout.line(sample))
+    if layout.has_cycle { samples.push(sample) }
+  }
+
+  with_tool(() => {
+    expect run_command("--cycles", input: text)
+      == run_command("--cycles --binary", input: as_records(samples))
+  })
+}
+
 test "a binary capture that stops within a cycle is listed, and then reported" with scenarios {
   with_tool(() => {
     write_file("kiln.bin", as_records(kiln_samples()) + List.filled(each(1..=3), u8(1)))
