@@ -39,11 +39,13 @@ fn read_capture(options: Options, visit: fn(Sample) fails OutputLost) {
 
 fn read_text(take input: io.Reader, visit: fn(Sample) fails OutputLost) {
   var number = 0
-  input.each_line(line => {
-    number += 1
-    parsed = capture.parse_line(line) catch problem { fail InputError.bad_line(number, problem) }
-    if parsed is some(sample) { visit(sample) }
-  })
+  input.each_line(
+    lines => for line in lines.split('\r') {
+      number += 1
+      parsed = capture.parse_line(line) catch problem { fail InputError.bad_line(number, problem) }
+      if parsed is some(sample) { visit(sample) }
+    }
+  )
 }
 
 fn read_records(take input: io.Reader, visit: fn(Sample) fails OutputLost) {

@@ -143,8 +143,9 @@ test "a binary capture that stops within a cycle is listed, and then reported" w
 }
 
 test "a malformed line ends the capture, and what came before it is still listed" with scenarios {
+  text = "{as_text(kiln_samples())}\nR F0\nR F000 00\n".replace("\n", each(Ending.all).text)
   with_tool(() => {
-    expect run_command("", input: "{as_text(kiln_samples())}\nR F0\nR F000 00\n") == CommandResult {
+    expect run_command("", input: text) == CommandResult {
       exit_code: 2,
       stdout: kiln_listing.utf8_lossy(),
       stderr: "busdecode: line 62: expected an address of four hex digits\n",
