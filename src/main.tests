@@ -153,6 +153,16 @@ test "a malformed line ends the capture, and what came before it is still listed
   })
 }
 
+test "a binary capture of an idle bus is refused as text, though its line never ends"
+    with scenarios {
+  with_tool(() => {
+    process = start_command("")
+    process.type_bytes(as_records(List.filled(10_000, capture.idle)))
+    expect process.wait_for_exit(1m) == 2
+    expect process.stderr() == "busdecode: line 1: a cycle begins with R, W or -\n"
+  })
+}
+
 test "a glitch is reported, and decoding picks up after it" with scenarios {
   var samples = kiln_samples()
   samples[12].address ^= 0x0400
