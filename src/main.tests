@@ -163,6 +163,23 @@ test "a binary capture of an idle bus is refused as text, though its line never 
   })
 }
 
+test "a line that has outgrown any cycle is refused at once, and for the right reason" (
+  is_idle: Bool,
+  good_bytes: u8,
+  junk: List<u8>,
+) with scenarios {
+  good = if is_idle { "- " } else { "W 01FF 2A " }
+  piece = concat([junk.filter(byte => byte is not '\r' | '\n' | '#'), "0"])
+  line = concat([good.first_bytes(good_bytes % 11), List.filled(12, piece).join([])])
+  var message = ""
+  _ = capture.parse_line(line) catch problem { message = "busdecode: line 2: {problem.message}\n" }
+  with_tool(() => {
+    process = start_command("")
+    process.type_bytes(concat(["-\n", line]))
+    expect (process.wait_for_exit(1m), process.stderr()) == (2, message)
+  })
+}
+
 test "a glitch is reported, and decoding picks up after it" with scenarios {
   var samples = kiln_samples()
   samples[12].address ^= 0x0400
