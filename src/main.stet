@@ -7,9 +7,11 @@ import cli
 import io
 import ./capture { Sample }
 import ./decoder { Decoder, Verdict }
+import ./lines { Lines }
 import ./listing { Listing }
 
 const flush_bytes = 1 << 16
+const byte_order_mark = "\u{FEFF}"
 
 // Lists the instructions and interrupts in a capture of a K8 processor's bus.
 data Options {
@@ -38,14 +40,22 @@ fn read_capture(options: Options, visit: fn(Sample) fails OutputLost) {
 }
 
 fn read_text(take input: io.Reader, visit: fn(Sample) fails OutputLost) {
-  var number = 0
-  input.each_line(
-    lines => for line in lines.split('\r') {
-      number += 1
-      parsed = capture.parse_line(line) catch problem { fail InputError.bad_line(number, problem) }
-      if parsed is some(sample) { visit(sample) }
-    }
-  )
+  _ = input.fill(byte_order_mark.size)
+  if input.buffered().starts_with(byte_order_mark) { input.skip(byte_order_mark.size) }
+
+  var lines = Lines(), number = 0
+  while input.fill(1) > 0 {
+    lines.push(input.buffered(), line => read_line(line, edit number, visit))
+    input.skip(input.buffered().size)
+  }
+
+  lines.finish(line => read_line(line, edit number, visit))
+}
+
+inline fn read_line(line: [u8], edit number: Int, visit: fn(Sample) fails OutputLost) {
+  number += 1
+  parsed = capture.parse_line(line) catch problem { fail InputError.bad_line(number, problem) }
+  if parsed is some(sample) { visit(sample) }
 }
 
 fn read_records(take input: io.Reader, visit: fn(Sample) fails OutputLost) {
