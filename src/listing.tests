@@ -76,6 +76,23 @@ test "an uncertain stretch is marked, and so is each thing that may have run in 
   ]
 }
 
+// The cycles are separated by commas.
+fn unmarked_lines(cycles: Str, view: View) -> List<Text> {
+  samples = cycles.split(',').filter_map(line => capture.parse_line(line))
+  print_lines(samples, view)[1..].filter(line => not line.starts_with("--"))
+}
+
+test "an operand that was seen rules out a reading, though its opcode came before the capture" {
+  // The write isn't to $05nn, so 05 is no part of its address, and must be an opcode.
+  cycles = "R F019 05, R F01A 01, R F01B 41, W 1CD2 07, R F01C 02, R F01D 05"
+  expect unmarked_lines(cycles, :events) == ["         4        5  F019  05        INP"]
+}
+
+test "an address that was pushed before the first fetch is checked against it" {
+  cycles = "W 01F0 23, W 01EF 45, W 01EE 04, R FFFA 32, R FFFB 11, R 2B46 06"
+  expect unmarked_lines(cycles, :cycles)[5] == "         5  R 2B46=06  unexplained"
+}
+
 fn hex(number: Int, width: Int) -> Text { number.hex(width).upper_ascii() }
 
 fn bus_text(sample: Sample) -> Text {
