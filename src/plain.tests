@@ -57,20 +57,21 @@ fn steps_of(opcode: u8) -> List<Step>? {
   [Step.opcode] + after_opcode
 }
 
-// An instruction or interrupt that's under way. If it isn't whole, the capture missed its start,
-// and its bytes aren't followed. `word` has the bytes of its operand, its return address or its
-// vector.
+// An instruction or interrupt that's under way. If it isn't whole, the capture missed its start.
+// `word` has the bytes of its operand, its return address or its vector, with none for each that
+// was on the bus before the capture.
 data Job {
   steps: List<Step>,
   done: Int = 0,
   is_whole: Bool,
   bytes: List<u8> = [],
-  word: List<u8> = [],
+  word: List<u8?> = [],
   vector: u16? = none,
 }
 
-// A byte of the queue is none if it was fetched before the capture.
-pub type State { queue: List<u8?> = [], fetch_address: u16? = none, job: Job? = none }
+// A byte of the queue is none if it was fetched before the capture. `pcs` lists, in order, every
+// address that the next byte to be taken could have, or is none if it could have any.
+pub type State { queue: List<u8?> = [], pcs: List<u16>? = none, job: Job? = none }
 
 // What a reading has the capture show in full.
 pub type Ending = ran(address: u16, bytes: List<u8>, jumped: Bool) | interrupted(vector: u16)
@@ -78,7 +79,30 @@ pub type Ending = ran(address: u16, bytes: List<u8>, jumped: Bool) | interrupted
 // `fate` is what became of the bytes that left the queue in this cycle.
 data Outcome { state: State, role: Role, fate: Role = :queued, ending: Ending? = none }
 
-fn State.next_address(self) -> u16? { (try @fetch_address) -% u16(@queue.size) }
+// Every address with these low and high bytes, in order, or none if neither is known.
+fn addresses_with(low: u8?, high: u8?) -> List<u16>? {
+  if low is none and high is none { return none }
+  values_of(high).flat_map(page => values_of(low).map(offset => u16(256 * page + offset)))
+}
+
+fn values_of(byte: u8?) -> List<Int> {
+  if byte is some(seen) { [seen] } else { List.filled_by(256, value => value) }
+}
+
+fn Job.addresses(self) -> List<u16>? { addresses_with(@word[0], @word[1]) }
+
+// Drops each pc that the sample rules out.
+fn State.pcs_given(self, step: Step, sample: Sample) -> List<u16>? {
+  shown: List<u16>? = match step {
+    :push_high => addresses_with(none, sample.byte)
+    :push_low => addresses_with(sample.byte, none)
+    _ if @role_of(step) is :queued => [sample.address -% u16(@queue.size)]
+    else => none
+  }
+
+  if @pcs is some(pcs) and shown is some(those) { return pcs.filter(pc => those.has(pc)) }
+  shown else @pcs
+}
 
 fn State.jobs(self) -> List<Job> {
   if @job is some(job) { return [job] }
@@ -109,17 +133,14 @@ fn State.allows(self, job: Job, sample: Sample) -> Bool {
   address = sample.address
   fits_role = match @role_of(step) {
     :idle => sample.strobe is :idle
-    :read | :vector => sample.strobe is :read
     :write => sample.strobe is :write
     :pop => sample.strobe is :read and 0x100 <= address <= 0x1FF
     :push => sample.strobe is :write and 0x100 <= address <= 0x1FF
-    else => sample.strobe is :read and address == (@fetch_address else address)
+    else => sample.strobe is :read
   }
 
-  fits_role and match step {
-    :read | :write => address == (job.word.le16(0) else address)
-    :push_high => sample.byte == (@next_address().map(next => next / 256) else sample.byte)
-    :push_low => sample.byte == (@next_address().map(next => next % 256) else sample.byte)
+  fits_role and @pcs_given(step, sample)?.size != 0 and match step {
+    :read | :write => job.addresses()?.has(address) else true
     :vector_low => address is 0xFFFA | 0xFFFC | 0xFFFE
     :vector_high if job.vector is some(low) => address == low + 1
     :vector_high => address is 0xFFFB | 0xFFFD | 0xFFFF
@@ -132,23 +153,19 @@ fn State.outcomes(self, started: Job, sample: Sample) -> List<Outcome> {
   step = started.steps[started.done]
   role = @role_of(step)
   var state = copy self, job = Job { ..started, done: started.done + 1 }, fate = Role.queued
-  if role is :queued {
-    state.queue.push(sample.byte)
-    state.fetch_address = sample.address +% 1
-  }
+  state.pcs = @pcs_given(step, sample)
+  if role is :queued { state.queue.push(sample.byte) }
 
   if step is :opcode | :operand {
     fate = if step is :opcode { :opcode } else { :operand }
-    if state.queue.remove(0) is some(byte) and job.is_whole {
-      job.bytes.push(byte)
-      job.word = copy job.bytes[1..]
-    }
+    state.pcs = state.pcs.map(pcs => pcs.map(pc => pc +% 1).sorted())
+    taken = state.queue.remove(0)
+    if step is :operand { job.word.push(taken) }
+    if taken is some(byte) and job.is_whole { job.bytes.push(byte) }
   }
 
   if step is :vector_low { job.vector = sample.address }
-  if (step is :pop_target and job.is_whole) or (role is :vector and job.vector is not none) {
-    job.word.push(sample.byte)
-  }
+  if step is :pop_target or role is :vector { job.word.push(sample.byte) }
 
   var outcomes = List<Outcome>()
   if step is not :jump {
@@ -157,7 +174,7 @@ fn State.outcomes(self, started: Job, sample: Sample) -> List<Outcome> {
   }
 
   if step is :jump | :branch {
-    target = State { fetch_address: state.target(job, step) }
+    target = State { pcs: state.targets(job, step) }
     ending = state.ending(job, jumped: true)
     outcomes.push(Outcome { state: target, role, fate: :discarded, ending })
   }
@@ -165,23 +182,23 @@ fn State.outcomes(self, started: Job, sample: Sample) -> List<Outcome> {
   outcomes
 }
 
-fn State.target(self, job: Job, step: Step) -> u16? {
-  if step is :jump { return job.word.le16(0) }
-  offset = Int(try job.word.first())
-  u16.wrap(Int(try @next_address()) + if offset < 128 { offset } else { offset - 256 })
+fn State.targets(self, job: Job, step: Step) -> List<u16>? {
+  if step is :jump { return job.addresses() }
+  offsets = values_of(job.word[0]).map(byte => if byte < 128 { byte } else { byte - 256 })
+  (try @pcs).flat_map(pc => offsets.map(offset => u16.wrap(pc + offset))).sorted()
 }
 
 fn State.ending(self, job: Job, jumped: Bool) -> Ending? {
   if job.done < job.steps.size or not job.is_whole { return none }
   if job.vector is some(vector) { return :interrupted(vector) }
-  :ran((try @next_address()) -% u16(job.bytes.size), job.bytes, jumped)
+  :ran((try @pcs)[0] -% u16(job.bytes.size), job.bytes, jumped)
 }
 
 // What's known of this state if a capture begins in it.
 fn State.unseen(self) -> State {
   State {
     queue: List.filled<u8?>(@queue.size, none),
-    job: @job.map(job => Job { steps: job.steps, done: job.done, is_whole: false }),
+    job: @job.map(job => Job { steps: job.steps, done: job.done, is_whole: false, word: List.filled<u8?>(job.word.size, none) }),
   }
 }
 
