@@ -26,12 +26,9 @@
   before any instruction, and a stack access may be anywhere in page $01.
 - An instruction is listed only if the capture has its opcode's fetch and its last cycle, and an
   interrupt only if it has all of its cycles. The cycles of a partial one still get labels.
-- An instruction whose opcode was fetched before the capture may access or jump to any address,
-  even if its operand was seen. So may an interrupt that read its vector's low byte before the
-  capture. That can lengthen the uncertain stretch at the start.
-- A pushed return address is only checked once a fetch has shown where the program is.
-- A stretch is also uncertain if its readings differ only in timing, or in what came before the
-  capture. A line that all readings share has no `?`, even there.
+- A stretch is also uncertain if its readings differ only in timing, in what came before the
+  capture, or in how much they've seen of an address that's yet to be used. A line that all readings
+  share has no `?`, even there.
 - Lines are in the order of their last cycles.
 - An unexplained cycle ends the capture before it, and the next cycle begins a new one. An undefined
   opcode, a reset and both strobes at once normally show up this way.

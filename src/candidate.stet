@@ -5,6 +5,7 @@ must not panic
 
 part candidate_proofs
 
+import ./address { Address }
 import ./capture { Sample }
 import ./isa { Form, Instruction, Source, Step }
 import ./k8
@@ -46,10 +47,12 @@ pub type Guess = carry_on | take_branch | interrupt | unseen(Form)
 type Task {
   form: Form,
   step: u8 = 0,
-  // This is none if the task began, or its opcode was fetched, before the capture. Its operand is
-  // then left at 0, it may go to any address, and it's never reported.
+  // This is none if the task began, or its opcode was fetched, before the capture. It's then never
+  // reported.
   origin: Origin?,
-  operand: u16 = 0,
+  // These are the bytes of its operand, its return address or its vector, as far as they're seen.
+  low: u8? = none,
+  high: u8? = none,
 }
   claim @step < @form.steps().size
 
@@ -57,19 +60,18 @@ type Task {
 // followed from there on, as an `earlier_interrupt`, but isn't reported.
 type Origin = instruction(Instruction) | interrupt(Source?) | earlier_interrupt(Source)
 
-// `fetch_address` is none until the bus has shown it.
-pub type Candidate { pub readonly queue: Queue, fetch_address: u16?, task: Task? }
+pub type Candidate { pub readonly queue: Queue, fetch_address: Address, task: Task? }
   // Any fetch in the capture shows the address.
-  claim @fetch_address is not none or @queue.unseen == @queue.depth
+  claim @fetch_address is :exactly(_) or @queue.unseen == @queue.depth
   // The queue can't run dry within a task, so only an opcode is ever waited for.
   claim if @task is some(task) { @queue.depth > 0 and task.suits(@queue, @fetch_address) }
 
 // If an opcode's fetch was seen, so were its address and all the bytes after it.
-spec fn Task.suits(self, waiting: Queue, fetch_address: u16?) -> Bool {
-  (@form.size != 2 or @operand <= 0xFF) and match @origin {
+spec fn Task.suits(self, waiting: Queue, fetch_address: Address) -> Bool {
+  (@form.size != 2 or @high is none) and match @origin {
     none => true
     some(:instruction(instruction)) =>
-      @form == instruction.form and waiting.unseen == 0 and fetch_address is not none
+      @form == instruction.form and waiting.unseen == 0 and fetch_address is :exactly(_)
     some(:interrupt(none)) => @form is :interrupt and @step <= vector_step
     some(:interrupt(_)) | some(:earlier_interrupt(_)) => @form is :interrupt
   }
@@ -107,10 +109,10 @@ fn list_starts() -> List<Candidate> {
 fn unknown_state(depth: Int, task: Task?) -> Candidate {
   require 0 <= depth <= queue.capacity
   proved require if task is some(begun) {
-    depth > 0 and begun.origin is none and begun.operand == 0
+    depth > 0 and begun.origin is none and begun.high is none
   }
 
-  Candidate { queue: Queue.of_unseen(u8(depth)), fetch_address: none, task }
+  Candidate { queue: Queue.of_unseen(u8(depth)), fetch_address: :unknown, task }
 }
 
 // What must be true of any explanation of a cycle, whatever instruction it's part of. Above all, a
@@ -191,8 +193,9 @@ inline fn Candidate.perform(self, task: Task, sample: Sample, guess: Guess) -> (
 
   step = task.next_step()
   if step.has_bus() {
-    bus = try @access(task, step, sample)
-    return @end_step(task.after_access(step, sample), bus, :untouched)
+    bus = try task.access(step, sample)
+    next = if step is :push_high | :push_low { try @after_pushing(step, sample.byte) } else { self }
+    return next.end_step(task.after_access(step, sample), bus, :untouched)
   }
 
   (fetched, bus) = try @prefetch(sample)
@@ -201,11 +204,11 @@ inline fn Candidate.perform(self, task: Task, sample: Sample, guess: Guess) -> (
     next = Candidate { ..fetched, queue: fetched.queue.without_oldest() }
     slot_used: BusUse = if bus is :fetch(slot) { :fetch(slot - 1) } else { bus }
     taken: QueueUse = if step is :take_opcode { :took_opcode } else { :took_operand }
-    return next.end_step(task.after_taking(step, byte), slot_used, taken)
+    return next.end_step(task.with_byte(step, byte), slot_used, taken)
   }
 
   if step is :jump or (step is :branch and guess is :take_branch) {
-    next = Candidate { queue: queue.empty, fetch_address: @target(task), task: none }
+    next = Candidate { queue: queue.empty, fetch_address: fetched.target(task), task: none }
     return (next, Move { bus, queue: :discarded, finished: @event(task, jumped: true) })
   }
 
@@ -231,58 +234,55 @@ fn Candidate.prefetch(self, sample: Sample) -> (Candidate, BusUse)? {
     return if sample.strobe is :idle { (self, :idle) } else { none }
   }
 
-  if sample.strobe is not :read or not may_be(@fetch_address, sample.address) { return none }
+  if sample.strobe is not :read or not @fetch_address.may_be(sample.address) { return none }
 
   next = Candidate {
     ..self,
     queue: @queue.with_newest(sample.byte),
-    fetch_address: sample.address +% 1,
+    fetch_address: :exactly(sample.address +% 1),
   }
 
   (next, :fetch(@queue.depth))
 }
 
 // What a step that has the bus uses it for, or none if the sample isn't that access.
-fn Candidate.access(self, task: Task, step: Step, sample: Sample) -> BusUse? {
+fn Task.access(self, step: Step, sample: Sample) -> BusUse? {
   is_read = sample.strobe is :read
   is_write = sample.strobe is :write
   is_stack = sample.address >> 8 == isa.stack_page
-  is_operand = task.origin is none or sample.address == task.operand
+  is_operand = @address().may_be(sample.address)
   match step {
     :read_operand if is_read and is_operand => :read
     :write_operand if is_write and is_operand => :write
     :read_pointer if is_read => :read
     :write_pointer if is_write => :write
     :pop_byte | :pop_low | :pop_high if is_read and is_stack => :pop
-    :push_byte | :push_high | :push_low if is_write and is_stack and @may_push(step, sample.byte) =>
-      :push
+    :push_byte | :push_high | :push_low if is_write and is_stack => :push
     :vector_low if is_read and isa.source_with_vector(sample.address) is not none => :vector
-    :vector_high if is_read and task.may_have_vector(sample.address -% 1) => :vector
+    :vector_high if is_read and @may_have_vector(sample.address -% 1) => :vector
     else => none
   }
 }
 
 // A return address on the stack shows exactly which of the fetched bytes have been taken.
-fn Candidate.may_push(self, step: Step, byte: u8) -> Bool {
-  address = @next_address() else return true
-  match step {
-    :push_high => byte == u8(address >> 8)
-    :push_low => byte == u8.wrap(address)
-    else => true
-  }
+fn Candidate.after_pushing(self, step: Step, byte: u8) -> Candidate? {
+  next = @next_address()
+  pushed = try if step is :push_high { next.with_high(byte) } else { next.with_low(byte) }
+  Candidate { ..self, fetch_address: pushed.plus(@queue.depth) }
 }
 
 // The address of the next byte that the processor will take.
-fn Candidate.next_address(self) -> u16? { (try @fetch_address) -% u16(@queue.depth) }
+fn Candidate.next_address(self) -> Address { @fetch_address.plus(-Int(@queue.depth)) }
 
 // Where the task jumps to. The task has taken all of its bytes.
-fn Candidate.target(self, task: Task) -> u16? {
-  proved require task.suits(@queue, @fetch_address)
-
-  if task.origin is none { return none }
-  if task.form is not :branch { return task.operand }
-  isa.branch_target(try @next_address(), u8(task.operand))
+fn Candidate.target(self, task: Task) -> Address {
+  if task.form is not :branch { return task.address() }
+  :exactly(next) = @next_address() else return :unknown
+  offset = task.low else return :from(isa.branch_target(next, farthest_back))
+  :exactly(isa.branch_target(next, offset))
 }
+
+const farthest_back = u8.wrap(-128)
 
 // What to report of a task that has taken all of its bytes and is ending.
 fn Candidate.event(self, task: Task, jumped: Bool) -> Event? {
@@ -292,48 +292,43 @@ fn Candidate.event(self, task: Task, jumped: Bool) -> Event? {
     :interrupt(source) => :interrupt(source else panic("an interrupt ends after its vector"))
     :earlier_interrupt(_) => none
     :instruction(instruction) => {
-      next = @next_address() else panic("the fetch of the opcode showed the address")
-      address = next -% u16(task.form.size)
-      :executed(Executed { address, instruction, operand: task.operand, jumped })
+      :exactly(next) = @next_address() else panic("the fetch of the opcode showed the address")
+      start = next -% u16(task.form.size)
+      :executed(Executed { address: start, instruction, operand: task.operand(), jumped })
     }
   }
 }
 
 fn Task.next_step(self) -> Step { @form.steps()[@step] }
 
-fn Task.after_taking(self, step: Step, byte: u8?) -> Task {
-  proved require @origin is none or byte is not none
+fn Task.address(self) -> Address { Address.of_bytes(@low, @high) }
 
-  if @origin is none or step is :take_opcode { return self }
-  seen = byte else panic("an operand is fetched after its opcode")
-  @with_operand_byte(seen, is_high: step is :take_high)
-}
+// A byte that its form doesn't have is 0.
+fn Task.operand(self) -> u16 { address.word(@low else 0, @high else 0) }
 
-// A return address or a vector is gathered in `operand`, since it's where the task will jump.
-fn Task.after_access(self, step: Step, sample: Sample) -> Task {
-  if step is :vector_low and isa.source_with_vector(sample.address) is some(source) {
-    is_whole = @origin is some(:interrupt(_))
-    origin: Origin = if is_whole { :interrupt(source) } else { :earlier_interrupt(source) }
-    return Task { ..self, origin, operand: sample.byte }
-  }
-
-  if @origin is none { return self }
+// Keeps the byte that the step took or read, if it's part of an operand or of where to jump.
+fn Task.with_byte(self, step: Step, byte: u8?) -> Task {
   match step {
-    :pop_low => @with_operand_byte(sample.byte, is_high: false)
-    :pop_high | :vector_high => @with_operand_byte(sample.byte, is_high: true)
+    :take_low | :pop_low | :vector_low => Task { ..self, low: byte, high: none }
+    :take_high | :pop_high | :vector_high => Task { ..self, high: byte }
     else => self
   }
 }
 
-fn Task.with_operand_byte(self, byte: u8, is_high: Bool) -> Task {
-  Task { ..self, operand: if is_high { @operand | (u16(byte) << 8) } else { u16(byte) } }
+fn Task.after_access(self, step: Step, sample: Sample) -> Task {
+  task = @with_byte(step, sample.byte)
+  if step is :vector_low and isa.source_with_vector(sample.address) is some(source) {
+    is_whole = @origin is some(:interrupt(_))
+    origin: Origin = if is_whole { :interrupt(source) } else { :earlier_interrupt(source) }
+    return Task { ..task, origin }
+  }
+
+  task
 }
 
-fn Task.may_have_vector(self, address: u16) -> Bool {
+fn Task.may_have_vector(self, vector: u16) -> Bool {
   match @origin {
-    some(:interrupt(some(source))) | some(:earlier_interrupt(source)) => source.vector == address
-    else => isa.source_with_vector(address) is not none
+    some(:interrupt(some(source))) | some(:earlier_interrupt(source)) => source.vector == vector
+    else => isa.source_with_vector(vector) is not none
   }
 }
-
-fn may_be(expected: u16?, address: u16) -> Bool { expected is none or expected == address }

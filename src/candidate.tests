@@ -1,7 +1,7 @@
 import ./capture
 import ./machine { Code }
 
-const after_reset = Candidate { queue: queue.empty, fetch_address: 0xF000, task: none }
+const after_reset = Candidate { queue: queue.empty, fetch_address: :exactly(0xF000), task: none }
 
 fn follow(starts: [Candidate], samples: [Sample]) -> List<Candidate> {
   var candidates = copy starts

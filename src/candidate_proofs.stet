@@ -9,7 +9,7 @@ pub spec fn Candidate.is_true_of(self, state: k8.State) -> Bool {
     and every slot, fetched in state.queue {
       @queue.byte_at(slot) == if fetched.is_seen { some(fetched.byte) } else { none }
     }
-    and (@fetch_address is none or @fetch_address == (state.pc + state.queue.size) % 0x10000)
+    and @fetch_address.may_be(u16((state.pc + state.queue.size) % 0x10000))
     and match state.job {
       none => @task is none
       some(job) => @task is some(task) and task.is_true_of(job, state.pc)
@@ -17,18 +17,18 @@ pub spec fn Candidate.is_true_of(self, state: k8.State) -> Bool {
 }
 
 spec fn Task.is_true_of(self, job: k8.Job, pc: u16) -> Bool {
-  has_word = @operand == job.word
-    and (@operand <= 0xFF or @next_step() is not :take_high | :pop_high | :vector_high)
-  (@form, @step) == (job.form(), job.done) and @step > 0 and match @origin {
+  has_bytes =
+    (@low is none or @low == job.word % 256) and (@high is none or @high == job.word / 256)
+  (@form, @step) == (job.form(), job.done) and @step > 0 and has_bytes and match @origin {
     none => not job.is_whole
     some(:instruction(instruction)) => job.is_whole
       and job.cause == :instruction(instruction)
-      and has_word
+      and @operand() == job.word
       and pc == job.address +% u16(min(@step, @form.size))
     some(:interrupt(none)) => job.is_whole
-    some(:interrupt(some(source))) => job.is_whole and job.cause == :interrupt(source) and has_word
+    some(:interrupt(some(source))) => job.is_whole and job.cause == :interrupt(source)
     some(:earlier_interrupt(source)) =>
-      not job.is_whole and job.cause == :interrupt(source) and has_word and @step > vector_step
+      not job.is_whole and job.cause == :interrupt(source) and @step > vector_step
   }
 }
 
@@ -59,6 +59,12 @@ pub proof fn truth_survives(was: Candidate, state: k8.State, cycle: k8.Cycle) {
   claim was.advance(cycle.sample, right_guess(state, cycle)) is some((next, move))
     and move == state.move(cycle)
     and next.is_true_of(state.after(cycle))
+
+  prove if was.advance(cycle.sample, right_guess(state, cycle)) is some((next, _)) {
+    next.is_true_of(state.after(cycle))
+  } by {
+    cases state.step_in(cycle)
+  }
 }
 
 pub proof fn a_start_is_true(state: k8.State) {

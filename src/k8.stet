@@ -131,7 +131,8 @@ pub spec fn State.after(self, cycle: Cycle) -> State {
 spec fn State.target(self, cycle: Cycle) -> u16 {
   job = @job_in(cycle) else return @pc
   if job.form() is not :branch { return job.word }
-  u16((@pc + job.word + if job.word < 0x80 { 0 } else { 0xFF00 }) % 0x10000)
+  offset = job.word % 256
+  u16((@pc + offset + if offset < 0x80 { 0 } else { 0xFF00 }) % 0x10000)
 }
 
 // What really happens in the cycle. It only finishes an event that's wholly in the capture.

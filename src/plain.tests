@@ -198,7 +198,12 @@ fn State.ending(self, job: Job, jumped: Bool) -> Ending? {
 fn State.unseen(self) -> State {
   State {
     queue: List.filled<u8?>(@queue.size, none),
-    job: @job.map(job => Job { steps: job.steps, done: job.done, is_whole: false, word: List.filled<u8?>(job.word.size, none) }),
+    job: @job.map(job => Job {
+      steps: job.steps,
+      done: job.done,
+      is_whole: false,
+      word: List.filled<u8?>(job.word.size, none),
+    }),
   }
 }
 
