@@ -60,10 +60,17 @@ pub proof fn truth_survives(was: Candidate, state: k8.State, cycle: k8.Cycle) {
     and move == state.move(cycle)
     and next.is_true_of(state.after(cycle))
 
-  prove if was.advance(cycle.sample, right_guess(state, cycle)) is some((next, _)) {
-    next.is_true_of(state.after(cycle))
-  } by {
-    cases state.step_in(cycle)
+  if was.advance(cycle.sample, right_guess(state, cycle)) is some((next, _)) {
+    after = state.after(cycle)
+    prove next.fetch_address.may_be(u16((after.pc + after.queue.size) % 0x10000)) by {
+      cases state.step_in(cycle)
+    }
+
+    prove if after.job is some(job) {
+      next.task is some(task) and task.is_true_of(job, after.pc)
+    } by {
+      cases state.step_in(cycle)
+    }
   }
 }
 
