@@ -7,15 +7,22 @@
   helps a technician. Such a line doesn't count as "listed as executed", and may name a byte that
   was in fact discarded.
 - SPEC.md doesn't speak of damaged captures. Rules 1, 3 and 4 are about a faithful one. The bus has
-  no checksum, so damage is noticed only if, and when, it contradicts every reading.
+  no checksum, so damage is noticed only if, and when, it contradicts every reading. About one
+  flipped bit in five goes unnoticed. Should memory and the stack pointer be followed too? That
+  would catch more, but it would need to know which addresses are devices.
+- Should a reset be listed as an event? It's treated as damage. Its first fetch can pass for an
+  instruction's data, as in `LDA (P)  R F000=10`, and its first instruction is normally lost. If a
+  reset could come in any cycle, then any read of $F000 might be one, and more would be uncertain.
+- Should a comment have to be text? It may hold any bytes. So a binary capture that's given without
+  `--binary`, begins with $23 and has no $0A or $0D is one comment, and prints nothing.
 
 ## Rules that must always hold
 1. A byte that was fetched ahead and then discarded is never listed as executed.
 2. Every bus cycle gets exactly one label, in the order of the capture.
 3. Whatever is printed without a mark of doubt really happened: the instruction, its data, the
    interrupt and the label. That holds wherever the capture starts and stops.
-4. Nothing that ran is left out. An instruction or interrupt that's wholly in the capture is
-   listed, at least as a possibility.
+4. Nothing that ran is left out. An instruction or interrupt that's wholly in the capture, from its
+   opcode's fetch on, is listed, at least as a possibility.
 5. A stretch is marked uncertain exactly when several readings of it remain after all later cycles
    have been heard.
 6. A cycle that fits no reading is reported, never passed over, and decoding goes on after it.
