@@ -194,6 +194,40 @@ test "a glitch is reported, and decoding picks up after it" with scenarios {
   })
 }
 
+const heading = "     first     last  at    bytes     instruction data"
+
+// The cycles are separated by commas.
+fn run_on(cycles: Str, options: Str = "") -> CommandResult {
+  run_command(options, input: cycles.replace(",", "\n"))
+}
+
+fn printed(lines: [Str]) -> CommandResult { CommandResult { stdout: lines.join("\n") + "\n" } }
+
+test "a read and a write at different addresses aren't taken for one INC" with scenarios {
+  cycles = "R F056 02, R F057 31, R F058 06, R F059 52, R 0201 00, R F05A 32, W 0301 00"
+  with_tool(() => {
+    expect run_on(cycles) == printed([
+      heading,
+      "-- uncertain from cycle 0",
+      "-- certain from cycle 5",
+      "         5        6  F057  31        STA (P)     W 0301=00",
+    ])
+    expect run_on(cycles, "--cycles").stdout.lines().has("         1  R F057=31  opcode")
+  })
+}
+
+test "a cycle is unexplained if only an INC of two addresses could lead to it" with scenarios {
+  with_tool(() => {
+    result = run_on("R 0201 07, R F105 01, W 0301 08, -")
+    expect (result.exit_code, result.stderr) == (1, "busdecode: 1 of the cycles fit no reading\n")
+    expect result.stdout.lines() == [
+      heading,
+      "-- uncertain from cycle 0",
+      "-- cycle 3 fits no reading, so the lines just above may be wrong",
+    ]
+  })
+}
+
 test "a missing file is reported" with scenarios {
   with_tool(() => {
     expect run_command("x")
