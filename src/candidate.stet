@@ -3,7 +3,7 @@
 // before any instruction.
 must not panic
 
-part candidate_proofs
+part candidate_exact, candidate_proofs
 
 import ./address { Address }
 import ./capture { Sample }

@@ -118,7 +118,11 @@ const by_opcode: List<Instruction?> = List.filled_by(256, opcode => {
 })
 
 // Returns none for an opcode that isn't defined.
-pub fn decode(opcode: u8) -> Instruction? { by_opcode[opcode] }
+pub fn decode(opcode: u8) -> Instruction? {
+  claim if result is some(instruction) { instruction.opcode == opcode }
+
+  by_opcode[opcode]
+}
 
 // `next` is the address of the instruction after the branch.
 pub fn branch_target(next: u16, offset: u8) -> u16 { next +% u16.wrap(i8.wrap(offset)) }

@@ -164,6 +164,10 @@ fn State.outcomes(self, started: Job, sample: Sample) -> List<Outcome> {
     if taken is some(byte) and job.is_whole { job.bytes.push(byte) }
   }
 
+  if step is :read {
+    job.word = [u8.wrap(sample.address), u8(sample.address / 256)]
+  }
+
   if step is :vector_low { job.vector = sample.address }
   if step is :pop_target or role is :vector { job.word.push(sample.byte) }
 
