@@ -316,8 +316,14 @@ fn Task.with_byte(self, step: Step, byte: u8?) -> Task {
 }
 
 fn Task.after_access(self, step: Step, sample: Sample) -> Task {
+  // INC and DEC write where they read, even if their operand was fetched before the capture.
+  if step is :read_operand {
+    return Task { ..self, low: u8.wrap(sample.address), high: u8(sample.address >> 8) }
+  }
+
   task = @with_byte(step, sample.byte)
-  if step is :vector_low and isa.source_with_vector(sample.address) is some(source) {
+  if step is :vector_low | :vector_high
+      and isa.source_with_vector(sample.address & 0xFFFE) is some(source) {
     is_whole = @origin is some(:interrupt(_))
     origin: Origin = if is_whole { :interrupt(source) } else { :earlier_interrupt(source) }
     return Task { ..task, origin }
