@@ -262,3 +262,23 @@ test "a stretch with no jump stays open until a later cycle settles it" {
     .all(finding => finding.labels == [:opcode, :operand])
   expect check_against_truth(run, 1, 420)[10..400].all(finding => finding.is_certain)
 }
+
+// The most samples that the decoder ever holds.
+fn most_held(samples: [Sample], batch: Int = 1024) -> Int {
+  var decoder = Decoder(batch), most = 0
+  for sample in samples {
+    decoder.push(sample, _ => {})
+    most = max(most, decoder.samples.size)
+  }
+
+  most
+}
+
+test "a loop whose one jump is in step with the look-back isn't held" {
+  code = concat([[0x00, 0x00, 0x08], List.filled(507, u8(0x00)), [0x50, 0x02, 0xF0]])
+  var run = machine.with_program([(0xF000, code)])
+  run.run_until(10 * 1024)
+  samples = run.samples()
+  start = samples[..2048].find_last_where(sample => sample.address == 0xF002) else panic("no loop")
+  expect most_held(samples[start + each(0, 1)..]) < 3 * 1024
+}
