@@ -282,3 +282,54 @@ test "a loop whose one jump is in step with the look-back isn't held" {
   start = samples[..2048].find_last_where(sample => sample.address == 0xF002) else panic("no loop")
   expect most_held(samples[start + each(0, 1)..]) < 3 * 1024
 }
+
+// Each of these goes back to the start of a loop.
+type LoopEnd = jump | call | branch | interrupt
+
+test "no loop is held, however it ends and however it falls against the look-back" (
+  end: LoopEnd,
+  top: u8,
+  length: u8,
+  start: u8,
+) {
+  (address, multiplies) = (top % 2, 12 + length % 40)
+  last: List<u8> = match end {
+    :jump => [0x50, address, 0xF0]
+    :call => [0x51, address, 0xF0]
+    :branch => [0x43, 0xFE - multiplies]
+    :interrupt => []
+  }
+
+  code = concat([List.filled(multiplies, u8(0x08)), last])
+  var run = machine.with_program([(0xF000 + Int(address), code), (0xFFFA, [address, 0xF0])])
+  if address > 0 { run.run_instruction() }
+
+  var period = 0
+  for _ in 0..12 {
+    first = run.cycles.size
+    for _ in 0..multiplies { run.run_instruction() }
+    if end is :interrupt { run.interrupt(0xFFFA) } else { run.run_instruction() }
+    period = run.cycles.size - first
+  }
+
+  expect most_held(run.samples()[start % period..], batch: period) < 4 * period
+}
+
+test "a jump frees what's before it, however late the readings turn out to share it" (
+  batch: u8,
+  lead: u8,
+  delay: u8,
+) {
+  // Among LDA #$10s, a BNE over two bytes shows only in the depth of the queue. Had the first not
+  // been taken, the NOP would fill the queue. Nothing ever shows whether the second was.
+  before = List.filled(1000 + 2 * Int(lead), u8(0x10))
+  between = List.filled(2 + 2 * Int(delay), u8(0x10))
+  code = concat([before, [0x41, 0x02], between, [0x41, 0x02], between, [0x00], before])
+  var run = machine.with_program([(0xF000, code)]), decoder = Decoder(batch), reported = 0
+  run.run_until(code.size - 10)
+  for sample in run.samples() {
+    decoder.push(sample, _ => { reported += 1 })
+  }
+
+  expect reported > before.size - batch - 100
+}
