@@ -82,9 +82,6 @@ const vector_step = Form.interrupt.steps().find(:vector_low) else panic("an inte
 // Every state that the processor can be in when a capture begins.
 pub const at_start: List<Candidate> = list_starts()
 
-// The state after a jump. It has no address, since the next cycle fetches from the target.
-pub const after_jump = unknown_state(0, none)
-
 fn list_starts() -> List<Candidate> {
   var starts = List<Candidate>()
   for first_depth in 0..=queue.capacity {

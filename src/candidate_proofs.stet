@@ -110,24 +110,6 @@ proof fn start_is_listed(form: Form, step: u8, depth: queue.Depth) {
   }
 }
 
-pub proof fn after_jump_is_true(state: k8.State, cycle: k8.Cycle) {
-  require state.move(cycle).queue is :discarded
-
-  claim after_jump.is_true_of(state.after(cycle))
-}
-
-pub proof fn jump_empties(was: Candidate, sample: Sample, next: Candidate, move: Move) {
-  require was.can_move(sample, next, move), move.queue is :discarded
-
-  claim next.queue.depth == 0
-}
-
-pub proof fn after_jump_stands_in(was: Candidate, sample: Sample, next: Candidate, move: Move) {
-  require was.can_move(sample, next, move), was.queue.depth == 0
-
-  claim after_jump.can_move(sample, next, move)
-}
-
 // How many cycles back the candidate's event would begin, if it has one under way.
 spec fn Candidate.reach(self) -> Int {
   if @task is some(task) and task.origin is some(:instruction(_) | :interrupt(_)) {
@@ -142,9 +124,7 @@ pub spec fn reach_within(candidates: [Candidate], cycles: Int) -> Bool {
   every current in candidates { current.reach() <= cycles }
 }
 
-pub proof fn starts_reach_nowhere() {
-  claim reach_within(at_start, 0) and reach_within([after_jump], 0)
-}
+pub proof fn starts_reach_nowhere() { claim reach_within(at_start, 0) }
 
 pub proof fn move_reaches_one_more(
   was: Candidate,

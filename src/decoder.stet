@@ -5,9 +5,15 @@ part decoder_proofs
 import ./candidate { Candidate }
 import ./capture { Sample }
 import ./graph { Graph, Opinion, Survey }
+import ./isa
 import ./k8 { Run }
 import ./labels { Fates, Labels }
-import ./survivors { after_all, has_truth }
+import ./queue { longest_wait }
+import ./run_proofs
+import ./survivors { after_all }
+
+// The decoder hears this many cycles after a stretch before it asks whether the stretch is final.
+const lookahead = 2 * longest_wait
 
 // `samples` ends with this cycle's, and includes all the cycles of its events.
 pub type Verdict {
@@ -30,49 +36,60 @@ pub spec fn Verdict.is_true(self, heard: [Sample], first: Int, is_over: Bool) ->
     }
 }
 
-// A stretch whose graph was dropped before it was final, and can be rebuilt from its samples. A
-// runaway processor can go on forever without a jump, and a graph is far larger than its samples.
-data Parked { start: List<Candidate>, from: Size, to: Size }
+// The cycles from `from` up to `to`, which aren't final yet. Their graph is rebuilt when it's
+// needed, since readings can stay apart forever, and a graph is far larger than its samples.
+data Parked {
+  start: List<Candidate>,
+  from: Int,
+  to: Int,
+  last_ending: List<Fates> = [],  // Looking back from this ending again would find nothing new.
+}
 
-// `samples` has the cycles with no verdict yet. The parked stretches come first, and then the
-// graph.
+// The cycles with no verdict yet are the parked stretches, and then the graph.
 pub type Decoder {
   cycles: Int = 0,  // This counts all the samples that it has been given.
+  // These are the cycles with no verdict yet, and a few before them in which an event may begin.
   samples: List<Sample> = [],
   parked: List<Parked> = [],
   graph: Graph,
+  last_graph: Graph,  // This is the last parked stretch's, so an ordinary capture rebuilds none.
   batch: Int,
-  until_look_back: Int,
-  origin: ProofOnly<List<Candidate>>,  // These are the candidates before the first of `samples`.
   // These are all the samples since the capture began, or since its last unexplained cycle.
   heard: ProofOnly<List<Sample>> = proof_only([]),
 }
+  claim @graph.cycles() <= @heard.size <= @cycles and left_after(@heard).size > 0
   claim @samples.size <= @heard.size and @samples == @heard[@heard.size - @samples.size..]
-  claim starts_truly(@origin, @heard, @heard.size - @samples.size)
-  claim @graph.samples.size <= @samples.size <= @cycles
-  claim after_all(@origin, @samples).size > 0 and candidate.reach_within(@origin, 0)
+  claim @first_heard() <= @first_cycle() <= @graph_start()
+  claim @samples.size >= min(@heard.size, @cycles - @first_cycle() + isa.most_steps)
+  claim is_stretch(@graph, @heard, @place(@graph_start()))
   claim every index, stretch in @parked {
-    stretch.from == end_of(@parked[..index])
-      and stretch.from <= stretch.to <= @samples.size
-      and stretch.start == after_all(@origin, @samples[..stretch.from])
+    @first_cycle() <= stretch.from <= stretch.to <= @graph_start()
+      and stretch.to == @start_of(index + 1)
+      and stretch.start == left_after(@heard[..@place(stretch.from)])
   }
-  claim end_of(@parked) == @samples.size - @graph.samples.size
-  claim @graph.samples == @samples[end_of(@parked)..]
-  claim @graph.first_candidates == after_all(@origin, @samples[..end_of(@parked)])
+  claim every index, stretch in @parked {
+    every later in index..@parked.size { stretch.from <= @parked[later].from }
+  }
+  claim if @parked.last() is some(last) {
+    is_stretch(@last_graph, @heard, @place(last.from))
+      and @last_graph.cycles() == last.to - last.from
+  }
 
-spec fn end_of(parked: [Parked]) -> Int { parked.last()?.to else 0 }
-
-// The decoder looks back once in `batch` cycles. The verdicts don't depend on it.
+// The decoder looks back once in `batch` cycles, or in `lookahead` if that's more. The verdicts
+// don't depend on it.
 pub fn Decoder.new(batch: Int = 1024) -> Decoder {
   claim result.cycles == 0 and result.heard == []
 
-  start = candidate.at_start
-  proof any_start_is_true()
-  Decoder { graph: Graph(start), batch, until_look_back: batch, origin: proof_only(start) }
+  Decoder { graph: Graph(candidate.at_start), last_graph: Graph([]), batch: max(batch, lookahead) }
 }
 
+fn Decoder.graph_start(self) -> Int { @cycles - @graph.cycles() }
+
+// The first cycle of a parked stretch, or of the graph if there's no such stretch.
+fn Decoder.start_of(self, index: Int) -> Int { @parked.get(index)?.from else @graph_start() }
+
 // The first cycle with no verdict yet.
-fn Decoder.first_cycle(self) -> Int { @cycles - @samples.size }
+fn Decoder.first_cycle(self) -> Int { @start_of(0) }
 
 spec fn Decoder.first_heard(self) -> Int { @cycles - @heard.size }
 
@@ -103,35 +120,71 @@ pub inline fn Decoder.push<E>(edit self, sample: Sample, report: fn(Verdict) fai
 
   claim if succeeds { @heard == old @heard + [sample] or @heard == [] }
 
-  proof survivors.in_two_parts(@origin, @samples + [sample], @graph_start())
-  proof readings_leave_a_candidate(self, sample)
+  proof survivors.in_two_parts(candidate.at_start, @heard + [sample], @place(@graph_start()))
+  proof readings_leave_a_candidate(@heard + [sample])
   if not @graph.follow(sample) { return @start_over(sample, report) }
   @samples.push(sample)
   @heard = proof_only(@heard + [sample])
   @cycles += 1
-  @until_look_back -= 1
-  if @until_look_back <= 0 { @release_or_park(report) }
+  if @graph.cycles() == lookahead { @release(report) }
+  if @graph.cycles() == @batch { @park() }
 }
 
-fn Decoder.release_or_park<E>(edit self, report: fn(Verdict) fails E) {
+fn Decoder.park(edit self) {
+  claim @first_cycle() == (old self).first_cycle()
+
+  proof survivors.in_two_parts(candidate.at_start, @heard, @place(@graph_start()))
+  @parked.push(Parked { start: @graph.first_candidates, from: @graph_start(), to: @cycles })
+  swap(edit @graph, edit @last_graph)
+  @graph.rebuild(@last_graph.candidates, [])
+}
+
+// Reports the parked stretches that are final. Where all readings meet in one state, no later cycle
+// can choose among the ways there. It can only settle the fates of the bytes that are still
+// waiting.
+fn Decoder.release<E>(edit self, report: fn(Verdict) fails E) {
+  proved require @graph.cycles() >= longest_wait
   claim before deliver(verdict, _) {
     verdict.is_true(old @heard, (old self).first_heard(), is_over: false)
   }
 
+  claim before deliver(verdict, _) {
+    verdict.cycle == (old self).first_cycle() + deliver.calls.size
+  }
+
+  claim if succeeds {
+    @first_cycle() == (old self).first_cycle() + deliver.calls.size
+  }
+
   claim @heard == old @heard
 
-  @until_look_back = @batch
-  survey = @graph.look_back(@graph.open_ending())
-  if survey.final_cycles > 0 {
-    proof graph.rest_fits(@graph, survey, @graph.open_ending())
-    proof jump_is_true(self, survey)
-    @release(survey, survey.final_cycles, report)
-    @restart([candidate.after_jump], @graph_start() + survey.final_cycles, proof_only(@heard))
-  } else {
-    proof survivors.in_two_parts(@origin, @samples, @graph_start())
-    @parked.push(Parked { start: @graph.first_candidates, from: @graph_start(), to: @samples.size })
-    @graph.rebuild(copy @graph.candidates, [])
+  (count, ending) = @find_final() else return
+  @report_parked(count, ending, is_over: proof_only(false), report)
+  @parked.remove_range(0, count)
+  @samples.remove_range(0, max(@position(@first_cycle()) - isa.most_steps, 0))
+}
+
+// How many of the parked stretches are final, if any are, and the ending of the last of those.
+fn Decoder.find_final(edit self) -> (Size, List<Fates>)? {
+  proved require @graph.cycles() >= longest_wait
+  claim @first_cycle() == (old self).first_cycle()
+  claim if result is some((count, ending)) {
+    0 < count <= @parked.size and @is_ending(ending, @start_of(count), is_over: false)
   }
+
+  var survey = @graph.look_back(@graph.open_ending()), meet_later = false
+  proof graph_ends_parked(self, survey)
+  for index in reverse 0..@parked.size {
+    invariant @is_ending(survey.first_fates, @start_of(index), is_over: false)
+
+    if meet_later or survey.last_meeting >= longest_wait { return (index + 1, survey.first_fates) }
+    meet_later = survey.last_meeting > 0
+    if not meet_later and @parked[index].last_ending == survey.first_fates { break }
+    @parked[index].last_ending = survey.first_fates
+    survey = @survey_parked(index, survey.first_fates, is_over: proof_only(false))
+  }
+
+  none
 }
 
 // Ends the capture, and reports all the cycles that are left.
@@ -152,11 +205,21 @@ pub fn Decoder.finish<E>(edit self, report: fn(Verdict) fails E) {
     verdict.is_true(old @heard, (old self).first_heard(), is_over: true)
   }
 
-  claim if succeeds { @heard == [] }
+  claim if succeeds { @heard == [] and @parked.is_empty() }
 
-  @release(@graph.look_back(@graph.open_ending()), @graph.cycles(), report)
-  proof any_start_is_true()
-  @restart(candidate.at_start, @samples.size, proof_only([]))
+  survey = @graph.look_back(@graph.open_ending())
+  is_over: ProofOnly<Bool> = proof_only(true)
+  proof open_ending_is_true(self)
+  proof stretch_is_true(self, @graph, survey, @graph.open_ending(), @graph_start(), is_over)
+  if not @parked.is_empty() {
+    @report_parked(@parked.size, survey.first_fates, is_over, report)
+  }
+
+  @report_survey(survey, @graph_start(), is_over, report)
+  @parked.clear()
+  @samples.clear()
+  @heard = proof_only([])
+  @graph.rebuild(candidate.at_start, [])
 }
 
 // Treats a sample that fits no reading as the end of one capture, and the next as the start of
@@ -174,112 +237,88 @@ fn Decoder.start_over<E>(edit self, sample: Sample, report: fn(Verdict) fails E)
   @cycles += 1
 }
 
-fn Decoder.graph_start(self) -> Size { @samples.size - @graph.cycles() }
+// Where the cycle is in `samples`.
+fn Decoder.position(self, cycle: Int) -> Size {
+  proved require @first_cycle() <= cycle <= @cycles
 
-// Forgets the first `count` samples, and follows the rest from `start`.
-fn Decoder.restart(edit self, start: [Candidate], count: Size, heard: ProofOnly<List<Sample>>) {
-  proved require count <= @samples.size and after_all(start, @samples[count..]).size > 0
-  proved require start == candidate.at_start or start == [candidate.after_jump]
-  proved require heard == @heard or (heard == [] and count == @samples.size)
-  proved require starts_truly(start, heard, heard.size - (@samples.size - count))
-
-  proof candidate.starts_reach_nowhere()
-  @parked.clear()
-  @samples.remove_range(0, count)
-  (@origin, @heard) = (proof_only(start), heard)
-  @graph.rebuild(start, @samples)
+  @samples.size - (@cycles - cycle)
 }
 
-// Reports the parked stretches and the first `count` cycles of the graph.
-fn Decoder.release<E>(self, survey: Survey, count: Size, report: fn(Verdict) fails E) {
-  proved require survey.is_of(@graph, @graph.open_ending()), count <= @graph.cycles()
-  proved require count == @graph.cycles() or (count > 0 and count == survey.final_cycles)
-  claim before deliver(verdict, _) {
-    verdict.is_true(@heard, @first_heard(), is_over: count == @graph.cycles())
-  }
-
-  is_over: ProofOnly<Bool> = proof_only(count == @graph.cycles())
-  proof graph_is_true(self, survey, count)
-  if not @parked.is_empty() { @report_parked(survey.first_fates, is_over, report) }
-  proof survivors.all_reach(@origin, @samples[..@graph_start()], 0)
-  proof graph.survey_is_printable(@graph, survey, @graph.open_ending(), @graph_start())
-  @report_survey(survey, @graph_start(), count, is_over, report)
-}
-
-// Each stretch's ending depends on the stretch after it, so this goes backward and then forward.
+// Reports the first `count` stretches. Each one's ending depends on the stretch after it, so this
+// goes backward and then forward.
 fn Decoder.report_parked<E>(
   self,
+  count: Size,
   ending: [Fates],
   is_over: ProofOnly<Bool>,
   report: fn(Verdict) fails E,
 ) {
-  proved require @parked.size > 0, @is_ending(ending, @graph_start(), is_over)
+  proved require 0 < count <= @parked.size, @is_ending(ending, @start_of(count), is_over)
   claim before deliver(verdict, _) { verdict.is_true(@heard, @first_heard(), is_over) }
   claim before deliver(verdict, _) { verdict.cycle == @first_cycle() + deliver.calls.size }
-  claim if succeeds { deliver.calls.size == @graph_start() }
+  claim if succeeds { @first_cycle() + deliver.calls.size == @start_of(count) }
 
-  var scratch = Graph([]), endings = List.filled(@parked.size, List<Fates>())
-  endings[@parked.size - 1] = copy ending
-  for index in reverse 1..@parked.size {
-    invariant every later in index - 1..@parked.size {
+  var endings = List.filled(count, List<Fates>())
+  endings[count - 1] = copy ending
+  for index in reverse 1..count {
+    invariant every later in index - 1..count {
       @is_ending(endings[later], @parked[later].to, is_over)
     }
 
-    endings[index - 1] = @survey_parked(index, endings[index], is_over, edit scratch).first_fates
+    endings[index - 1] = @survey_parked(index, endings[index], is_over).first_fates
   }
 
-  for index, stretch in @parked {
-    invariant deliver.calls.size == end_of(@parked[..index])
+  for index in 0..count {
+    invariant @first_cycle() + deliver.calls.size == @start_of(index)
 
-    survey = @survey_parked(index, endings[index], is_over, edit scratch)
-    @report_survey(survey, stretch.from, survey.cycles(), is_over, report)
+    survey = @survey_parked(index, endings[index], is_over)
+    @report_survey(survey, @parked[index].from, is_over, report)
   }
 }
 
-fn Decoder.survey_parked(
-  self,
-  index: Size,
-  ending: [Fates],
-  is_over: ProofOnly<Bool>,
-  edit scratch: Graph,
-) -> Survey {
+fn Decoder.survey_parked(self, index: Size, ending: [Fates], is_over: ProofOnly<Bool>) -> Survey {
   proved require index < @parked.size and @is_ending(ending, @parked[index].to, is_over)
   claim result.cycles() == @parked[index].to - @parked[index].from
-  claim result.is_printable(@parked[index].from)
-  claim @is_true(result, @parked[index].from, result.cycles(), is_over)
+  claim @is_true(result, @parked[index].from, is_over)
   claim @is_ending(result.first_fates, @parked[index].from, is_over)
 
   stretch = @parked[index]
-  proof survivors.none_come_back(@origin, @samples, stretch.to)
-  proof survivors.in_two_parts(@origin, @samples[..stretch.to], stretch.from)
-  scratch.rebuild(stretch.start, @samples[stretch.from..stretch.to])
-  survey = scratch.look_back(copy ending)
-  proof survivors.all_reach(@origin, @samples[..stretch.from], 0)
-  proof graph.survey_is_printable(scratch, survey, ending, stretch.from)
-  proof stretch_is_true(self, scratch, survey, ending, stretch.from, is_over)
+  if index == @parked.size - 1 {
+    survey = @last_graph.look_back(copy ending)
+    proof stretch_is_true(self, @last_graph, survey, ending, stretch.from, is_over)
+    return survey
+  }
+
+  proof survivors.none_come_back(candidate.at_start, @heard, @place(stretch.to))
+  proof survivors.in_two_parts(
+    candidate.at_start,
+    @heard[..@place(stretch.to)],
+    @place(stretch.from),
+  )
+  var rebuilt = Graph([])
+  rebuilt.rebuild(stretch.start, @samples[@position(stretch.from)..@position(stretch.to)])
+  survey = rebuilt.look_back(copy ending)
+  proof stretch_is_true(self, rebuilt, survey, ending, stretch.from, is_over)
   survey
 }
 
 fn Decoder.report_survey<E>(
   self,
   survey: Survey,
-  start: Size,
-  count: Size,
+  first: Int,
   is_over: ProofOnly<Bool>,
   report: fn(Verdict) fails E,
 ) {
-  proved require count <= survey.cycles(),
-    start + count <= @samples.size,
-    survey.is_printable(start)
-  proved require @is_true(survey, start, count, is_over)
+  proved require @first_cycle() <= first, first + survey.cycles() <= @cycles
+  proved require @is_true(survey, first, is_over)
   claim before deliver(verdict, _) { verdict.is_true(@heard, @first_heard(), is_over) }
-  claim before deliver(verdict, _) { verdict.cycle == @first_cycle() + start + deliver.calls.size }
-  claim if succeeds { deliver.calls.size == count }
+  claim before deliver(verdict, _) { verdict.cycle == first + deliver.calls.size }
+  claim if succeeds { deliver.calls.size == survey.cycles() }
 
-  for index in 0..count {
-    at = start + index
+  start = @position(first)
+  for index in 0..survey.cycles() {
     opinion = survey.opinion(index)
-    deliver(Verdict { cycle: @first_cycle() + at, samples: @samples[..=at], opinion }, report)
+    deliver(Verdict { cycle: first + index, samples: @samples[..=start + index], opinion }, report)
   }
 }
 

@@ -315,21 +315,36 @@ test "no loop is held, however it ends and however it falls against the look-bac
   expect most_held(run.samples()[start % period..], batch: period) < 4 * period
 }
 
+// Among LDA #$10s, a BNE over two bytes shows only in the depth of the queue. This has two of them,
+// after `lead` loads. Had the first not been taken, the NOP would fill the queue. Nothing ever
+// shows whether the second was.
+fn hidden_branches(lead: Int, delay: Int) -> List<Sample> {
+  (before, between) = (List.filled(2 * lead, u8(0x10)), List.filled(2 + 2 * delay, u8(0x10)))
+  after = List.filled(600, u8(0x10))
+  code = concat([before, [0x41, 0x02], between, [0x41, 0x02], between, [0x00], after])
+  var run = machine.with_program([(0xF000, code)])
+  run.run_until(code.size - 10)
+  run.samples()
+}
+
 test "a jump frees what's before it, however late the readings turn out to share it" (
   batch: u8,
   lead: u8,
   delay: u8,
 ) {
-  // Among LDA #$10s, a BNE over two bytes shows only in the depth of the queue. Had the first not
-  // been taken, the NOP would fill the queue. Nothing ever shows whether the second was.
-  before = List.filled(1000 + 2 * Int(lead), u8(0x10))
-  between = List.filled(2 + 2 * Int(delay), u8(0x10))
-  code = concat([before, [0x41, 0x02], between, [0x41, 0x02], between, [0x00], before])
-  var run = machine.with_program([(0xF000, code)]), decoder = Decoder(batch), reported = 0
-  run.run_until(code.size - 10)
-  for sample in run.samples() {
+  var decoder = Decoder(batch), reported = 0
+  loads = 500 + Int(lead)
+  for sample in hidden_branches(loads, delay) {
     decoder.push(sample, _ => { reported += 1 })
   }
 
-  expect reported > before.size - batch - 100
+  expect reported > 2 * loads - batch - 100
+}
+
+test "a fetch isn't reported while a branch that may have discarded it is in doubt" {
+  // The NOP lets a skipped byte be fetched before the readings part, and the STA shows the truth.
+  loads = List.filled(201, u8(0x10))
+  code = concat([[0x00], loads[..80], [0x41, 0x03], loads, [0x28, 0x00, 0x02]])
+  samples = run_of(code, 300).samples()
+  expect decode(samples, each(lookahead..100)) == decode(samples, samples.size + 1)
 }

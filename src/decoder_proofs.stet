@@ -1,69 +1,59 @@
 // The proof that releasing cycles early, and parking them, leaves each verdict true.
 part of decoder
 
-// Where the sample `at` is among those that it has heard.
-spec fn Decoder.place(self, at: Int) -> Int { @heard.size - @samples.size + at }
+// Where the cycle is among those that it has heard.
+spec fn Decoder.place(self, cycle: Int) -> Int { cycle - @first_heard() }
 
-// In every reading, one of the candidates is true before the cycle `at`.
-spec fn starts_truly(start: [Candidate], heard: [Sample], at: Int) -> Bool {
-  opaque
-  every run: Run {
-    if run.is_reading_of(heard, is_over: false) { has_truth(start, run, at) }
-  }
-}
+// The candidates after these first samples of a capture.
+spec fn left_after(samples: [Sample]) -> [Candidate] { after_all(candidate.at_start, samples) }
 
-// These are true fates for the candidates before the sample `at`.
-spec fn Decoder.is_ending(self, fates: [Fates], at: Int, is_over: Bool) -> Bool {
-  opaque
-  if not (0 <= at <= @samples.size) { return false }
-  layer = after_all(@origin, @samples[..at])
-  fates.size == layer.size and every run: Run {
-    if run.is_reading_of(@heard, is_over) { graph.has_true_fates(layer, fates, run, @place(at)) }
-  }
-}
-
-// The first `count` cycles of a survey that begins at the sample `at` are true of every reading.
-spec fn Decoder.is_true(self, survey: Survey, at: Int, count: Int, is_over: Bool) -> Bool {
-  opaque
-  every run: Run {
-    if run.is_reading_of(@heard, is_over) { survey.is_true_of(count, run, @place(at)) }
-  }
-}
-
-proof fn any_start_is_true() {
-  claim starts_truly(candidate.at_start, [], 0)
-
-  prove every run: Run {
-    if run.is_real() { has_truth(candidate.at_start, run, 0) }
-  } by {
-    candidate.a_start_is_true(run.start)
-  }
-}
-
-proof fn readings_leave_a_candidate(state: Decoder, sample: Sample) {
-  claim every run: Run {
-    if run.is_reading_of(state.heard + [sample], is_over: false) {
-      after_all(state.origin, state.samples + [sample]).size > 0
-    }
-  } by {
-    survivors.truth_is_left(state.origin, state.samples + [sample], run, state.place(0))
-  }
-}
-
-// The graph is of the decoder's samples from `at` on, or of some of them.
-spec fn Decoder.has_stretch(self, stretch: Graph, at: Int) -> Bool {
+// The graph is of the samples from `at` on, or of some of them.
+spec fn is_stretch(stretch: Graph, heard: [Sample], at: Int) -> Bool {
+  end = at + stretch.samples.size
   0 <= at
-    and at + stretch.samples.size <= @samples.size
-    and stretch.samples == @samples[at..at + stretch.samples.size]
-    and stretch.first_candidates == after_all(@origin, @samples[..at])
+    and end <= heard.size
+    and stretch.samples == heard[at..end]
+    and stretch.first_candidates == left_after(heard[..at])
+    and stretch.candidates == left_after(heard[..end])
 }
 
-proof fn stretch_follows(state: Decoder, stretch: Graph, at: Int, run: Run) {
-  require state.has_stretch(stretch, at), run.is_reading_of(state.heard, is_over: false)
+// These are true fates for the candidates before the cycle.
+spec fn Decoder.is_ending(self, fates: [Fates], cycle: Int, is_over: Bool) -> Bool {
+  ends_truly(fates, @heard, @place(cycle), is_over)
+}
 
-  claim stretch.follows(run, state.place(at))
+spec fn ends_truly(fates: [Fates], heard: [Sample], at: Int, is_over: Bool) -> Bool {
+  opaque
+  if not (0 <= at <= heard.size) { return false }
+  layer = left_after(heard[..at])
+  fates.size == layer.size and every run: Run {
+    if run.is_reading_of(heard, is_over) { graph.has_true_fates(layer, fates, run, at) }
+  }
+}
 
-  survivors.truth_is_left(state.origin, state.samples[..at], run, state.place(0))
+// A survey that begins at the cycle `first` can be printed, and is true of every reading.
+spec fn Decoder.is_true(self, survey: Survey, first: Int, is_over: Bool) -> Bool {
+  opaque
+  survey.is_printable(@place(first)) and every run: Run {
+    if run.is_reading_of(@heard, is_over) { survey.is_true_of(run, @place(first)) }
+  }
+}
+
+proof fn truth_is_left(heard: [Sample], run: Run) {
+  require run.is_reading_of(heard, is_over: false)
+
+  claim survivors.has_truth(left_after(heard), run, heard.size)
+
+  candidate.a_start_is_true(run.start)
+  survivors.truth_is_left(candidate.at_start, heard, run, 0)
+}
+
+proof fn readings_leave_a_candidate(heard: [Sample]) {
+  claim every run: Run {
+    if run.is_reading_of(heard, is_over: false) { left_after(heard).size > 0 }
+  } by {
+    truth_is_left(heard, run)
+  }
 }
 
 proof fn stretch_is_true(
@@ -71,60 +61,63 @@ proof fn stretch_is_true(
   stretch: Graph,
   survey: Survey,
   ending: [Fates],
-  at: Int,
+  first: Int,
   is_over: Bool,
 ) {
-  require state.has_stretch(stretch, at), survey.is_of(stretch, ending)
-  require state.is_ending(ending, at + stretch.cycles(), is_over)
+  at = state.place(first)
 
-  claim state.is_true(survey, at, stretch.cycles(), is_over)
-  claim state.is_ending(survey.first_fates, at, is_over)
+  require is_stretch(stretch, state.heard, at), survey.is_of(stretch, ending)
+  require state.is_ending(ending, first + stretch.cycles(), is_over)
 
-  survivors.in_two_parts(state.origin, state.samples[..at + stretch.cycles()], at)
+  claim state.is_true(survey, first, is_over)
+  claim state.is_ending(survey.first_fates, first, is_over)
+
+  candidate.starts_reach_nowhere()
+  survivors.all_reach(candidate.at_start, state.heard[..at], 0)
+  graph.survey_is_printable(stretch, survey, ending, at)
   prove every run: Run {
     if run.is_reading_of(state.heard, is_over) {
-      survey.is_true_of(stretch.cycles(), run, state.place(at))
-        and graph.has_true_fates(stretch.first_candidates, survey.first_fates, run, state.place(at))
+      survey.is_true_of(run, at)
+        and graph.has_true_fates(stretch.first_candidates, survey.first_fates, run, at)
     }
   } by {
-    stretch_follows(state, stretch, at, run)
-    graph.survey_is_true(stretch, survey, ending, run, state.place(at), stretch.cycles())
+    truth_is_left(state.heard[..at], run)
+    graph.survey_is_true(stretch, survey, ending, run, at)
   }
 }
 
-proof fn graph_is_true(state: Decoder, survey: Survey, count: Size) {
-  (last, at, is_over) = (state.graph, state.graph_start(), count == state.graph.cycles())
-
-  require survey.is_of(last, last.open_ending()),
-    is_over or (count > 0 and count == survey.final_cycles)
-
-  claim state.is_true(survey, at, count, is_over)
-  claim state.is_ending(survey.first_fates, at, is_over)
-
-  prove every run: Run {
-    if run.is_reading_of(state.heard, is_over) {
-      survey.is_true_of(count, run, state.place(at))
-        and graph.has_true_fates(last.first_candidates, survey.first_fates, run, state.place(at))
-    }
-  } by {
-    stretch_follows(state, last, at, run)
-    graph.survey_is_true(last, survey, last.open_ending(), run, state.place(at), count)
-  }
+proof fn open_ending_is_true(state: Decoder) {
+  claim state.is_ending(state.graph.open_ending(), state.cycles, is_over: true)
 }
 
-proof fn jump_is_true(state: Decoder, survey: Survey) {
-  (at, count) = (state.graph_start(), survey.final_cycles)
+// A long enough graph shows what became of the bytes that it began with, however the capture goes
+// on.
+proof fn graph_ends_parked(state: Decoder, survey: Survey) {
+  (last, at) = (state.graph, state.place(state.graph_start()))
 
-  require survey.is_of(state.graph, state.graph.open_ending()), count > 0
+  require survey.is_of(last, last.open_ending()), last.cycles() >= longest_wait
 
-  claim starts_truly([candidate.after_jump], state.heard, state.place(at + count))
+  claim state.is_ending(survey.first_fates, state.graph_start(), is_over: false)
 
+  open_ending_is_true(state)
+  stretch_is_true(state, last, survey, last.open_ending(), state.graph_start(), is_over: true)
   prove every run: Run {
     if run.is_reading_of(state.heard, is_over: false) {
-      has_truth([candidate.after_jump], run, state.place(at + count))
+      graph.has_true_fates(last.first_candidates, survey.first_fates, run, at)
     }
   } by {
-    stretch_follows(state, state.graph, at, run)
-    graph.shared_jump_is_true(state.graph, survey, run, state.place(at))
+    run_proofs.cut_is_a_reading(run, state.heard)
+    prove graph.has_true_fates(
+      last.first_candidates,
+      survey.first_fates,
+      run_proofs.cut(run, state.heard.size),
+      at,
+    )
+    run_proofs.cut_keeps_states(run, state.heard.size, at)
+    prove every slot in 0..4 {
+      run_proofs.cut(run, state.heard.size).fate(at, slot) == run.fate(at, slot)
+    } by {
+      run_proofs.cut_keeps_fate(run, state.heard.size, at, slot)
+    }
   }
 }

@@ -91,29 +91,24 @@ pub type Graph {
 
 // What looking back over a graph found.
 pub type Survey {
-  // These cycles are final whatever comes next: those up to the last jump that all readings share,
-  // since it empties the queue. That leaves at least one, whose fetch shows where the jump went.
-  pub readonly final_cycles: Size,
+  // All readings are in one state after this many cycles, and after no more. It's 0 if they never
+  // are.
+  pub readonly last_meeting: Size,
   pub readonly first_fates: List<Fates>,  // There's one for each of the first candidates.
   tallies: List<Tally>,                   // There's one for each row.
   events: List<Event>,
   fates: ProofOnly<List<List<Fates>>>,
 }
-  claim @final_cycles == 0
-    or (@final_cycles < @tallies.size and @tallies[@final_cycles - 1].is_shared_jump())
   claim every tally in @tallies { tally.start <= tally.end <= @events.size }
 
 // What a row's live edges say. Its events run from `start` up to `end`.
 data Tally {
   live_edges: Size = 0,
   labels: Labels = labels.no_labels,
-  has_jump: Bool = false,
   all_finish: Bool = true,
   start: Size = 0,
   end: Size = 0,
 }
-
-fn Tally.is_shared_jump(self) -> Bool { @live_edges == 1 and @has_jump }
 
 pub fn Graph.new(start: [Candidate]) -> Graph {
   Graph { first_candidates: copy start, candidates: copy start, layers: proof_only([start]) }
@@ -192,7 +187,7 @@ pub fn Graph.look_back(self, take ending: List<Fates>) -> Survey {
   claim result.is_of(self, old ending)
   claim result.cycles() == @cycles() and result.first_fates.size == @first_candidates.size
 
-  var tallies = List.filled(@rows.size, Tally {}), events = List<Event>(), final_cycles: Size = 0
+  var tallies = List.filled(@rows.size, Tally {}), events = List<Event>(), last_meeting: Size = 0
 
   // A candidate with no fates is one that no surviving reading passes through. The two lists
   // take turns, to save allocations.
@@ -202,22 +197,28 @@ pub fn Graph.look_back(self, take ending: List<Fates>) -> Survey {
     invariant after.size >= @layers[index].size
     invariant @is_tallied(index, tallies, events, fates)
     invariant fates[index] == after[..@layers[index].size] and fates[@rows.size] == old ending
-    invariant final_cycles == 0
-      or (index < final_cycles < @cycles() and tallies[final_cycles - 1].is_shared_jump())
 
     if before.size < row.candidates { before.grow_to(row.candidates, no_fates) }
     tally = step_back(@edges[row.start..row.end], edit before[..row.candidates], after, edit events)
     tallies[index] = tally
     spec fates = fates.with_item_at(index, before[..row.candidates])
-    if final_cycles == 0 and tally.is_shared_jump() and index + 1 < @rows.size {
-      final_cycles = index + 1
+    if last_meeting == 0 and all_meet(@edges[row.start..row.end], after) {
+      last_meeting = index + 1
     }
 
     swap(edit before, edit after)
   }
 
   after.truncate(@first_candidates.size)
-  Survey { final_cycles, first_fates: after, tallies, events, fates: proof_only(fates) }
+  Survey { last_meeting, first_fates: after, tallies, events, fates: proof_only(fates) }
+}
+
+// Whether the live edges all lead to the same candidate.
+fn all_meet(edges: [Edge], after: [Fates]) -> Bool {
+  proved require every edge in edges { edge.to < after.size }
+
+  live = edges.first_where(edge => after[edge.to] != no_fates)
+  edges.all(edge => after[edge.to] == no_fates or edge.to == live?.to)
 }
 
 // Carries the fates back over one row's edges.
@@ -244,7 +245,6 @@ inline fn step_back(
     before[edge.from] = before[edge.from].union(fates_before(edge.move, fates))
     tally.live_edges += 1
     tally.labels = tally.labels.union(labels_of(edge.move, fates))
-    if edge.move.queue is :discarded { tally.has_jump = true }
     match edge.move.finished {
       none => tally.all_finish = false
       some(event) => if not events[tally.start..].has(event) { events.push(event) }

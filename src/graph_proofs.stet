@@ -31,8 +31,6 @@ spec fn Tally.adds_nothing(
   opaque
   @live_edges == edges.count(edge => edge.is_live(after))
     and events.size <= @live_edges
-    and (not @has_jump
-      or any edge in edges { edge.is_live(after) and edge.move.queue is :discarded })
     and (@all_finish or any edge in edges { edge.is_live(after) and edge.move.finished is none })
     and every event in events {
       any edge in edges { edge.is_live(after) and edge.move.finished == event }
@@ -79,67 +77,6 @@ pub spec fn Survey.is_of(self, graph: Graph, ending: [Fates]) -> Bool {
     and @first_fates.size == graph.first_candidates.size
     and @fates[0] == @first_fates
     and @fates[graph.rows.size] == ending
-}
-
-// A live candidate has a way through all of the later samples.
-proof fn live_goes_on(
-  graph: Graph,
-  survey: Survey,
-  ending: [Fates],
-  first: Int,
-  index: Int,
-  at: Int,
-) {
-  require survey.is_of(graph, ending), 0 <= first <= index <= graph.rows.size
-  require index < survey.fates.size, 0 <= at < graph.layers[index].size
-  require fates_at(survey.fates[index], at) != no_fates
-  require after_all([candidate.after_jump], graph.samples[first..index])
-    .has(graph.layers[index][at])
-  decreases graph.rows.size - index
-
-  claim after_all([candidate.after_jump], graph.samples[first..]).size > 0
-
-  if index == graph.rows.size { return }
-  after = survey.fates[index + 1]
-  if graph.edges_of(index).first_where(each => each.is_live(after) and each.from == at)
-      is some(edge) {
-    (was, next) = (graph.layers[index][at], graph.layers[index + 1][edge.to])
-    so_far = after_all([candidate.after_jump], graph.samples[first..index])
-    survivors.move_survives(so_far, was, graph.samples[index], next, edge.move)
-    live_goes_on(graph, survey, ending, first, index + 1, edge.to)
-  }
-}
-
-// The cycles after the final ones can be followed again, knowing only that there was a jump.
-pub proof fn rest_fits(graph: Graph, survey: Survey, ending: [Fates]) {
-  require survey.is_of(graph, ending), 0 < survey.final_cycles <= graph.samples.size
-
-  claim after_all([candidate.after_jump], graph.samples[survey.final_cycles..]).size > 0
-
-  first = survey.final_cycles
-  (landed, after) = (survey.fates[first], survey.fates[first + 1])
-  if graph.edges_of(first - 1)
-          .first_where(each => each.is_live(landed) and each.move.queue is :discarded)
-        is some(jump)
-      and graph.edges_of(first).first_where(each => each.is_live(after) and each.from == jump.to)
-        is some(edge) {
-    (target, next) = (graph.layers[first][jump.to], graph.layers[first + 1][edge.to])
-    candidate.jump_empties(
-      graph.layers[first - 1][jump.from],
-      graph.samples[first - 1],
-      target,
-      jump.move,
-    )
-    candidate.after_jump_stands_in(target, graph.samples[first], next, edge.move)
-    survivors.move_survives(
-      [candidate.after_jump],
-      candidate.after_jump,
-      graph.samples[first],
-      next,
-      edge.move,
-    )
-    live_goes_on(graph, survey, ending, first, first + 1, edge.to)
-  }
 }
 
 // Each event can be printed from the samples up to its cycle, if `lead` more come before the first.

@@ -113,24 +113,6 @@ proof fn has_true_edge(graph: Graph, run: Run, offset: Int, index: Int, from: In
   )
 }
 
-// No reading that's true is ever dropped.
-proof fn truth_is_live(graph: Graph, survey: Survey, run: Run, offset: Int, index: Int, from: Int) {
-  require survey.is_of(graph, graph.open_ending()), graph.follows(run, offset)
-  require 0 <= index <= graph.rows.size,
-    index < survey.fates.size,
-    0 <= from < graph.layers[index].size
-  require graph.layers[index][from].is_true_of(run.state(offset + index))
-  decreases graph.rows.size - index
-
-  claim fates_at(survey.fates[index], from) != no_fates
-
-  if index == graph.rows.size { return }
-  has_true_edge(graph, run, offset, index, from)
-  if graph.true_edge(run, offset, index, from) is some(edge) {
-    truth_is_live(graph, survey, run, offset, index + 1, edge.to)
-  }
-}
-
 proof fn live_edge_is_tallied(
   tally: Tally,
   events: [Event],
@@ -144,7 +126,6 @@ proof fn live_edge_is_tallied(
   require edges.has(edge), edge.is_live(after)
 
   claim if edge.move.finished is some(event) { events.has(event) } else { not tally.all_finish }
-  claim if tally.is_shared_jump() { edge.move.queue is :discarded }
   claim if tally.live_edges == 1 {
     events.size == Int(edge.move.finished is not none) and tally.all_finish == (events.size == 1)
   }
@@ -154,7 +135,7 @@ proof fn live_edge_is_tallied(
   }
 }
 
-// If a row's true edge is live, and leads to true fates or is the only one, the row is true.
+// If a row's true edge leads to true fates, the row is true.
 proof fn edge_makes_row_true(
   graph: Graph,
   survey: Survey,
@@ -167,7 +148,6 @@ proof fn edge_makes_row_true(
   require survey.is_of(graph, ending), index < survey.cycles(), index + 1 < survey.fates.size
   require 0 <= at < run.cycles.size, graph.edges_of(index).has(edge), edge.move == run.move(at)
   require are_true_fates(fates_at(survey.fates[index + 1], edge.to), run, at + 1)
-    or (edge.is_live(survey.fates[index + 1]) and survey.tallies[index].is_shared_jump())
 
   claim survey.opinion(index).is_true_of(run, at)
   claim are_true_fates(fates_at(survey.fates[index], edge.from), run, at)
@@ -186,23 +166,11 @@ proof fn edge_makes_row_true(
   labels.agreed_is_the_only_one(tally.labels, run.label(at))
 }
 
-// The first `count` cycles can be reported: either they're final, or they're all of the graph's and
-// the ending is true.
-pub spec fn Survey.settles(
-  self,
-  count: Int,
-  graph: Graph,
-  ending: [Fates],
-  run: Run,
-  offset: Int,
-) -> Bool {
+// The survey is of a graph of the run, and looks back from a true ending.
+pub spec fn Survey.settles(self, graph: Graph, ending: [Fates], run: Run, offset: Int) -> Bool {
   @is_of(graph, ending)
     and graph.follows(run, offset)
-    and if count == graph.cycles() {
-      has_true_fates(graph.candidates, ending, run, offset + count)
-    } else {
-      0 < count and count == @final_cycles and ending == graph.open_ending()
-    }
+    and has_true_fates(graph.candidates, ending, run, offset + graph.cycles())
 }
 
 proof fn rows_are_true(
@@ -212,18 +180,17 @@ proof fn rows_are_true(
   run: Run,
   offset: Int,
   index: Size,
-  count: Size,
 ) {
-  require survey.settles(count, graph, ending, run, offset), index < count
-  require count <= survey.cycles(), count < survey.fates.size, count <= graph.rows.size
+  count = survey.cycles()
+
+  require survey.settles(graph, ending, run, offset), index < count
+  require count < survey.fates.size, count == graph.rows.size
   decreases count - index
 
   claim every row in index..count { survey.opinion(row).is_true_of(run, offset + row) }
   claim has_true_fates(graph.layers[index], survey.fates[index], run, offset + index)
 
-  if index + 1 < count {
-    rows_are_true(graph, survey, ending, run, offset, index + 1, count)
-  }
+  if index + 1 < count { rows_are_true(graph, survey, ending, run, offset, index + 1) }
 
   survivors.truth_is_left(graph.first_candidates, graph.samples[..index], run, offset)
   prove every from, current in graph.layers[index] {
@@ -234,62 +201,21 @@ proof fn rows_are_true(
   } by {
     has_true_edge(graph, run, offset, index, from)
     if graph.true_edge(run, offset, index, from) is some(edge) {
-      if count < graph.cycles() {
-        truth_is_live(graph, survey, run, offset, index + 1, edge.to)
-      }
-
       edge_makes_row_true(graph, survey, ending, run, offset + index, index, edge)
     }
   }
 }
 
-pub spec fn Survey.is_true_of(self, count: Int, run: Run, offset: Int) -> Bool {
+pub spec fn Survey.is_true_of(self, run: Run, offset: Int) -> Bool {
   opaque
-  count <= @cycles() and every index in 0..count { @opinion(index).is_true_of(run, offset + index) }
+  every index in 0..@cycles() { @opinion(index).is_true_of(run, offset + index) }
 }
 
-pub proof fn survey_is_true(
-  graph: Graph,
-  survey: Survey,
-  ending: [Fates],
-  run: Run,
-  offset: Int,
-  count: Size,
-) {
-  require survey.settles(count, graph, ending, run, offset)
+pub proof fn survey_is_true(graph: Graph, survey: Survey, ending: [Fates], run: Run, offset: Int) {
+  require survey.settles(graph, ending, run, offset)
 
-  claim survey.is_true_of(count, run, offset)
+  claim survey.is_true_of(run, offset)
   claim has_true_fates(graph.first_candidates, survey.first_fates, run, offset)
 
-  if count > 0 { rows_are_true(graph, survey, ending, run, offset, 0, count) }
-}
-
-// The real processor jumps in the last of the final cycles.
-pub proof fn shared_jump_is_true(graph: Graph, survey: Survey, run: Run, offset: Int) {
-  require survey.is_of(graph, graph.open_ending()),
-    graph.follows(run, offset),
-    survey.final_cycles > 0
-
-  claim survivors.has_truth([candidate.after_jump], run, offset + survey.final_cycles)
-
-  index = survey.final_cycles - 1
-  state = run.state(offset + index)
-  survivors.truth_is_left(graph.first_candidates, graph.samples[..index], run, offset)
-  if graph.layers[index].find_where(each => each.is_true_of(state)) is some(from) {
-    has_true_edge(graph, run, offset, index, from)
-    if graph.true_edge(run, offset, index, from) is some(edge) {
-      truth_is_live(graph, survey, run, offset, index + 1, edge.to)
-      (before, after, events) =
-        (survey.fates[index], survey.fates[index + 1], survey.opinion(index).events)
-      live_edge_is_tallied(
-        survey.tallies[index],
-        events,
-        graph.edges_of(index),
-        before,
-        after,
-        edge,
-      )
-      candidate.after_jump_is_true(state, run.cycles[offset + index])
-    }
-  }
+  if survey.cycles() > 0 { rows_are_true(graph, survey, ending, run, offset, 0) }
 }

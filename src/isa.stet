@@ -75,6 +75,8 @@ const steps_by_form: List<List<Step>> = Form.all.map(form => list_steps(form))
 
 pub fn Form.steps(self) -> [Step] { steps_by_form[Int(self)] }
 
+pub const most_steps = steps_by_form.map(steps => steps.size).max() else panic("there are forms")
+
 pub table Instruction | opcode: u8 | mnemonic: Str | form: Form {
   nop                 | 0x00       | "NOP"         | :implied
   ina                 | 0x01       | "INA"         | :implied

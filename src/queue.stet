@@ -2,6 +2,10 @@
 
 pub const capacity = 4
 
+// A byte is taken or discarded within this many cycles, even if it waits for the rest of an INC,
+// three MULs and an interrupt.
+pub const longest_wait = 32
+
 pub type Depth = u8 where it <= capacity
 
 // A place in the queue, counting from its oldest byte.
