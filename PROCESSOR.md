@@ -1,12 +1,12 @@
 # The K8 processor
 The K8 is an invented 8-bit processor with 16 address lines, 8 data lines, a read strobe and a write
 strobe. In each cycle its bus reads one byte, writes one byte or is idle. No pin tells a fetch from
-a data read, or marks the start of an instruction or an interrupt.
+a data read, or marks the start of an instruction, an interrupt or a reset.
 
 It has the byte registers A and B, a 16-bit pointer P, a stack pointer S and the flags Z (zero),
 C (carry) and I (interrupts allowed). The stack is in page $01. A push writes at S and then lowers
-it, and a pop raises S and then reads. After a reset the processor fetches from $F000, with S = $FF
-and all else zero. Addresses wrap at $FFFF, and 16-bit values are stored low byte first.
+it, and a pop raises S and then reads. Addresses wrap at $FFFF, and 16-bit values are stored low
+byte first.
 
 ## Fetching ahead
 Instruction bytes pass through a queue of four. In each cycle the processor does one step of the
@@ -65,3 +65,8 @@ byte, jump. It pushes the address of the instruction that it held up, and then c
 | timer | $FFFA |
 | door | $FFFC |
 | overheat | $FFFE |
+
+## Resets
+A reset can come before any cycle, whatever I is. It abandons any instruction or interrupt that's
+under way, discards the queue, and leaves S = $FF and all else zero. In that cycle the processor only
+fetches $F000, and it then goes on as after any wait for an opcode. There are no extra idle cycles.

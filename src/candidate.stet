@@ -1,6 +1,6 @@
 // One guess at the processor's state between two cycles, and the ways it can explain the next one.
 // Registers and flags aren't followed, so a branch may go either way and an interrupt may come
-// before any instruction.
+// before any instruction. A reset may come before any cycle.
 must not panic
 
 part candidate_exact, candidate_proofs
@@ -14,34 +14,39 @@ import ./queue { Queue, Slot }
 // `jumped` tells a branch that was taken from one that wasn't.
 pub data Executed { address: u16, instruction: Instruction, operand: u16, jumped: Bool }
 
-pub type Event = executed(Executed) | interrupt(Source)
+pub type Event = executed(Executed) | interrupt(Source) | reset
 
-pub fn Event.form(self) -> Form {
+const reset_steps: List<Step> = [:work]
+
+// It has a step for each of its cycles.
+pub fn Event.steps(self) -> [Step] {
   match self {
-    :executed(done) => done.instruction.form
-    :interrupt(_) => :interrupt
+    :executed(done) => done.instruction.form.steps()
+    :interrupt(_) => Form.interrupt.steps()
+    :reset => reset_steps
   }
 }
 
 // That many samples are enough for all of its steps, and its operand is no wider than its form's.
 pub spec fn Event.is_printable(self, samples: Int) -> Bool {
-  @form().steps().size <= samples and match self {
-    :executed(done) => @form().size != 2 or done.operand <= 0xFF
-    :interrupt(_) => true
+  @steps().size <= samples and match self {
+    :executed(done) => done.instruction.form.size != 2 or done.operand <= 0xFF
+    :interrupt(_) | :reset => true
   }
 }
 
 // A fetch says which slot of the queue its byte is in when the cycle ends.
 pub type BusUse = idle | fetch(slot: Slot) | read | write | push | pop | vector
 
-pub type QueueUse = untouched | took_opcode | took_operand | discarded
+// A jump discards the queue along with this cycle's fetch. A reset replaces it with that fetch.
+pub type QueueUse = untouched | took_opcode | took_operand | discarded | replaced
 
 // What a candidate says happened in a cycle. `finished` is the event whose last cycle this is.
 pub data Move { bus: BusUse, queue: QueueUse, finished: Event? }
 
 // What the bus doesn't show about a cycle. `unseen` begins an instruction whose opcode was fetched
 // before the capture.
-pub type Guess = carry_on | take_branch | interrupt | unseen(Form)
+pub type Guess = carry_on | take_branch | interrupt | unseen(Form) | reset
 
 // An instruction or an interrupt that's under way.
 type Task {
@@ -113,11 +118,12 @@ fn unknown_state(depth: Int, task: Task?) -> Candidate {
 }
 
 // What must be true of any explanation of a cycle, whatever instruction it's part of. Above all, a
-// jump leaves the queue empty, and a byte is only ever taken from a queue that has one.
+// jump or a reset leaves no older byte waiting, and a byte is only taken from a queue that has one.
 spec fn is_lawful(was: Candidate, sample: Sample, next: Candidate, move: Move) -> Bool {
   fetched = Int(move.bus is :fetch(_))
   keeps_count = match move.queue {
     :discarded => next.queue.depth == 0
+    :replaced => next.queue.depth == fetched
     :untouched => Int(next.queue.depth) == Int(was.queue.depth) + fetched
     :took_opcode | :took_operand => {
       was.queue.depth > 0 and Int(next.queue.depth) == Int(was.queue.depth) + fetched - 1
@@ -125,6 +131,7 @@ spec fn is_lawful(was: Candidate, sample: Sample, next: Candidate, move: Move) -
   }
 
   jumps_when_due = match was.task?.next_step() {
+    _ if move.finished is some(:reset) => move.queue is :replaced
     some(:jump) => move.queue is :discarded
     some(:branch) => true
     else => move.queue is not :discarded
@@ -137,12 +144,13 @@ spec fn is_lawful(was: Candidate, sample: Sample, next: Candidate, move: Move) -
   }
 }
 
-const within_task: List<Guess> = [:carry_on]
-const at_branch: List<Guess> = [:carry_on, :take_branch]
-const between_tasks: List<Guess> = [:interrupt, :carry_on]
+const within_task: List<Guess> = [:carry_on, :reset]
+const at_branch: List<Guess> = [:carry_on, :take_branch, :reset]
+const between_tasks: List<Guess> = [:interrupt, :carry_on, :reset]
 
 const at_unseen_opcode: List<Guess> = [Guess.interrupt]
   + Form.all.filter(form => form is not :interrupt).map(form => Guess.unseen(form))
+  + [Guess.reset]
 
 // Each way that the next cycle could go.
 pub inline fn Candidate.guesses(self) -> [Guess] {
@@ -162,8 +170,9 @@ pub inline fn Candidate.guesses(self) -> [Guess] {
 pub inline fn Candidate.advance(self, sample: Sample, guess: Guess) -> (Candidate, Move)? {
   claim if result is some((next, move)) { is_lawful(self, sample, next, move) }
 
-  if @task is some(task) { return @perform(task, sample, guess) }
   match guess {
+    :reset => reset(sample)
+    _ if @task is some(task) => @perform(task, sample, guess)
     :interrupt => @perform(Task { form: :interrupt, origin: :interrupt(none) }, sample, guess)
     _ if @queue.is_empty() => @wait_for_opcode(sample)
     :unseen(form) => @perform(Task { form, origin: none }, sample, guess)
@@ -177,6 +186,17 @@ pub inline fn Candidate.advance(self, sample: Sample, guess: Guess) -> (Candidat
 pub spec fn Candidate.can_move(self, sample: Sample, next: Candidate, move: Move) -> Bool {
   opaque
   any guess in @guesses() { @advance(sample, guess) == (next, move) }
+}
+
+const after_reset = Candidate {
+  queue: queue.empty,
+  fetch_address: :exactly(isa.reset_address),
+  task: none,
+}
+
+fn reset(sample: Sample) -> (Candidate, Move)? {
+  (next, bus) = try after_reset.prefetch(sample)
+  (next, Move { bus, queue: :replaced, finished: :reset })
 }
 
 fn Candidate.wait_for_opcode(self, sample: Sample) -> (Candidate, Move)? {

@@ -1,8 +1,6 @@
 import ./capture
 import ./machine { Code }
 
-const after_reset = Candidate { queue: queue.empty, fetch_address: :exactly(0xF000), task: none }
-
 fn follow(starts: [Candidate], samples: [Sample]) -> List<Candidate> {
   var candidates = copy starts
   for sample in samples {

@@ -95,6 +95,7 @@ spec fn Candidate.fetched(self, slot: Int, if_unseen: u8) -> k8.Fetched {
 // A state that the candidate stands for, from which this move leads to `after`.
 pub spec fn Candidate.state_before(self, sample: Sample, move: Move, after: k8.State) -> k8.State {
   opaque
+  if move.queue is :replaced { return @some_state() }
   if move.queue is :discarded {
     fetch_address = if move.bus is :fetch(_) {
       sample.address
@@ -125,7 +126,12 @@ pub spec fn Candidate.state_before(self, sample: Sample, move: Move, after: k8.S
 }
 
 pub spec fn cycle_before(sample: Sample, move: Move, after: k8.State) -> k8.Cycle {
-  k8.Cycle { sample, begins: after.job?.cause, condition: move.queue is :discarded }
+  k8.Cycle {
+    sample,
+    begins: after.job?.cause,
+    condition: move.queue is :discarded,
+    is_reset: move.queue is :replaced,
+  }
 }
 
 pub proof fn starts_are_possible() {

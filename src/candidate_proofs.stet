@@ -34,6 +34,7 @@ spec fn Task.is_true_of(self, job: k8.Job, pc: u16) -> Bool {
 
 pub spec fn right_guess(state: k8.State, cycle: k8.Cycle) -> Guess {
   opaque
+  if cycle.is_reset { return :reset }
   if state.job is some(job) {
     return if job.form() is :branch and state.step_in(cycle) is :jump {
       :take_branch

@@ -125,6 +125,7 @@ expect decode([]) == []
 
 fn ending_of(event: Event) -> Ending {
   match event {
+    :reset => :reset
     :interrupt(source) => :interrupted(source.vector)
     :executed(done) => {
       bytes = concat([[done.instruction.opcode], done.operand.le_bytes()])

@@ -272,7 +272,7 @@ fn fates_before(move: Move, after: Fates) -> Fates {
     :untouched => after
     :took_opcode => after.before_taking(:opcode)
     :took_operand => after.before_taking(:operand)
-    :discarded => Fates.all(:discarded)
+    :discarded | :replaced => Fates.all(:discarded)
   }
 }
 

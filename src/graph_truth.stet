@@ -68,6 +68,10 @@ proof fn true_move_carries_fates(run: Run, at: Int, before: Fates, after: Fates,
 
   labels.more_labels_have(found, labels_of(run.move(at), after), run.label(at))
   prove every slot in 0..4 { before.of_slot(u8(slot)).has(run.fate(at, slot)) } by {
+    prove fates_before(run.move(at), after).of_slot(u8(slot)).has(run.fate(at, slot)) by {
+      cases run.move(at).queue
+    }
+
     labels.more_fates_have(before, fates_before(run.move(at), after), u8(slot), run.fate(at, slot))
   }
 }

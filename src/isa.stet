@@ -1,6 +1,7 @@
 // The K8's instructions, and what each one does in each of its cycles. PROCESSOR.md is the source.
 
 pub const stack_page = 0x01
+pub const reset_address: u16 = 0xF000
 
 // What the processor does in one cycle.
 pub type Step =

@@ -22,8 +22,8 @@ pub data Job { cause: Cause, address: u16, is_whole: Bool, done: u8 = 0, word: u
 pub spec data State { queue: List<Fetched> = [], pc: u16, job: Job? = none }
 
 // A cycle's sample, and what the bus doesn't show. `begins` only matters if no job is under way,
-// and is none to wait for an opcode. `condition` only matters to a branch.
-pub data Cycle { sample: Sample, begins: Cause?, condition: Bool }
+// and is none to wait for an opcode. `condition` only matters to a branch. A reset overrides both.
+pub data Cycle { sample: Sample, begins: Cause?, condition: Bool, is_reset: Bool = false }
 
 pub spec fn Job.form(self) -> Form {
   if @cause is :instruction(instruction) { instruction.form } else { :interrupt }
@@ -59,6 +59,7 @@ spec fn State.bus_use(self, cycle: Cycle) -> BusUse {
 
 spec fn State.queue_use(self, cycle: Cycle) -> QueueUse {
   match @step_in(cycle) {
+    _ if cycle.is_reset => :replaced
     :take_opcode => :took_opcode
     :take_low | :take_high => :took_operand
     :jump => :discarded
@@ -70,6 +71,8 @@ spec fn State.queue_use(self, cycle: Cycle) -> QueueUse {
 pub spec fn State.allows(self, cycle: Cycle) -> Bool {
   opaque
   (strobe, address, byte) = (cycle.sample.strobe, cycle.sample.address, cycle.sample.byte)
+  if cycle.is_reset { return strobe is :read and address == 0xF000 }
+
   begins_rightly = @job is not none or match cycle.begins {
     none => @queue.size == 0
     some(:instruction(instruction)) => @queue.size > 0 and @queue[0].byte == instruction.opcode
@@ -125,6 +128,7 @@ pub spec fn State.after(self, cycle: Cycle) -> State {
     :untouched => State { queue, pc: @pc, job }
     :took_opcode | :took_operand => State { queue: queue[min(1, queue.size)..], pc: @pc +% 1, job }
     :discarded => State { pc: @target(cycle) }
+    :replaced => State { queue: [fetched], pc: 0xF000 }
   }
 }
 
@@ -138,6 +142,10 @@ spec fn State.target(self, cycle: Cycle) -> u16 {
 // What really happens in the cycle. It only finishes an event that's wholly in the capture.
 pub spec fn State.move(self, cycle: Cycle) -> Move {
   opaque
+  if cycle.is_reset {
+    return Move { bus: :fetch(0), queue: :replaced, finished: :reset }
+  }
+
   Move { bus: @bus_use(cycle), queue: @queue_use(cycle), finished: @finished(cycle) }
 }
 
@@ -222,7 +230,7 @@ pub spec fn Run.fate(self, at: Int, slot: Int) -> Label {
   if at >= @cycles.size { return :queued }
   match @move(at).queue {
     :untouched => @fate(at + 1, slot)
-    :discarded => :discarded
+    :discarded | :replaced => :discarded
     _ if slot > 0 => @fate(at + 1, slot - 1)
     :took_opcode => :opcode
     :took_operand => :operand

@@ -4,7 +4,7 @@ import ./capture { Sample }
 import ./decoder { Verdict }
 import ./isa { Form }
 
-// A listing has a line either for each instruction and interrupt, or for each cycle.
+// A listing has a line either for each instruction, interrupt and reset, or for each cycle.
 pub table View | heading: Str {
   events       | "     first     last  at    bytes     instruction data\n"
   cycles       | "     cycle  bus        label\n"
@@ -35,7 +35,7 @@ pub fn Listing.add(edit self, verdict: Verdict) {
   if verdict.cycle == 0 { @output.extend(@view.heading) }
   @mark_change(verdict)
   match @view {
-    :events => for event in verdict.opinion.events { @add_event_line(event, verdict) }
+    :events => @add_event_lines(verdict)
     :cycles => @add_cycle_line(verdict)
   }
 }
@@ -82,13 +82,23 @@ fn Listing.add_cycle_line(edit self, verdict: Verdict) {
   @output.push('\n')
 }
 
+// A reset follows any other line that ends in its cycle.
+fn Listing.add_event_lines(edit self, verdict: Verdict) {
+  events = verdict.opinion.events
+  for event in events {
+    if event is not :reset { @add_event_line(event, verdict) }
+  }
+
+  if events.has(:reset) { @add_event_line(:reset, verdict) }
+}
+
 fn Listing.add_event_line(edit self, event: Event, verdict: Verdict) {
   proved require verdict.opinion.events.has(event)
 
   // The line begins with `?` unless all readings have the event.
   claim @output.get(old @output.size) == if verdict.opinion.is_event_certain { ' ' } else { '?' }
 
-  samples = verdict.samples.last_items(event.form().steps().size)
+  samples = verdict.samples.last_items(event.steps().size)
   @output.push(if verdict.opinion.is_event_certain { ' ' } else { '?' })
   @add_decimal(verdict.cycle - (samples.size - 1), width: 8)
   @add_decimal(verdict.cycle, width: 8)
@@ -98,7 +108,7 @@ fn Listing.add_event_line(edit self, event: Event, verdict: Verdict) {
 }
 
 fn Listing.add_event(edit self, event: Event, samples: [Sample]) {
-  proved require samples.size == event.form().steps().size, event.is_printable(samples.size)
+  proved require samples.size == event.steps().size, event.is_printable(samples.size)
   claim (old @output).is_prefix_of(@output)
 
   start = @output.size
@@ -124,9 +134,14 @@ fn Listing.add_event(edit self, event: Event, samples: [Sample]) {
       @output.extend("interrupt ")
       @output.extend(source.name)
     }
+    :reset => {
+      @add_word(isa.reset_address)
+      @pad_to(start + bytes_column)
+      @output.extend("reset")
+    }
   }
 
-  for index, step in event.form().steps() {
+  for index, step in event.steps() {
     if step.has_bus() {
       @pad_to(start + data_column)
       @add_access(samples[index])

@@ -102,6 +102,7 @@ pub fn Machine.samples(self) -> List<Sample> { @cycles.map(cycle => cycle.sample
 
 pub fn Machine.is_action(self, event: Event, action: Action) -> Bool {
   match event {
+    :reset => false
     :interrupt(source) => {
       action.bytes.is_empty() and source.vector == @cycles[action.last - 2].sample.address
     }

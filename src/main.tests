@@ -228,6 +228,135 @@ test "a cycle is unexplained if only an INC of two addresses could lead to it" w
   })
 }
 
+// This runs STA $C001 and begins an LDP. `before_load` goes on to the opcode of an LDA (P).
+const lead_in = "R F00B 00, R F010 28, R F011 01, R F012 C0, R F013 18, W C001 C8, R F014 00"
+const before_load = "{lead_in}, R F015 03, R F016 30, R F017 51"
+
+const boot = "R F000 10, R F001 C8, R F002 28, R F003 00, R F004 02, R F005 06, W 0200 C8"
+
+test "a reset is listed, and the load that it abandoned isn't" with scenarios {
+  cycles = "{before_load}, {boot}"
+  with_tool(() => {
+    expect run_on(cycles) == printed([
+      heading,
+      "-- uncertain from cycle 0",
+      "-- certain from cycle 2",
+      "         2        5  F010  28 01 C0  STA $C001   W C001=C8",
+      "-- uncertain from cycle 8",
+      "         6        8  F013  18 00 03  LDP #$0300",
+      "        10       10  F000  reset",
+      "-- certain from cycle 11",
+      "        11       12  F000  10 C8     LDA #$C8",
+      "        13       16  F002  28 00 02  STA $0200   W 0200=C8",
+    ])
+  })
+}
+
+test "a capture's last read may be data or a reset" with scenarios {
+  cycles = "{before_load}, R F000 10"
+  with_tool(() => {
+    expect run_on(cycles) == printed([
+      heading,
+      "-- uncertain from cycle 0",
+      "-- certain from cycle 2",
+      "         2        5  F010  28 01 C0  STA $C001   W C001=C8",
+      "-- uncertain from cycle 8",
+      "         6        8  F013  18 00 03  LDP #$0300",
+      "?        9       10  F016  30        LDA (P)     R F000=10",
+      "?       10       10  F000  reset",
+    ])
+  })
+}
+
+test "what a reset abandoned keeps its labels, and what was waiting is discarded" with scenarios {
+  cycles = "{before_load}, R 0300 00, R F018 1D, R F019 F0, R F01A 50, W 01FF F0, {boot}"
+  with_tool(() => {
+    expect run_on(cycles, "--cycles") == printed([
+      "     cycle  bus        label",
+      "-- uncertain from cycle 0",
+      "         0  R F00B=00  discarded",
+      "         1  R F010=28  opcode",
+      "-- certain from cycle 2",
+      "         2  R F011=01  operand",
+      "         3  R F012=C0  operand",
+      "         4  R F013=18  opcode",
+      "         5  W C001=C8  write",
+      "         6  R F014=00  operand",
+      "         7  R F015=03  operand",
+      "         8  R F016=30  opcode",
+      "         9  R F017=51  opcode",
+      "        10  R 0300=00  read",
+      "        11  R F018=1D  operand",
+      "        12  R F019=F0  operand",
+      "        13  R F01A=50  discarded",
+      "        14  W 01FF=F0  push",
+      "        15  R F000=10  opcode",
+      "        16  R F001=C8  operand",
+      "        17  R F002=28  opcode",
+      "        18  R F003=00  operand",
+      "        19  R F004=02  operand",
+      "        20  R F005=06  queued",
+      "        21  W 0200=C8  write",
+    ])
+  })
+}
+
+test "a reset can abandon an interrupt, or come between instructions" with scenarios {
+  cycles = "{before_load}, W 01FF F0, W 01FE 16, W 01FD 04, R FFFE 21, {boot}, {boot}"
+  with_tool(() => {
+    expect run_on(cycles) == printed([
+      heading,
+      "-- uncertain from cycle 0",
+      "-- certain from cycle 2",
+      "         2        5  F010  28 01 C0  STA $C001   W C001=C8",
+      "         6        8  F013  18 00 03  LDP #$0300",
+      "        14       14  F000  reset",
+      "        15       16  F000  10 C8     LDA #$C8",
+      "        17       20  F002  28 00 02  STA $0200   W 0200=C8",
+      "        21       21  F000  reset",
+      "        22       23  F000  10 C8     LDA #$C8",
+      "        24       27  F002  28 00 02  STA $0200   W 0200=C8",
+    ])
+  })
+}
+
+test "a fetch of $F000 after a jump there, or as the first cycle, may be a reset" with scenarios {
+  start = "R F000 10, R F001 C8, R F002 28, R F003 00, R F004 02, R F005 50, W 0200 C8"
+  cycles = "{start}, R F006 00, R F007 F0, R F008 FF, R F009 FF, {start}"
+  with_tool(() => {
+    expect run_on(cycles) == printed([
+      heading,
+      "-- uncertain from cycle 0",
+      "?        0        0  F000  reset",
+      "?        1        2  F000  10 C8     LDA #$C8",
+      "-- certain from cycle 3",
+      "         3        6  F002  28 00 02  STA $0200   W 0200=C8",
+      "         7       10  F005  50 00 F0  JMP $F000",
+      "-- uncertain from cycle 11",
+      "?       11       11  F000  reset",
+      "-- certain from cycle 12",
+      "        12       13  F000  10 C8     LDA #$C8",
+      "        14       17  F002  28 00 02  STA $0200   W 0200=C8",
+    ])
+  })
+}
+
+test "a read of $F000 that later cycles show to be data isn't a reset" with scenarios {
+  cycles = "{lead_in}, R F015 F0, R F016 30, R F017 28, R F000 10, R F018 02, R F019 02, "
+    + "R F01A 50, W 0202 10"
+  with_tool(() => {
+    expect run_on(cycles) == printed([
+      heading,
+      "-- uncertain from cycle 0",
+      "-- certain from cycle 2",
+      "         2        5  F010  28 01 C0  STA $C001   W C001=C8",
+      "         6        8  F013  18 00 F0  LDP #$F000",
+      "         9       10  F016  30        LDA (P)     R F000=10",
+      "        11       14  F017  28 02 02  STA $0202   W 0202=10",
+    ])
+  })
+}
+
 test "a missing file is reported" with scenarios {
   with_tool(() => {
     expect run_command("x")

@@ -74,7 +74,10 @@ data Job {
 pub type State { queue: List<u8?> = [], pcs: List<u16>? = none, job: Job? = none }
 
 // What a reading has the capture show in full.
-pub type Ending = ran(address: u16, bytes: List<u8>, jumped: Bool) | interrupted(vector: u16)
+pub type Ending =
+  | ran(address: u16, bytes: List<u8>, jumped: Bool)
+  | interrupted(vector: u16)
+  | reset
 
 // `fate` is what became of the bytes that left the queue in this cycle.
 data Outcome { state: State, role: Role, fate: Role = :queued, ending: Ending? = none }
@@ -186,6 +189,13 @@ fn State.outcomes(self, started: Job, sample: Sample) -> List<Outcome> {
   outcomes
 }
 
+// What a reset does, whatever the state.
+fn reset(sample: Sample) -> Outcome? {
+  if sample.strobe is not :read or sample.address != 0xF000 { return none }
+  state = State { queue: [sample.byte], pcs: [0xF000] }
+  Outcome { state, role: :queued, fate: :discarded, ending: :reset }
+}
+
 fn State.targets(self, job: Job, step: Step) -> List<u16>? {
   if step is :jump { return job.addresses() }
   offsets = values_of(job.word[0]).map(byte => if byte < 128 { byte } else { byte - 256 })
@@ -262,6 +272,8 @@ pub fn longest_readings(samples: [Sample]) -> List<Reading> {
       for job in state.jobs().filter(each => state.allows(each, sample)) {
         for outcome in state.outcomes(job, sample) { longer.push(reading.extended(outcome)) }
       }
+
+      if reset(sample) is some(outcome) { longer.push(reading.extended(outcome)) }
     }
 
     if longer.is_empty() { break }

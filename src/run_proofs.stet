@@ -44,7 +44,7 @@ proof fn wait_shrinks(state: State, cycle: Cycle, slot: Int) {
   claim match state.move(cycle).queue {
     :untouched => wait_of(state.after(cycle), slot) < wait_of(state, slot)
     :took_opcode | :took_operand => wait_of(state.after(cycle), slot - 1) < wait_of(state, slot)
-    :discarded => true
+    :discarded | :replaced => true
   }
 }
 
