@@ -181,6 +181,7 @@ fn near_misses(sample: Sample) -> List<Sample> {
     Sample { ..sample, address: sample.address ^ 1 },
     Sample { ..sample, address: sample.address ^ 2 },
     Sample { ..sample, address: sample.address ^ 0x200 },
+    Sample { ..sample, address: 0xF000 },
     Sample { ..sample, byte: sample.byte ^ 1 },
   ]
 }
@@ -206,6 +207,20 @@ test "wherever a capture begins, a wrong cycle is unexplained just when no readi
       for wrong in near_misses(sample) { check_against_plain(samples[..at] + [wrong]) }
     }
   }
+}
+
+test "a reset in any cycle of an instruction or interrupt is listed in its place" {
+  opcode = one_of_each_form.get(each(0..=one_of_each_form.size))
+  var run = run_of([0x28, 0x00, 0x02, opcode else 0, 0x02, 0x01], 9)
+  if opcode is none { run.interrupt(0xFFFC) } else { run.run_instruction() }
+  at = each(9..run.cycles.size)
+  run.reset_at(at)
+  run.run_instruction()
+
+  findings = check_against_truth(run, 0, run.cycles.size)
+  expect findings[9..=at].flat_map(finding => finding.events) == [:reset]
+  expect findings[at].is_event_certain and findings[at + 4].is_event_certain
+  for start in 0..=at { check_against_plain(run.samples()[start..]) }
 }
 
 test "a cycle that fits no reading ends one capture, and the next begins another" (seed: Int) {
@@ -285,7 +300,7 @@ test "a loop whose one jump is in step with the look-back isn't held" {
 }
 
 // Each of these goes back to the start of a loop.
-type LoopEnd = jump | call | branch | interrupt
+type LoopEnd = jump | call | branch | interrupt | reset
 
 test "no loop is held, however it ends and however it falls against the look-back" (
   end: LoopEnd,
@@ -298,7 +313,7 @@ test "no loop is held, however it ends and however it falls against the look-bac
     :jump => [0x50, address, 0xF0]
     :call => [0x51, address, 0xF0]
     :branch => [0x43, 0xFE - multiplies]
-    :interrupt => []
+    :interrupt | :reset => []
   }
 
   code = concat([List.filled(multiplies, u8(0x08)), last])
@@ -309,7 +324,12 @@ test "no loop is held, however it ends and however it falls against the look-bac
   for _ in 0..12 {
     first = run.cycles.size
     for _ in 0..multiplies { run.run_instruction() }
-    if end is :interrupt { run.interrupt(0xFFFA) } else { run.run_instruction() }
+    match end {
+      :jump | :call | :branch => run.run_instruction()
+      :interrupt => run.interrupt(0xFFFA)
+      :reset => run.reset_at(run.cycles.size)
+    }
+
     period = run.cycles.size - first
   }
 
@@ -348,4 +368,11 @@ test "a fetch isn't reported while a branch that may have discarded it is in dou
   code = concat([[0x00], loads[..80], [0x41, 0x03], loads, [0x28, 0x00, 0x02]])
   samples = run_of(code, 300).samples()
   expect decode(samples, each(lookahead..100)) == decode(samples, samples.size + 1)
+}
+
+test "a processor that's reset every few cycles isn't held, though no cycle may be certain" {
+  var run = machine.with_program([(0xF000, [each(one_of_each_form)])])
+  run.run_until(4)
+  turn = copy run.samples()[..each(1..=4)]
+  expect most_held(List.filled(400, turn).join([]), batch: lookahead) < 3 * lookahead
 }

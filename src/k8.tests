@@ -1,18 +1,20 @@
 import ./machine { Action, Code, Machine }
 
-fn cause_of(action: Action, run: Machine) -> Cause {
+fn cause_of(action: Action) -> Cause {
   if action.bytes.first() is some(opcode) {
     return :instruction(isa.decode(opcode) else panic("no such opcode"))
   }
 
-  vector = run.cycles[action.last - 2].sample.address
+  vector = action.vector else panic("a reset has no cause")
   :interrupt(isa.source_with_vector(vector) else panic("no such vector"))
 }
 
 fn cycles_of(run: Machine) -> List<Cycle> {
   var cycles = run.samples().map(sample => Cycle { sample, begins: none, condition: false })
+  for action in run.abandoned { cycles[action.first].begins = cause_of(action) }
   for action in run.actions {
-    cycles[action.first].begins = cause_of(action, run)
+    cycles[action.first].is_reset = action.is_reset()
+    if not action.is_reset() { cycles[action.first].begins = cause_of(action) }
     cycles[action.last].condition = action.jumped
   }
 

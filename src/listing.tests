@@ -93,6 +93,16 @@ test "an address that was pushed before the first fetch is checked against it" {
   expect unmarked_lines(cycles, :cycles)[5] == "         5  R 2B46=06  unexplained"
 }
 
+test "a reset is listed after a line that ends in its cycle, whichever reading is found first" {
+  // Had the branch not been taken, only a reset could explain the last cycle.
+  var run = machine.with_program([(0xF000, [0x18, 0x00, 0xF0, 0x31, 0x41, 0x02, 0x10, 0x10, 0x30])])
+  run.run_until(12)
+  expect lines_of(run, 12).last_items(2) == [
+    "?       10       11  F008  30        LDA (P)     R F000=00",
+    "?       11       11  F000  reset",
+  ]
+}
+
 fn hex(number: Int, width: Int) -> Text { number.hex(width).upper_ascii() }
 
 fn bus_text(sample: Sample) -> Text {
@@ -134,7 +144,9 @@ fn true_line(run: Machine, action: Action, start: Int) -> Text {
     details = if action.jumped { "taken" } else { "not taken" }
   }
 
-  what = if action.bytes.is_empty() {
+  what = if action.is_reset() {
+    "reset"
+  } else if action.bytes.is_empty() {
     "interrupt {["timer", "door", "overheat"][(accesses[3].sample.address - 0xFFFA) / 2]}"
   } else {
     action.bytes.map(byte => hex(byte, 2)).join(" ").pad_end(10) + assembly_of(action)

@@ -7,15 +7,26 @@ import ./capture { Sample }
 pub type Role = opcode | operand | discarded | queued | read | write | push | pop | vector | idle
 
 // `settled` is the cycle in which the role became known, which for a fetch is a later one.
-pub data Cycle { sample: Sample, role: Role, settled: Int }
+pub data Cycle { sample: Sample, role: Role, settled: Int, overwritten: u8? = none }
 
-// An instruction, or an interrupt if it has no bytes. `fetched` is the first cycle that's about it,
-// and its steps are the cycles from `first` to `last`.
-pub data Action { fetched: Int, first: Int, last: Int, address: u16, bytes: List<u8>, jumped: Bool }
+// An instruction, or an interrupt or a reset if it has no bytes. `fetched` is the first cycle
+// that's about it, and its steps are the cycles from `first` to `last`.
+pub data Action {
+  fetched: Int,
+  first: Int,
+  last: Int,
+  address: u16,
+  bytes: List<u8>,
+  jumped: Bool,
+  vector: u16? = none,
+}
+
+pub fn Action.is_reset(self) -> Bool { @bytes.is_empty() and @vector is none }
 
 pub type Machine {
   pub readonly cycles: List<Cycle> = [],
   pub readonly actions: List<Action> = [],
+  pub readonly abandoned: List<Action> = [],  // These are as they would have been, but for a reset.
   pub memory: List<u8>,
   queue: List<Int> = [],  // These are the cycles that fetched the waiting bytes.
   fetch_address: u16 = 0xF000,
@@ -52,11 +63,13 @@ const opcode_runs = [
 
 fn is_defined(opcode: u8) -> Bool { opcode_runs.any(((low, high)) => low <= opcode <= high) }
 
-// Two kinds of code that are hard on a decoder. With `only_opcodes`, every byte is a valid opcode,
-// so the code makes sense from any starting point. With `odd_operands`, it branches backward, wraps
-// around the address space, and reads the vectors and the stack as data.
-pub type Code = only_opcodes | odd_operands
+// Kinds of code that are hard on a decoder. With `only_opcodes`, every byte is a valid opcode, so
+// the code makes sense from any starting point. With `odd_operands`, it branches backward, wraps
+// around the address space, and reads the vectors and the stack as data. With `resets`, it's reset
+// in any cycle, and also reads $F000, jumps there and runs into it.
+pub type Code = only_opcodes | odd_operands | resets
 
+const bytes_near_reset: [u8] = [0x00, 0x00, 0x00, 0xF0, 0xF0, 0xF0, 0xEF, 0xFC, 0xFE, 0xFF, 0x30]
 const odd_bytes: [u8] = [0x00, 0x01, 0x02, 0x7F, 0x80, 0xFA, 0xFB, 0xFC, 0xFE, 0xFF, 0xFF, 0xFF]
 
 fn random_opcode(edit rng: random.Rng) -> u8 {
@@ -68,6 +81,7 @@ fn random_opcode(edit rng: random.Rng) -> u8 {
 
 fn random_byte(code: Code, edit rng: random.Rng) -> u8 {
   if code is :only_opcodes { return random_opcode(edit rng) }
+  if code is :resets { return bytes_near_reset[rng.below(bytes_near_reset.size)] }
   if rng.below(4) == 0 { u8(rng.below(256)) } else { odd_bytes[rng.below(odd_bytes.size)] }
 }
 
@@ -83,7 +97,7 @@ pub fn random_run(seed: Int, cycles: Int, code: Code = :only_opcodes) -> Machine
   var machine = Machine { memory, allows_interrupts: true }
   while machine.cycles.size < cycles {
     if rng.below(2) == 0 { machine.wait_for_opcode() }
-    if code is :odd_operands and (rng.below(2) == 0 or not is_defined(machine.next_opcode())) {
+    if code is not :only_opcodes and (rng.below(2) == 0 or not is_defined(machine.next_opcode())) {
       machine.replace_next_opcode(random_opcode(edit rng))
     }
 
@@ -92,6 +106,11 @@ pub fn random_run(seed: Int, cycles: Int, code: Code = :only_opcodes) -> Machine
       machine.interrupt(u16(0xFFFA + 2 * rng.below(3)))
     } else {
       machine.run_instruction()
+    }
+
+    while code is :resets and rng.below(8) == 0 {
+      last = machine.actions[machine.actions.size - 1]
+      machine.reset_at(last.first + 1 + rng.below(last.last - last.first + 1))
     }
   }
 
@@ -102,10 +121,8 @@ pub fn Machine.samples(self) -> List<Sample> { @cycles.map(cycle => cycle.sample
 
 pub fn Machine.is_action(self, event: Event, action: Action) -> Bool {
   match event {
-    :reset => false
-    :interrupt(source) => {
-      action.bytes.is_empty() and source.vector == @cycles[action.last - 2].sample.address
-    }
+    :reset => action.is_reset()
+    :interrupt(source) => action.vector == source.vector
     :executed(done) => {
       bytes = [done.instruction.opcode, u8.wrap(done.operand), u8(done.operand >> 8)]
       (done.address, done.jumped) == (action.address, action.jumped)
@@ -128,7 +145,34 @@ pub fn Machine.interrupt(edit self, vector: u16) {
   high = @load(vector + 1, :vector)
   @jump(word(low, high))
   last = @cycles.size - 1
-  @actions.push(Action { fetched: first, first, last, address, bytes: [], jumped: true })
+  @actions.push(Action { fetched: first, first, last, address, bytes: [], jumped: true, vector })
+}
+
+// The cycle may be partway through the last action, whose later cycles are then undone.
+pub fn Machine.reset_at(edit self, cycle: Int) {
+  for undone in reverse @cycles.split_off(cycle) {
+    if undone.overwritten is some(byte) { @memory[undone.sample.address] = byte }
+  }
+
+  for edit kept in @cycles {
+    if kept.role is :queued or kept.settled >= cycle {
+      (kept.role, kept.settled) = (:discarded, cycle)
+    }
+  }
+
+  @abandoned.append(@actions.filter(action => action.last >= cycle))
+  @actions.retain(action => action.last < cycle)
+  @actions.push(Action {
+    fetched: cycle,
+    first: cycle,
+    last: cycle,
+    address: 0xF000,
+    bytes: [],
+    jumped: false,
+  })
+
+  self = Machine { cycles: @cycles, actions: @actions, abandoned: @abandoned, memory: @memory }
+  @wait_for_opcode()
 }
 
 pub fn Machine.run_instruction(edit self) {
@@ -270,7 +314,7 @@ fn Machine.load(edit self, address: u16, role: Role) -> u8 {
 
 fn Machine.store(edit self, address: u16, byte: u8, role: Role) {
   @record(Sample { strobe: :write, address, byte }, role)
-  @memory[address] = byte
+  @cycles[@cycles.size - 1].overwritten = replace(edit @memory[address], byte)
 }
 
 fn Machine.push(edit self, byte: u8) {
@@ -318,4 +362,23 @@ test "odd operands reach the corners of the address space" {
   reads = runs.flat_map(run => run.cycles.filter(cycle => cycle.role is :read))
   expect reads.any(cycle => cycle.sample.address == 0xFFFA)
   expect reads.any(cycle => cycle.sample.address >> 8 == 1)
+}
+
+test "a reset within a CALL, worked by hand" {
+  var machine = with_program([(0xF000, [0x51, 0x00, 0xE0])])
+  machine.run_instruction()
+  machine.reset_at(5)
+  expect machine.cycles.map(cycle => "{Int(cycle.sample.address).hex(4)} {cycle.role.name}")
+    == ["f000 opcode", "f001 operand", "f002 operand", "f003 discarded", "01ff push", "f000 queued"]
+  expect machine.actions.map(action => (action.first, action.is_reset())) == [(5, true)]
+  expect machine.memory[0x01FE..0x0200] == [0x00, 0xF0]
+}
+
+test "runs with resets also reach $F000 in each other way" {
+  runs = List.filled_by(100, seed => random_run(seed, 400, :resets))
+  actions = runs.flat_map(run => run.actions)
+  expect actions.any(action => action.is_reset())
+  expect actions.any(action => action.bytes is [0x50, 0x00, 0xF0])
+  expect actions.any(action => action.bytes is [0x20..=0x24, 0x00, 0xF0])
+  expect actions.any(action => action.address == 0xEFFF)
 }
