@@ -134,8 +134,17 @@ pub spec fn cycle_before(sample: Sample, move: Move, after: k8.State) -> k8.Cycl
   }
 }
 
-pub proof fn starts_are_possible() {
-  claim every start in at_start { start.is_possible() }
+pub proof fn start_is_real(start: Candidate) {
+  require at_start.has(start)
+
+  claim start.is_possible()
+  claim every state: k8.State {
+    if start.stands_for(state) { state.can_begin_capture() }
+  }
+
+  prove every each in at_start {
+    each.is_possible() and each.queue.unseen == each.queue.depth and each.task?.origin is none
+  }
 }
 
 pub proof fn moves_stay_possible(was: Candidate, sample: Sample, next: Candidate, move: Move) {

@@ -10,7 +10,8 @@ import ./k8 { Run }
 import ./labels { Fates, Labels }
 import ./queue { longest_wait }
 import ./run_proofs
-import ./survivors { after_all }
+import ./survivors { left_after }
+import ./witness
 
 // The decoder hears this many cycles after a stretch before it asks whether the stretch is final.
 const lookahead = 2 * longest_wait
@@ -24,15 +25,18 @@ pub type Verdict {
   claim 0 < @samples.size <= @cycle + 1
   claim every event in @opinion.events { event.is_printable(@samples.size) }
 
-// The verdict has the samples up to its cycle, and is true of every reading of `heard`. That's the
-// capture so far, which began at the cycle `first`.
+// The verdict has the samples up to its cycle, is true of every reading of `heard`, and has no
+// event or doubt of one that they don't bear out. `heard` is the capture so far, which began at the
+// cycle `first`.
 pub spec fn Verdict.is_true(self, heard: [Sample], first: Int, is_over: Bool) -> Bool {
   opaque
   at = @cycle - first
   @samples.size <= at + 1 <= heard.size
     and @samples == heard[at + 1 - @samples.size..at + 1]
     and every run: Run {
-      if run.is_reading_of(heard, is_over) { @opinion.is_true_of(run, at) }
+      if run.is_reading_of(heard, is_over) {
+        @opinion.is_true_of(run, at) and @opinion.is_borne_out(heard, at)
+      }
     }
 }
 
@@ -61,7 +65,7 @@ pub type Decoder {
   claim @samples.size <= @heard.size and @samples == @heard[@heard.size - @samples.size..]
   claim @first_heard() <= @first_cycle() <= @graph_start()
   claim @samples.size >= min(@heard.size, @cycles - @first_cycle() + isa.most_steps)
-  claim is_stretch(@graph, @heard, @place(@graph_start()))
+  claim @graph.is_part_of(@heard, @place(@graph_start()))
   claim every index, stretch in @parked {
     @first_cycle() <= stretch.from <= stretch.to <= @graph_start()
       and stretch.to == @start_of(index + 1)
@@ -71,7 +75,7 @@ pub type Decoder {
     every later in index..@parked.size { stretch.from <= @parked[later].from }
   }
   claim if @parked.last() is some(last) {
-    is_stretch(@last_graph, @heard, @place(last.from))
+    @last_graph.is_part_of(@heard, @place(last.from))
       and @last_graph.cycles() == last.to - last.from
   }
 
@@ -118,10 +122,14 @@ pub inline fn Decoder.push<E>(edit self, sample: Sample, report: fn(Verdict) fai
     }
   }
 
-  claim if succeeds { @heard == old @heard + [sample] or @heard == [] }
+  // And it does start over at every such sample.
+  claim if succeeds {
+    (@heard == old @heard + [sample] and k8.has_reading(@heard)) or @heard == []
+  }
 
   proof survivors.in_two_parts(candidate.at_start, @heard + [sample], @place(@graph_start()))
   proof readings_leave_a_candidate(@heard + [sample])
+  proof witness.survivor_has_a_reading(@heard + [sample])
   if not @graph.follow(sample) { return @start_over(sample, report) }
   @samples.push(sample)
   @heard = proof_only(@heard + [sample])

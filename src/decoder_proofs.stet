@@ -4,20 +4,7 @@ part of decoder
 // Where the cycle is among those that it has heard.
 spec fn Decoder.place(self, cycle: Int) -> Int { cycle - @first_heard() }
 
-// The candidates after these first samples of a capture.
-spec fn left_after(samples: [Sample]) -> [Candidate] { after_all(candidate.at_start, samples) }
-
-// The graph is of the samples from `at` on, or of some of them.
-spec fn is_stretch(stretch: Graph, heard: [Sample], at: Int) -> Bool {
-  end = at + stretch.samples.size
-  0 <= at
-    and end <= heard.size
-    and stretch.samples == heard[at..end]
-    and stretch.first_candidates == left_after(heard[..at])
-    and stretch.candidates == left_after(heard[..end])
-}
-
-// These are true fates for the candidates before the cycle.
+// These are true fates for the candidates before the cycle, and one that was contradicted has none.
 spec fn Decoder.is_ending(self, fates: [Fates], cycle: Int, is_over: Bool) -> Bool {
   ends_truly(fates, @heard, @place(cycle), is_over)
 }
@@ -26,17 +13,21 @@ spec fn ends_truly(fates: [Fates], heard: [Sample], at: Int, is_over: Bool) -> B
   opaque
   if not (0 <= at <= heard.size) { return false }
   layer = left_after(heard[..at])
-  fates.size == layer.size and every run: Run {
+  fates.size == layer.size and graph.all_go_on(layer, fates, heard, at) and every run: Run {
     if run.is_reading_of(heard, is_over) { graph.has_true_fates(layer, fates, run, at) }
   }
 }
 
-// A survey that begins at the cycle `first` can be printed, and is true of every reading.
+// A survey that begins at the cycle `first` can be printed, and says just what the readings do.
 spec fn Decoder.is_true(self, survey: Survey, first: Int, is_over: Bool) -> Bool {
   opaque
-  survey.is_printable(@place(first)) and every run: Run {
-    if run.is_reading_of(@heard, is_over) { survey.is_true_of(run, @place(first)) }
-  }
+  survey.is_printable(@place(first))
+    and every index in 0..survey.cycles() {
+      survey.opinion(index).is_borne_out(@heard, @place(first) + index)
+    }
+    and every run: Run {
+      if run.is_reading_of(@heard, is_over) { survey.is_true_of(run, @place(first)) }
+    }
 }
 
 proof fn truth_is_left(heard: [Sample], run: Run) {
@@ -66,7 +57,7 @@ proof fn stretch_is_true(
 ) {
   at = state.place(first)
 
-  require is_stretch(stretch, state.heard, at), survey.is_of(stretch, ending)
+  require stretch.is_part_of(state.heard, at), survey.is_of(stretch, ending)
   require state.is_ending(ending, first + stretch.cycles(), is_over)
 
   claim state.is_true(survey, first, is_over)
@@ -74,6 +65,7 @@ proof fn stretch_is_true(
 
   candidate.starts_reach_nowhere()
   survivors.all_reach(candidate.at_start, state.heard[..at], 0)
+  graph.rows_are_borne_out(stretch, survey, ending, state.heard, at, 0)
   graph.survey_is_printable(stretch, survey, ending, at)
   prove every run: Run {
     if run.is_reading_of(state.heard, is_over) {

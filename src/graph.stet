@@ -6,13 +6,14 @@
 // back to the cycle that fetched it.
 must not panic
 
-part graph_proofs, graph_truth
+part graph_exact, graph_proofs, graph_truth
 
 import ./candidate { Candidate, Event, Guess, Move }
 import ./capture { Sample }
 import ./k8 { Run }
 import ./labels { Fates, Labels, no_fates }
-import ./survivors { after_all }
+import ./survivors { after_all, left_after }
+import ./witness { may_finish }
 
 // What the readings say about one cycle.
 pub data Opinion {
@@ -34,6 +35,16 @@ pub spec fn Opinion.is_true_of(self, run: Run, at: Int) -> Bool {
       some(event) => @events.has(event) and not @is_certain
       none => not @is_event_certain and (@events.size == 0 or not @is_certain)
     }
+}
+
+// Each event is in some reading of the samples, and is only in doubt if some reading lacks it.
+pub spec fn Opinion.is_borne_out(self, heard: [Sample], at: Int) -> Bool {
+  opaque
+  every event in @events {
+    may_finish(heard, at, event)
+      and (@is_event_certain
+        or any other: Event? { other != event and may_finish(heard, at, other) })
+  }
 }
 
 // What's given as certain really ran, so it's never made of bytes that were discarded.

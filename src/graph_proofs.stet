@@ -31,6 +31,7 @@ spec fn Tally.adds_nothing(
   opaque
   @live_edges == edges.count(edge => edge.is_live(after))
     and events.size <= @live_edges
+    and (events.size < 2 or events[0] != events[1])
     and (@all_finish or any edge in edges { edge.is_live(after) and edge.move.finished is none })
     and every event in events {
       any edge in edges { edge.is_live(after) and edge.move.finished == event }

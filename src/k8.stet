@@ -214,6 +214,11 @@ pub spec fn Run.is_reading_of(self, samples: [Sample], is_over: Bool) -> Bool {
   @shows(samples, 0) and (not is_over or @cycles.size == samples.size)
 }
 
+pub spec fn has_reading(samples: [Sample]) -> Bool {
+  opaque
+  any run: Run { run.is_reading_of(samples, is_over: true) }
+}
+
 // Nothing happens outside the capture.
 pub spec fn Run.move(self, at: Int) -> Move {
   opaque

@@ -28,6 +28,9 @@ pub spec fn after_all(start: [Candidate], samples: [Sample]) -> [Candidate] {
   after_one(after_all(start, samples[..samples.size - 1]), last)
 }
 
+// The candidates after these first samples of a capture.
+pub spec fn left_after(samples: [Sample]) -> [Candidate] { after_all(candidate.at_start, samples) }
+
 pub proof fn in_two_parts(start: [Candidate], samples: [Sample], at: Int) {
   require 0 <= at <= samples.size
 
@@ -71,6 +74,30 @@ pub proof fn move_survives(
   (others, last) = (start[..start.size - 1], start[start.size - 1])
   guesses_survive(after_one(others, sample), last, sample, last.guesses().size)
   if last != was { move_survives(others, was, sample, next, move) }
+}
+
+proof fn survivor_was_guessed(
+  found: [Candidate],
+  was: Candidate,
+  sample: Sample,
+  count: Int,
+  next: Candidate,
+) {
+  require with_guesses(found, was, sample, count).has(next)
+
+  claim found.has(next) or any guess in was.guesses() { was.advance(sample, guess)?.0 == next }
+}
+
+pub proof fn survivor_has_moved(start: [Candidate], sample: Sample, next: Candidate) {
+  require after_one(start, sample).has(next)
+
+  claim any was in start {
+    any guess in was.guesses() { was.advance(sample, guess)?.0 == next }
+  }
+
+  (others, last) = (start[..start.size - 1], start[start.size - 1])
+  survivor_was_guessed(after_one(others, sample), last, sample, last.guesses().size, next)
+  if after_one(others, sample).has(next) { survivor_has_moved(others, sample, next) }
 }
 
 proof fn guesses_reach(
