@@ -1,5 +1,5 @@
 #!/bin/sh
-# Runs long captures through the built program: an ordinary one, a runaway and a stuck bus.
+# Runs long captures through the built program: loops, a runaway, resets and a stuck bus.
 set -eu
 examples=$(dirname "$0")/../examples
 
@@ -29,6 +29,12 @@ awk 'BEGIN { for (i = 0; i < 1000000; i++) printf "R %04X 10\n", i % 65536 }' > 
 "$PROGRAM" --cycles runaway.txt > out
 expect_count "uncertain cycles" 999999 "$(grep -c '=10  uncertain' out)"
 expect_count "the last fetch, which nothing has taken" 1 "$(grep -c '=10  queued' out)"
+
+# A watchdog resets the processor at the same point of each turn.
+yes "$(echo "$turn" | head -n 30; echo 'R F000 50'; printf 'R F00%s\n' '1 20' '2 F0' '3 00' '4 00')" |
+  head -n 3500000 | "$PROGRAM" > out
+expect_count resets 100000 "$(grep -c '^ .*F000  reset' out)"
+expect_count "abandoned interrupts" 0 "$(grep -c interrupt out)"
 
 code=0
 yes 'R 0100 00' | head -n 200000 | "$PROGRAM" --cycles > out 2> err || code=$?
