@@ -1,7 +1,11 @@
 # Notes
 
 ## Open questions
-None.
+- Does a run count as "without" a line, in rule 9, if it ran that instruction but fetched its opcode
+  before the capture? It does, since such an instruction isn't listed. So RET has a `?` in
+  `R F057 52, R F058 00, R F059 00, R F05A 00, -, R 01FE 09, R 01FF F0, R F05B 00, R F009 00`,
+  though it surely ran: cycle 0 may have read that byte as data. This can only happen to the first
+  bytes of a capture.
 
 ## Rules that must always hold
 Rules 1, 3, 4 and 8 are about a faithful capture. One that has resets in it is faithful.

@@ -13,7 +13,7 @@ import ./listing { Listing }
 const flush_bytes = 1 << 16
 const byte_order_mark = "\u{FEFF}"
 
-// Lists the instructions and interrupts in a capture of a K8 processor's bus.
+// Lists the instructions, interrupts and resets in a capture of a K8 processor's bus.
 data Options {
   file: cli.FileOrDash?,
   binary: Bool,  // read four bytes for each cycle, and not a line of text
