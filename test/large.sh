@@ -30,9 +30,9 @@ awk 'BEGIN { for (i = 0; i < 1000000; i++) printf "R %04X 10\n", i % 65536 }' > 
 expect_count "uncertain cycles" 999999 "$(grep -c '=10  uncertain' out)"
 expect_count "the last fetch, which nothing has taken" 1 "$(grep -c '=10  queued' out)"
 
-# A watchdog resets the processor at the same point of each turn.
-yes "$(echo "$turn" | head -n 30; echo 'R F000 50'; printf 'R F00%s\n' '1 20' '2 F0' '3 00' '4 00')" |
-  head -n 3500000 | "$PROGRAM" > out
+# A watchdog resets the processor within each interrupt, and it jumps back to the loop.
+cut_short=$(echo "$turn" | head -n 30; printf 'R F00%s\n' '0 50' '1 20' '2 F0' '3 00' '4 00')
+yes "$cut_short" | head -n 3500000 | "$PROGRAM" > out
 expect_count resets 100000 "$(grep -c '^ .*F000  reset' out)"
 expect_count "abandoned interrupts" 0 "$(grep -c interrupt out)"
 
