@@ -125,8 +125,6 @@ pub spec fn reach_within(candidates: [Candidate], cycles: Int) -> Bool {
   every current in candidates { current.reach() <= cycles }
 }
 
-pub proof fn starts_reach_nowhere() { claim reach_within(at_start, 0) }
-
 pub proof fn move_reaches_one_more(
   was: Candidate,
   sample: Sample,

@@ -141,7 +141,6 @@ pub inline fn Decoder.push<E>(edit self, sample: Sample, report: fn(Verdict) fai
 fn Decoder.park(edit self) {
   claim @first_cycle() == (old self).first_cycle()
 
-  proof survivors.in_two_parts(candidate.at_start, @heard, @place(@graph_start()))
   @parked.push(Parked { start: @graph.first_candidates, from: @graph_start(), to: @cycles })
   swap(edit @graph, edit @last_graph)
   @graph.rebuild(@last_graph.candidates, [])

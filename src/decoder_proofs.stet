@@ -63,7 +63,6 @@ proof fn stretch_is_true(
   claim state.is_true(survey, first, is_over)
   claim state.is_ending(survey.first_fates, first, is_over)
 
-  candidate.starts_reach_nowhere()
   survivors.all_reach(candidate.at_start, state.heard[..at], 0)
   graph.rows_are_borne_out(stretch, survey, ending, state.heard, at, 0)
   graph.survey_is_printable(stretch, survey, ending, at)
@@ -82,8 +81,7 @@ proof fn open_ending_is_true(state: Decoder) {
   claim state.is_ending(state.graph.open_ending(), state.cycles, is_over: true)
 }
 
-// A long enough graph shows what became of the bytes that it began with, however the capture goes
-// on.
+// A long enough graph shows the fates of the bytes that it began with, whatever comes next.
 proof fn graph_ends_parked(state: Decoder, survey: Survey) {
   (last, at) = (state.graph, state.place(state.graph_start()))
 
@@ -99,16 +97,9 @@ proof fn graph_ends_parked(state: Decoder, survey: Survey) {
     }
   } by {
     run_proofs.cut_is_a_reading(run, state.heard)
-    prove graph.has_true_fates(
-      last.first_candidates,
-      survey.first_fates,
-      run_proofs.cut(run, state.heard.size),
-      at,
-    )
-    run_proofs.cut_keeps_states(run, state.heard.size, at)
-    prove every slot in 0..4 {
-      run_proofs.cut(run, state.heard.size).fate(at, slot) == run.fate(at, slot)
-    } by {
+    so_far = run_proofs.cut(run, state.heard.size)
+    prove graph.has_true_fates(last.first_candidates, survey.first_fates, so_far, at)
+    prove every slot in 0..4 { so_far.fate(at, slot) == run.fate(at, slot) } by {
       run_proofs.cut_keeps_fate(run, state.heard.size, at, slot)
     }
   }

@@ -102,8 +102,7 @@ pub type Graph {
 
 // What looking back over a graph found.
 pub type Survey {
-  // All readings are in one state after this many cycles, and after no more. It's 0 if they never
-  // are.
+  // The most cycles after which all readings are in one state, or 0 if they never are.
   pub readonly last_meeting: Size,
   pub readonly first_fates: List<Fates>,  // There's one for each of the first candidates.
   tallies: List<Tally>,                   // There's one for each row.

@@ -37,12 +37,6 @@ proof fn tally_is_borne_out(
   }
 
   claim opinion.is_borne_out(heard, at)
-
-  prove every event in events { may_finish(heard, at, event) }
-  prove tally.all_finish or may_finish(heard, at, none)
-  prove if events.size > 1 {
-    events[0] != events[1] and may_finish(heard, at, events[0]) and may_finish(heard, at, events[1])
-  }
 }
 
 proof fn row_is_borne_out(
@@ -67,7 +61,6 @@ proof fn row_is_borne_out(
   (opinion, edges) = (survey.opinion(index), graph.edges_of(index))
   prove tally.adds_nothing(opinion.events, edges, before, after)
   survivors.in_two_parts(candidate.at_start, heard[..at], offset)
-  prove was == left_after(heard[..at])
   prove every edge in edges {
     if edge.is_live(after) {
       may_finish(heard, at, edge.move.finished) and witness.goes_on(was[edge.from], heard, at)

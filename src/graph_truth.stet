@@ -57,9 +57,15 @@ pub spec fn has_true_fates(layer: [Candidate], fates: [Fates], run: Run, at: Int
   }
 }
 
+proof fn true_move_carries_fate(run: Run, at: Int, after: Fates, slot: u8) {
+  require 0 <= at < run.cycles.size, slot < 4, are_true_fates(after, run, at + 1)
+
+  claim fates_before(run.move(at), after).of_slot(slot).has(run.fate(at, slot))
+}
+
 proof fn true_move_carries_fates(run: Run, at: Int, before: Fates, after: Fates, found: Labels) {
   require 0 <= at < run.cycles.size
-  require run.move(at).queue is :discarded or are_true_fates(after, run, at + 1)
+  require are_true_fates(after, run, at + 1)
   require before.includes(fates_before(run.move(at), after))
   require found.includes(labels_of(run.move(at), after))
 
@@ -68,10 +74,7 @@ proof fn true_move_carries_fates(run: Run, at: Int, before: Fates, after: Fates,
 
   labels.more_labels_have(found, labels_of(run.move(at), after), run.label(at))
   prove every slot in 0..4 { before.of_slot(u8(slot)).has(run.fate(at, slot)) } by {
-    prove fates_before(run.move(at), after).of_slot(u8(slot)).has(run.fate(at, slot)) by {
-      cases run.move(at).queue
-    }
-
+    true_move_carries_fate(run, at, after, u8(slot))
     labels.more_fates_have(before, fates_before(run.move(at), after), u8(slot), run.fate(at, slot))
   }
 }

@@ -57,10 +57,7 @@ proof fn reading_extends(state: State, cycle: Cycle, heard: [Sample], at: Int, f
     }
   } by {
     extended = Run { start: run.start, cycles: run.cycles + [cycle] }
-    prove every index in 0..=heard.size { extended.state(index) == run.state(index) }
     prove extended.is_reading_of(longer, is_over: true)
-    prove extended.state(longer.size) == after
-    prove extended.move(at) == run.move(at) and extended.move(heard.size) == state.move(cycle)
   }
 }
 
