@@ -1,14 +1,12 @@
 # Notes
 
 ## Open questions
-- Does a run count as "without" a line, in rule 9, if it ran that instruction but fetched its opcode
-  before the capture? It does, since such an instruction isn't listed. So RET has a `?` in
-  `R F057 52, R F058 00, R F059 00, R F05A 00, -, R 01FE 09, R 01FF F0, R F05B 00, R F009 00`,
-  though it surely ran: cycle 0 may have read that byte as data. This can only happen to the first
-  bytes of a capture.
+- Does the report of an unexplained cycle stand in the uncertain stretch that it ends? It doesn't,
+  since that cycle isn't one of the stretch's. So where a search begins with a report, or has one
+  after `...`, no mark is printed above it.
 
 ## Rules that must always hold
-Rules 1, 3, 4 and 8 are about a faithful capture. One that has resets in it is faithful.
+Rules 1, 3, 4, 8 and 12 are about a faithful capture. One that has resets in it is faithful.
 
 1. A byte that was fetched ahead and then discarded is never listed as executed.
 2. Every bus cycle gets exactly one label, in the order of the capture.
@@ -22,6 +20,11 @@ Rules 1, 3, 4 and 8 are about a faithful capture. One that has resets in it is f
 7. No input crashes or hangs the command.
 8. Nothing that a reset abandoned or discarded is listed as executed.
 9. A line has a `?` only if some run of the K8 gives the capture without it.
+10. A search misses nothing. Every matching line of the full listing is a hit, and every matching
+    write on the bus is shown in one.
+11. A search never looks surer than the full listing: each line keeps its `?` and its uncertain
+    stretch, and damage is always reported.
+12. Every caller that's shown really ran, and its return address was still on the stack.
 
 ## Other rules
 - The processor and the capture formats are invented. PROCESSOR.md defines the processor, and
@@ -33,6 +36,10 @@ Rules 1, 3, 4 and 8 are about a faithful capture. One that has resets in it is f
 - Damage is noticed only if, and when, it contradicts every reading.
 - An instruction is listed only if the capture has its opcode's fetch and its last cycle, and an
   interrupt only if it has all of its cycles. The cycles of a partial one still get labels.
+- In rule 9, a run is without a line if it ran that instruction but fetched its opcode before the
+  capture. So an instruction in a capture's first bytes can have a `?` though it surely ran, as RET
+  does in `R F057 52, R F058 00, R F059 00, R F05A 00, -, R 01FE 09, R 01FF F0, R F05B 00,
+  R F009 00`, where cycle 0 may have read that byte as data.
 - A stretch is also uncertain if its readings differ only in timing, in what came before the
   capture, in what a reset abandoned, or in how much they've seen of an address that's yet to be
   used. A line that all readings share has no `?`, even there.
@@ -43,3 +50,9 @@ Rules 1, 3, 4 and 8 are about a faithful capture. One that has resets in it is f
   and has no $0A or $0D is one comment, and prints nothing.
 - A malformed line or a partial binary record ends the input. What came before it is still listed.
 - An empty capture prints nothing.
+- A line stands in the stretch that its last cycle is in.
+- A term's words are in lower case. Only its hex digits may be in either.
+- A write that's only in a line with `?` counts as shown, and gets no `unlisted` line.
+- An `unlisted` line never has a `?`, since the write was on the bus. A write that no line shows and
+  no term matches has no line, even next to a hit.
+- `--before` or `--after` without `--find` is refused even if its N is 0.
