@@ -75,7 +75,7 @@ fn parse_words(line: [u8]) -> Sample? fails Problem {
 }
 
 // The width is exact so that a line that was cut short isn't read as a smaller number.
-fn parse_hex(word: [u8]?, width: Int) -> Int? {
+pub fn parse_hex(word: [u8]?, width: Int) -> Int? {
   digits = try word
   if digits.size == width { digits.parse_digits(16) } else { none }
 }
