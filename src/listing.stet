@@ -17,6 +17,11 @@ const data_column = 28
 
 const label_column = 11  // This counts from where a cycle's line shows the bus.
 
+pub type Cycle = Int where it >= 0
+
+// Where a stretch of uncertainty begins, or where a certain one follows it.
+pub data Mark { cycle: Cycle, is_uncertain: Bool }
+
 // `output` has the lines that the caller hasn't taken yet.
 pub type Listing {
   pub output: List<u8> = [],
@@ -32,13 +37,15 @@ pub fn Listing.add(edit self, verdict: Verdict) {
   claim @is_uncertain
     == not (verdict.opinion.is_certain or verdict.opinion.labels.has(:unexplained))
 
-  if verdict.cycle == 0 { @output.extend(@view.heading) }
+  if verdict.cycle == 0 { @add_heading() }
   @mark_change(verdict)
   match @view {
-    :events => @add_event_lines(verdict)
+    :events => each_event(verdict, event => @add_event_line(event, verdict))
     :cycles => @add_cycle_line(verdict)
   }
 }
+
+pub fn Listing.add_heading(edit self) { @output.extend(@view.heading) }
 
 // Adds a line where a stretch of uncertainty begins or ends, or where the readings ran out.
 fn Listing.mark_change(edit self, verdict: Verdict) {
@@ -53,16 +60,22 @@ fn Listing.mark_change(edit self, verdict: Verdict) {
   }
 
   if verdict.opinion.labels.has(:unexplained) {
-    @unexplained += 1
     @is_uncertain = false
-    @output.extend(
-      "-- cycle {verdict.cycle} fits no reading, so the lines just above may be wrong\n"
-    )
+    @add_report(verdict.cycle)
   } else if verdict.opinion.is_certain == @is_uncertain {
     @is_uncertain = not verdict.opinion.is_certain
-    @output.extend(if @is_uncertain { "-- uncertain" } else { "-- certain" })
-    @output.extend(" from cycle {verdict.cycle}\n")
+    @add_mark(Mark { cycle: verdict.cycle, is_uncertain: @is_uncertain })
   }
+}
+
+pub fn Listing.add_report(edit self, cycle: Cycle) {
+  @unexplained += 1
+  @output.extend("-- cycle {cycle} fits no reading, so the lines just above may be wrong\n")
+}
+
+pub fn Listing.add_mark(edit self, mark: Mark) {
+  @output.extend(if mark.is_uncertain { "-- uncertain" } else { "-- certain" })
+  @output.extend(" from cycle {mark.cycle}\n")
 }
 
 fn Listing.add_cycle_line(edit self, verdict: Verdict) {
@@ -82,14 +95,14 @@ fn Listing.add_cycle_line(edit self, verdict: Verdict) {
   @output.push('\n')
 }
 
-// A reset follows any other line that ends in its cycle.
-fn Listing.add_event_lines(edit self, verdict: Verdict) {
+// Visits the events in the order of their lines. A reset follows any other that ends in its cycle.
+pub inline fn each_event(verdict: Verdict, visit: fn(Event)) {
   events = verdict.opinion.events
   for event in events {
-    if event is not :reset { @add_event_line(event, verdict) }
+    if event is not :reset { visit(event) }
   }
 
-  if events.has(:reset) { @add_event_line(:reset, verdict) }
+  if events.has(:reset) { visit(:reset) }
 }
 
 fn Listing.add_event_line(edit self, event: Event, verdict: Verdict) {
@@ -99,9 +112,17 @@ fn Listing.add_event_line(edit self, event: Event, verdict: Verdict) {
   claim @output.get(old @output.size) == if verdict.opinion.is_event_certain { ' ' } else { '?' }
 
   samples = verdict.samples.last_items(event.steps().size)
-  @output.push(if verdict.opinion.is_event_certain { ' ' } else { '?' })
-  @add_decimal(verdict.cycle - (samples.size - 1), width: 8)
-  @add_decimal(verdict.cycle, width: 8)
+  @add_line(event, verdict.cycle, samples, verdict.opinion.is_event_certain)
+}
+
+// `samples` has one for each of the event's cycles, of which `last` is the last.
+pub fn Listing.add_line(edit self, event: Event, last: Cycle, samples: [Sample], is_certain: Bool) {
+  proved require samples.size == event.steps().size <= last + 1, event.is_printable(samples.size)
+  claim @output.get(old @output.size) == if is_certain { ' ' } else { '?' }
+
+  @output.push(if is_certain { ' ' } else { '?' })
+  @add_decimal(last - (samples.size - 1), width: 8)
+  @add_decimal(last, width: 8)
   @output.extend("  ")
   @add_event(event, samples)
   @output.push('\n')
