@@ -78,8 +78,11 @@ pub fn Listing.add_mark(edit self, mark: Mark) {
   @output.extend(" from cycle {mark.cycle}\n")
 }
 
+// This stands for lines that a search skipped.
+pub fn Listing.add_gap(edit self) { @output.extend("...\n") }
+
 fn Listing.add_cycle_line(edit self, verdict: Verdict) {
-  @add_decimal(verdict.cycle, width: 9)
+  @add_decimal(' ', verdict.cycle, width: 9)
   @output.extend("  ")
   start = @output.size
   sample = verdict.samples[verdict.samples.size - 1]
@@ -112,20 +115,32 @@ fn Listing.add_event_line(edit self, event: Event, verdict: Verdict) {
   claim @output.get(old @output.size) == if verdict.opinion.is_event_certain { ' ' } else { '?' }
 
   samples = verdict.samples.last_items(event.steps().size)
-  @add_line(event, verdict.cycle, samples, verdict.opinion.is_event_certain)
+  @add_line(event, verdict.cycle, samples, verdict.opinion.is_event_certain, is_hit: false)
 }
 
 // `samples` has one for each of the event's cycles, of which `last` is the last.
-pub fn Listing.add_line(edit self, event: Event, last: Cycle, samples: [Sample], is_certain: Bool) {
+pub fn Listing.add_line(
+  edit self,
+  event: Event,
+  last: Cycle,
+  samples: [Sample],
+  is_certain: Bool,
+  is_hit: Bool,
+) {
   proved require samples.size == event.steps().size <= last + 1, event.is_printable(samples.size)
   claim @output.get(old @output.size) == if is_certain { ' ' } else { '?' }
 
-  @output.push(if is_certain { ' ' } else { '?' })
-  @add_decimal(last - (samples.size - 1), width: 8)
-  @add_decimal(last, width: 8)
-  @output.extend("  ")
+  @add_margin(last - (samples.size - 1), last, is_certain, is_hit)
   @add_event(event, samples)
   @output.push('\n')
+}
+
+// Begins a line, as far as its address.
+inline fn Listing.add_margin(edit self, first: Cycle, last: Cycle, is_certain: Bool, is_hit: Bool) {
+  @output.push(if is_certain { ' ' } else { '?' })
+  @add_decimal(if is_hit { '>' } else { ' ' }, first, width: 8)
+  @add_decimal(' ', last, width: 8)
+  @output.extend("  ")
 }
 
 fn Listing.add_event(edit self, event: Event, samples: [Sample]) {
@@ -222,8 +237,8 @@ fn Listing.add_word(edit self, word: u16) {
   for byte in word.be_bytes() { @add_byte(byte) }
 }
 
-// Adds a space, and then the number, aligned to the right.
-fn Listing.add_decimal(edit self, number: Int, width: Int) {
+// Adds the one character, and then the number, aligned to the right.
+fn Listing.add_decimal(edit self, lead: u8, number: Int, width: Int) {
   proved require number >= 0, 0 < width < 20
 
   var digits = [u8(' '); 20], start = digits.size, left = u64(number)
@@ -236,7 +251,9 @@ fn Listing.add_decimal(edit self, number: Int, width: Int) {
     if left == 0 { break }
   }
 
-  @output.extend(digits[min(start, digits.size - width) - 1..])
+  from = min(start, digits.size - width) - 1
+  digits[from] = lead
+  @output.extend(digits[from..])
 }
 
 // Leaves a gap of at least two spaces.

@@ -1,4 +1,4 @@
-// busdecode [--binary] [--cycles] [FILE]
+// busdecode [--binary] [--cycles | --find TERM...] [FILE]
 //
 // Reads a capture of a K8's bus from the file or from standard input, and prints what ran.
 must only panic explicitly
@@ -9,6 +9,8 @@ import ./capture { Sample }
 import ./decoder { Decoder, Verdict }
 import ./lines { Lines }
 import ./listing { Listing }
+import ./query { Query }
+import ./search { Search }
 
 const flush_bytes = 1 << 16
 const byte_order_mark = "\u{FEFF}"
@@ -18,9 +20,29 @@ data Options {
   file: cli.FileOrDash?,
   binary: Bool,  // read four bytes for each cycle, and not a line of text
   cycles: Bool,  // print each bus cycle with its label instead
-}
+  // print only what matches read:RANGE[=BYTE], write:RANGE[=BYTE], at:RANGE, reset,
+  // interrupt[:SOURCE] or unexplained, where RANGE is as in C001 or C000-C0FF
+  find: List<cli.AnyText>,
+} where find.is_empty() or not cycles, "--find can't be used with --cycles"
 
-Options is cli.Cli { file as "FILE" }
+Options is cli.Cli { file as "FILE", find as "--find TERM" }
+
+// Returns none if the options ask for a full listing.
+fn Options.search(self) -> Search? fails cli.Error {
+  if @find.is_empty() { return none }
+
+  var wanted = Query()
+  for argument in @find {
+    text = argument.text()
+    term = query.parse_term(text) catch problem {
+      fail cli.invalid("busdecode", "--find {text}: {problem.message}")
+    }
+
+    wanted.add(term)
+  }
+
+  Search(wanted)
+}
 
 // Why a capture couldn't be read to its end.
 type InputError =
@@ -75,22 +97,27 @@ fn flush(edit listing: Listing) {
   listing.output.clear()
 }
 
-inline fn print_verdict(edit listing: Listing, verdict: Verdict) {
-  listing.add(verdict)
+inline fn print_verdict(edit listing: Listing, edit searching: Search?, verdict: Verdict) {
+  if edit searching is some(active) {
+    active.add(verdict, edit listing)
+  } else {
+    listing.add(verdict)
+  }
+
   if listing.output.size >= flush_bytes { flush(edit listing) }
 }
 
 // Returns the exit code. Whatever was read before an error in the input is still decoded.
-fn run(options: Options) -> u8 {
+fn run(options: Options, take searching: Search?) -> u8 {
   var decoder = Decoder(), input_error: InputError? = none
   var listing = Listing(if options.cycles { :cycles } else { :events })
   read_capture(options, sample => {
-    decoder.push(sample, verdict => print_verdict(edit listing, verdict))
+    decoder.push(sample, verdict => print_verdict(edit listing, edit searching, verdict))
   }) catch InputError(error) {
     input_error = error
   }
 
-  decoder.finish(verdict => print_verdict(edit listing, verdict))
+  decoder.finish(verdict => print_verdict(edit listing, edit searching, verdict))
   flush(edit listing)
   match input_error {
     none if listing.unexplained == 0 => 0
@@ -104,7 +131,8 @@ fn run(options: Options) -> u8 {
 
 fn main() -> u8 {
   options = cli.read<Options>("busdecode") catch e { return cli.report(e) }
-  run(options) catch lost {
+  searching = options.search() catch e { return cli.report(e) }
+  run(options, searching) catch lost {
     io.report(3, "busdecode: the output is incomplete: {lost.cause}")
   }
 }

@@ -371,3 +371,32 @@ test "a reader that goes away ends the tool with 141" with scenarios {
     expect process.wait_for_exit(1m) == 141
   })
 }
+
+const door_capture: [u8] = embed "../examples/door.txt"
+
+// The example's cycles from `start` up to `end`, separated by commas.
+fn door_cycles(start: Int, end: Int) -> Text {
+  door_capture.utf8_lossy().lines()[1..][start..end].join(",")
+}
+
+test "a bad term is named, and nothing is printed" with scenarios {
+  term = each("write:C0FF-C000", "at:F00", "interrupt:fan", "-x")
+  with_tool(() => {
+    result = run_on(door_cycles(0, 6), "--find reset --find {term}")
+    expect (result.exit_code, result.stdout) == (2, "") and result.stderr.contains(term)
+  })
+}
+
+test "options that don't go together are refused, and nothing is printed" with scenarios {
+  with_tool(() => {
+    result = run_command("--find reset --cycles kiln.txt")
+    expect (result.exit_code, result.stdout) == (2, "")
+  })
+}
+
+test "a search with no hit prints the heading, unless the capture is empty" with scenarios {
+  with_tool(() => {
+    expect run_command("--find reset kiln.txt") == printed([heading])
+    expect run_command("--find reset") == CommandResult {}
+  })
+}

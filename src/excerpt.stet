@@ -1,0 +1,82 @@
+// Prints some of a listing's lines, with the gaps between them and the marks that they need.
+import ./candidate { Event }
+import ./capture { Sample }
+import ./decoder { Verdict }
+import ./listing { Cycle, Listing, Mark }
+
+// An array's size can't be isa.most_steps, but the prover checks that it's enough.
+const most_steps = 7
+
+// An event with its own copy of its samples, so that its line needn't be written unless it's shown.
+pub type EventLine { event: Event, is_certain: Bool, last: Cycle, samples: [Sample; most_steps] }
+  claim @event.is_printable(min(@last + 1, most_steps))
+
+pub inline fn EventLine.new(event: Event, verdict: Verdict) -> EventLine {
+  proved require verdict.opinion.events.has(event)
+
+  var samples = [capture.idle; most_steps]
+  size = event.steps().size
+  samples[..size].copy_from(verdict.samples.last_items(size))
+  EventLine { event, is_certain: verdict.opinion.is_event_certain, last: verdict.cycle, samples }
+}
+
+pub type Line = event(EventLine) | report(Cycle)
+
+// Lines are in the order of their last cycles.
+fn Line.last(self) -> Cycle {
+  match self {
+    :event(line) => line.last
+    :report(cycle) => cycle
+  }
+}
+
+// What came before the next line.
+type Previous = nothing_printed | printed | gap
+
+pub type Excerpt {
+  previous: Previous = :nothing_printed,
+  marks: Deque<Mark> = Deque(),  // No line below these has been printed or skipped yet.
+  stretch: Mark? = none,         // This began the uncertain stretch that the previous line is in.
+}
+
+pub fn Excerpt.new() -> Excerpt { Excerpt {} }
+
+pub fn Excerpt.add_mark(edit self, mark: Mark) { @marks.push_back(mark) }
+
+// The marks up to the line's last cycle have to be added first.
+pub inline fn Excerpt.add(edit self, line: Line, is_hit: Bool, edit listing: Listing) {
+  if is_hit or line is :report(_) { @print(line, is_hit, edit listing) } else { @skip(line) }
+}
+
+inline fn Excerpt.skip(edit self, line: Line) {
+  @pass_marks(line, _ => {})
+  if @previous is :printed { @previous = :gap }
+}
+
+fn Excerpt.print(edit self, line: Line, is_hit: Bool, edit listing: Listing) {
+  if @previous is :printed {
+    @pass_marks(line, mark => listing.add_mark(mark))
+  } else {
+    @pass_marks(line, _ => {})
+    if @previous is :gap { listing.add_gap() }
+    if @stretch is some(mark) { listing.add_mark(mark) }
+  }
+
+  @previous = :printed
+  match line {
+    :event(EventLine { event, is_certain, last, samples }) =>
+      listing.add_line(event, last, samples[..event.steps().size], is_certain, is_hit)
+    :report(cycle) => listing.add_report(cycle)
+  }
+}
+
+// Visits the marks between the previous line and this one.
+inline fn Excerpt.pass_marks(edit self, line: Line, visit: fn(Mark)) {
+  while @marks.first() is some(mark) and mark.cycle <= line.last() {
+    visit(mark)
+    @stretch = if mark.is_uncertain { mark } else { none }
+    @marks.pop_front()
+  }
+
+  if line is :report(_) { @stretch = none }
+}

@@ -1,0 +1,112 @@
+import ./capture { Sample }
+import ./decoder { Decoder }
+import ./isa { Source }
+import ./listing { View }
+import ./machine { Code }
+import ./query { Range, Term }
+import ./search_model
+
+fn each_verdict(samples: [Sample], visit: fn(Verdict)) {
+  var decoder = Decoder(16)
+  for sample in samples { decoder.push(sample, visit) }
+  decoder.finish(visit)
+}
+
+fn lines_in(printed: Listing) -> List<Text> {
+  printed.output.utf8_lossy().lines().map(line => "{line}")
+}
+
+fn full_listing(samples: [Sample], view: View = :events) -> List<Text> {
+  var printed = Listing(view)
+  each_verdict(samples, verdict => printed.add(verdict))
+  lines_in(printed)
+}
+
+fn find(samples: [Sample], terms: [Term]) -> List<Text> {
+  var wanted = Query()
+  for term in terms { wanted.add(term) }
+
+  var search = Search(wanted), printed = Listing(:events)
+  each_verdict(samples, verdict => search.add(verdict, edit printed))
+  lines_in(printed)
+}
+
+// A wrong strobe, or a wrong bit in the address.
+data Glitch { at: u8, strobe: capture.Strobe?, bit: u8 }
+
+// A window on random code, which may begin and end anywhere.
+data Window { seed: Int, code: Code, start: u8, size: u8, glitches: List<Glitch> }
+
+fn Window.samples(self) -> List<Sample> {
+  run = machine.random_run(@seed, 600, @code)
+  var samples = copy run.samples()[@start..Int(@start) + @size + 1]
+  for glitch in @glitches.first_items(4) {
+    edit sample = samples[glitch.at % samples.size]
+    if glitch.strobe is some(strobe) {
+      sample.strobe = strobe
+    } else {
+      sample.address ^= u16(1) << (glitch.bit % 16)
+    }
+  }
+
+  samples
+}
+
+// A term that's made from one of the capture's cycles, so that it's likely to match something.
+type Probe =
+  | access(Near, has_byte: Bool)
+  | at(Near)
+  | any_write
+  | reset
+  | interrupt(Source?)
+  | unexplained
+
+data Near { cycle: u8, below: u8, above: u8 }
+
+fn Near.sample(self, samples: [Sample]) -> Sample { samples[@cycle % samples.size] }
+
+fn Near.range(self, samples: [Sample]) -> Range {
+  address = Int(@sample(samples).address)
+  Range { low: u16(max(address - @below, 0)), high: u16(min(address + @above, 0xFFFF)) }
+}
+
+const everywhere = Range { low: 0, high: 0xFFFF }
+
+fn Probe.term(self, samples: [Sample]) -> Term {
+  match self {
+    :access(near, has_byte) => {
+      (sample, range) = (near.sample(samples), near.range(samples))
+      byte = if has_byte { some(sample.byte) } else { none }
+      if sample.strobe is :read { :read(range, byte) } else { :write(range, byte) }
+    }
+    :at(near) => :at(near.range(samples))
+    :any_write => :write(everywhere, none)
+    :reset => :reset
+    :interrupt(source) => :interrupt(source)
+    :unexplained => :unexplained
+  }
+}
+
+test "a search prints what a plain search of the full listing does" (
+  window: Window,
+  probes: List<Probe>,
+) {
+  samples = window.samples()
+  terms = probes.first_items(4).map(probe => probe.term(samples))
+  expect find(samples, terms) == search_model.search(full_listing(samples), terms)
+}
+
+test "each line keeps its `?` and its stretch, and damage is always reported" (
+  window: Window,
+  probe: Probe,
+) {
+  samples = window.samples()
+  full = search_model.read_rows(full_listing(samples)[1..])
+  parts = find(samples, [probe.term(samples)])[1..].split_where(line => line == "...")
+  shown = parts.flat_map(part => search_model.read_rows(part))
+  expect shown.all(row => {
+    full.any(each => (each.text, each.stretch) == (row.text.replace(">", " "), row.stretch))
+  })
+
+  expect shown.count(row => row.is_report()) == full.count(row => row.is_report())
+}

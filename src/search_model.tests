@@ -1,0 +1,80 @@
+// A plain search for the tests, which works on the whole text of a full listing. It's written from
+// the ticket's words, and deliberately shares no rule with the real one.
+import ./query { Range, Term }
+
+// A line of the full listing, with the marks just above it and the mark of its uncertain stretch.
+pub data Row { text: Text, first: Int, last: Int, marks: List<Text>, stretch: Text? }
+
+pub fn Row.is_report(self) -> Bool { @text.starts_with("--") }
+
+fn numbers_in(line: Str) -> List<Int> { line[2..].words().filter_map(word => word.to_int()) }
+
+fn is_mark(line: Str) -> Bool { line.contains("certain from") }
+
+// `lines` has no heading.
+pub fn read_rows(lines: [Text]) -> List<Row> {
+  var rows = List<Row>(), marks = List<Text>(), stretch: Text? = none
+  for text in lines {
+    if text.starts_with("--") {
+      stretch = if text.contains("uncertain") { text } else { none }
+    }
+
+    if is_mark(text) {
+      marks.push(text)
+    } else {
+      cycles = numbers_in(text).first_items(2)
+      last = cycles[cycles.size - 1]
+      rows.push(Row { text, first: cycles[0], last, marks: replace(edit marks, []), stretch })
+    }
+  }
+
+  rows
+}
+
+fn from_hex(digits: Str) -> Int { digits.parse_digits(16) else panic("not hex") }
+
+fn is_within(address: Str, range: Range) -> Bool { range.low <= from_hex(address) <= range.high }
+
+fn shows_access(line: Str, strobe: Str, range: Range, byte: u8?) -> Bool {
+  line.split_text("  ").any(part => {
+    part.trim().cut(' ') is (letter, some(access))
+      and letter == strobe
+      and is_within(access[..4], range)
+      and (byte is none or byte == u8(from_hex(access[5..])))
+  })
+}
+
+fn Row.matches(self, term: Term) -> Bool {
+  if @is_report() { return term is :unexplained }
+  words = @text[21..].words().list()
+  match term {
+    :read(range, byte) => shows_access(@text, "R", range, byte)
+    :write(range, byte) => shows_access(@text, "W", range, byte)
+    :at(range) => words[1].size == 2 and is_within(words[0], range)
+    :reset => words[1] == "reset"
+    :interrupt(none) => words[1] == "interrupt"
+    :interrupt(some(source)) => words[1] == "interrupt" and words[2] == source.name
+    :unexplained => false
+  }
+}
+
+pub fn search(listing: [Text], terms: [Term]) -> List<Text> {
+  rows = read_rows(listing[1..])
+  hits = rows.map(row => terms.any(term => row.matches(term)))
+  var lines = copy listing[..1], previous: Int? = none
+  for at, row in rows {
+    if not (hits[at] or row.is_report()) { continue }
+    if previous == at - 1 {
+      lines.extend(row.marks)
+    } else {
+      if previous is not none { lines.push("...") }
+      if row.stretch is some(mark) { lines.push(mark) }
+    }
+
+    is_flagged = hits[at] and not row.is_report()
+    lines.push(if is_flagged { "{row.text[..1]}>{row.text[2..]}" } else { row.text })
+    previous = at
+  }
+
+  lines
+}
