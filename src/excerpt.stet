@@ -1,4 +1,4 @@
-// Prints some of a listing's lines, with the gaps between them and the marks that they need.
+// Prints a search's hits and the lines around them, with the gaps and the marks that they need.
 import ./candidate { Event }
 import ./capture { Sample }
 import ./decoder { Verdict }
@@ -33,19 +33,47 @@ fn Line.last(self) -> Cycle {
 // What came before the next line.
 type Previous = nothing_printed | printed | gap
 
+pub type LineCount = Int where 0 <= it <= 10_000
+
+// How many lines to print on each side of a hit.
+pub data Context { before: LineCount = 0, after: LineCount = 0 }
+
 pub type Excerpt {
+  context: Context,
+  held: Deque<Line> = Deque(),  // These lines are printed if a hit comes soon enough.
+  owed: LineCount = 0,          // This many more lines are printed because of the last hit.
   previous: Previous = :nothing_printed,
   marks: Deque<Mark> = Deque(),  // No line below these has been printed or skipped yet.
   stretch: Mark? = none,         // This began the uncertain stretch that the previous line is in.
 }
 
-pub fn Excerpt.new() -> Excerpt { Excerpt {} }
+pub fn Excerpt.new(context: Context) -> Excerpt { Excerpt { context } }
 
 pub fn Excerpt.add_mark(edit self, mark: Mark) { @marks.push_back(mark) }
 
 // The marks up to the line's last cycle have to be added first.
 pub inline fn Excerpt.add(edit self, line: Line, is_hit: Bool, edit listing: Listing) {
-  if is_hit or line is :report(_) { @print(line, is_hit, edit listing) } else { @skip(line) }
+  if is_hit {
+    while @held.pop_front() is some(earlier) { @print(earlier, edit listing, is_hit: false) }
+    @print(line, edit listing, is_hit)
+    @owed = @context.after
+  } else if @owed > 0 {
+    @print(line, edit listing, is_hit)
+    @owed -= 1
+  } else {
+    @held.push_back(line)
+    @hold_at_most(@context.before, edit listing)
+  }
+}
+
+pub fn Excerpt.finish(edit self, edit listing: Listing) { @hold_at_most(0, edit listing) }
+
+// A report is always printed, but it waits its turn, since a hit may yet call for the lines above
+// it.
+inline fn Excerpt.hold_at_most(edit self, count: LineCount, edit listing: Listing) {
+  while @held.size > count and @held.pop_front() is some(line) {
+    if line is :report(_) { @print(line, edit listing, is_hit: false) } else { @skip(line) }
+  }
 }
 
 inline fn Excerpt.skip(edit self, line: Line) {
@@ -53,7 +81,7 @@ inline fn Excerpt.skip(edit self, line: Line) {
   if @previous is :printed { @previous = :gap }
 }
 
-fn Excerpt.print(edit self, line: Line, is_hit: Bool, edit listing: Listing) {
+fn Excerpt.print(edit self, line: Line, edit listing: Listing, is_hit: Bool) {
   if @previous is :printed {
     @pass_marks(line, mark => listing.add_mark(mark))
   } else {

@@ -1,4 +1,4 @@
-// busdecode [--binary] [--cycles | --find TERM...] [FILE]
+// busdecode [--binary] [--cycles | --find TERM... [--before N] [--after N]] [FILE]
 //
 // Reads a capture of a K8's bus from the file or from standard input, and prints what ran.
 must only panic explicitly
@@ -7,6 +7,7 @@ import cli
 import io
 import ./capture { Sample }
 import ./decoder { Decoder, Verdict }
+import ./excerpt { Context, LineCount }
 import ./lines { Lines }
 import ./listing { Listing }
 import ./query { Query }
@@ -23,7 +24,11 @@ data Options {
   // print only what matches read:RANGE[=BYTE], write:RANGE[=BYTE], at:RANGE, reset,
   // interrupt[:SOURCE] or unexplained, where RANGE is as in C001 or C000-C0FF
   find: List<cli.AnyText>,
-} where find.is_empty() or not cycles, "--find can't be used with --cycles"
+  before: LineCount?,  // also print N lines before each hit
+  after: LineCount?,   // also print N lines after each hit
+}
+  where find.is_empty() or not cycles, "--find can't be used with --cycles",
+    not find.is_empty() or (before is none and after is none), "--before and --after need --find"
 
 Options is cli.Cli { file as "FILE", find as "--find TERM" }
 
@@ -41,7 +46,7 @@ fn Options.search(self) -> Search? fails cli.Error {
     wanted.add(term)
   }
 
-  Search(wanted)
+  Search(wanted, Context { before: @before else 0, after: @after else 0 })
 }
 
 // Why a capture couldn't be read to its end.
@@ -118,6 +123,7 @@ fn run(options: Options, take searching: Search?) -> u8 {
   }
 
   decoder.finish(verdict => print_verdict(edit listing, edit searching, verdict))
+  if edit searching is some(active) { active.finish(edit listing) }
   flush(edit listing)
   match input_error {
     none if listing.unexplained == 0 => 0

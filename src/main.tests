@@ -387,9 +387,17 @@ test "a bad term is named, and nothing is printed" with scenarios {
   })
 }
 
-test "options that don't go together are refused, and nothing is printed" with scenarios {
+test "a bad count, or options that don't go together, are refused" with scenarios {
+  options = each(
+    "--find reset --cycles",
+    "--before 0",
+    "--after 1",
+    "--find reset --before 10001",
+    "--find reset --after -1",
+    "--find reset --after x",
+  )
   with_tool(() => {
-    result = run_command("--find reset --cycles kiln.txt")
+    result = run_command("{options} kiln.txt")
     expect (result.exit_code, result.stdout) == (2, "")
   })
 }
@@ -398,5 +406,48 @@ test "a search with no hit prints the heading, unless the capture is empty" with
   with_tool(() => {
     expect run_command("--find reset kiln.txt") == printed([heading])
     expect run_command("--find reset") == CommandResult {}
+  })
+}
+
+test "the lines around each hit are printed once" with scenarios {
+  options = "--find write:c000-c0ff=00 --find interrupt:door --find interrupt:timer"
+  with_tool(() => {
+    expect run_on(door_cycles(0, 150), "{options} --before 1 --after 1") == printed([
+      heading,
+      "        16       19  F00F  20 00 C0  LDA $C000   R C000=B4",
+      " >      20       26  F012  interrupt door        W 01FD=F0  W 01FC=12  W 01FB=04  R FFFC=23  R FFFD=F0",
+      "        28       29  F023  32        PSH         W 01FA=B4",
+      "...",
+      "        32       37  F026  51 1F F0  CALL $F01F  W 01F9=F0  W 01F8=29",
+      " >      39       42  F01F  28 01 C0  STA $C001   W C001=00",
+      "        43       46  F022  52        RET         R 01F8=29  R 01F9=F0",
+      "...",
+      "       118      123  F01B  51 1F F0  CALL $F01F  W 01FD=F0  W 01FC=1E",
+      " >     125      128  F01F  28 01 C0  STA $C001   W C001=00",
+      "       129      132  F022  52        RET         R 01FC=1E  R 01FD=F0",
+    ])
+  })
+}
+
+test "the most lines around a hit take in all of a short listing" with scenarios {
+  with_tool(() => {
+    result = run_command("--find interrupt --before 10000 --after 10000 kiln.txt")
+    expect result.exit_code == 0 and result.stdout.count(">") == 1
+
+    // A mark with no line below it isn't printed.
+    expect result.stdout.replace(">", " ") + "-- uncertain from cycle 59\n"
+      == kiln_listing.utf8_lossy()
+  })
+}
+
+test "a search reports damage and bad input as the full listing does" with scenarios {
+  var samples = kiln_samples()
+  samples[12].address ^= 0x0400
+  input = as_text(samples) + each("", "R F0\n")
+  with_tool(() => {
+    full = run_command("", input: input)
+    report = "-- cycle 12 fits no reading, so the lines just above may be wrong"
+    expect run_command("--find reset --before {each(0, 100)}", input: input)
+      == CommandResult { ..full, stdout: printed([heading, report]).stdout }
   })
 }

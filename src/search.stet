@@ -1,12 +1,14 @@
 // Finds the lines that match a query, as the decoder's verdicts arrive.
 import ./decoder { Verdict }
-import ./excerpt { EventLine, Excerpt }
+import ./excerpt { Context, EventLine, Excerpt }
 import ./listing { Listing, Mark, each_event }
 import ./query { Query }
 
 pub type Search { query: Query, excerpt: Excerpt, is_uncertain: Bool = false }
 
-pub fn Search.new(take query: Query) -> Search { Search { query, excerpt: Excerpt() } }
+pub fn Search.new(take query: Query, context: Context) -> Search {
+  Search { query, excerpt: Excerpt(context) }
+}
 
 // This takes the place of `Listing.add`.
 pub fn Search.add(edit self, verdict: Verdict, edit listing: Listing) {
@@ -24,3 +26,6 @@ pub fn Search.add(edit self, verdict: Verdict, edit listing: Listing) {
     @excerpt.add(:event(EventLine(event, verdict)), is_hit, edit listing)
   })
 }
+
+// Prints what's still due once the capture has ended.
+pub fn Search.finish(edit self, edit listing: Listing) { @excerpt.finish(edit listing) }

@@ -22,12 +22,13 @@ fn full_listing(samples: [Sample], view: View = :events) -> List<Text> {
   lines_in(printed)
 }
 
-fn find(samples: [Sample], terms: [Term]) -> List<Text> {
+fn find(samples: [Sample], terms: [Term], context: Context = Context {}) -> List<Text> {
   var wanted = Query()
   for term in terms { wanted.add(term) }
 
-  var search = Search(wanted), printed = Listing(:events)
+  var search = Search(wanted, context), printed = Listing(:events)
   each_verdict(samples, verdict => search.add(verdict, edit printed))
+  search.finish(edit printed)
   lines_in(printed)
 }
 
@@ -90,19 +91,22 @@ fn Probe.term(self, samples: [Sample]) -> Term {
 test "a search prints what a plain search of the full listing does" (
   window: Window,
   probes: List<Probe>,
+  context: Context,
 ) {
   samples = window.samples()
   terms = probes.first_items(4).map(probe => probe.term(samples))
-  expect find(samples, terms) == search_model.search(full_listing(samples), terms)
+  expect find(samples, terms, context)
+    == search_model.search(full_listing(samples), terms, context.before, context.after)
 }
 
 test "each line keeps its `?` and its stretch, and damage is always reported" (
   window: Window,
   probe: Probe,
+  context: Context,
 ) {
   samples = window.samples()
   full = search_model.read_rows(full_listing(samples)[1..])
-  parts = find(samples, [probe.term(samples)])[1..].split_where(line => line == "...")
+  parts = find(samples, [probe.term(samples)], context)[1..].split_where(line => line == "...")
   shown = parts.flat_map(part => search_model.read_rows(part))
   expect shown.all(row => {
     full.any(each => (each.text, each.stretch) == (row.text.replace(">", " "), row.stretch))

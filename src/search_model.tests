@@ -58,12 +58,13 @@ fn Row.matches(self, term: Term) -> Bool {
   }
 }
 
-pub fn search(listing: [Text], terms: [Term]) -> List<Text> {
+pub fn search(listing: [Text], terms: [Term], before: Int, after: Int) -> List<Text> {
   rows = read_rows(listing[1..])
   hits = rows.map(row => terms.any(term => row.matches(term)))
   var lines = copy listing[..1], previous: Int? = none
   for at, row in rows {
-    if not (hits[at] or row.is_report()) { continue }
+    is_near_hit = hits[max(at - after, 0)..min(at + before + 1, hits.size)].has(true)
+    if not (is_near_hit or row.is_report()) { continue }
     if previous == at - 1 {
       lines.extend(row.marks)
     } else {
