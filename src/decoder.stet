@@ -25,6 +25,8 @@ pub type Verdict {
   claim 0 < @samples.size <= @cycle + 1
   claim every event in @opinion.events { event.is_printable(@samples.size) }
 
+pub fn Verdict.sample(self) -> Sample { @samples[@samples.size - 1] }
+
 // The verdict has the samples up to its cycle, is true of every reading of `heard`, and has no
 // event or doubt of one that they don't bear out. `heard` is the capture so far, which began at the
 // cycle `first`.

@@ -20,13 +20,17 @@ pub inline fn EventLine.new(event: Event, verdict: Verdict) -> EventLine {
   EventLine { event, is_certain: verdict.opinion.is_event_certain, last: verdict.cycle, samples }
 }
 
-pub type Line = event(EventLine) | report(Cycle)
+pub type Line = event(EventLine) | report(Cycle) | unlisted(Cycle, Sample)
+
+pub fn Line.first(self) -> Cycle {
+  if self is :event(line) { line.last - (line.event.steps().size - 1) } else { @last() }
+}
 
 // Lines are in the order of their last cycles.
 fn Line.last(self) -> Cycle {
   match self {
     :event(line) => line.last
-    :report(cycle) => cycle
+    :report(cycle) | :unlisted(cycle, _) => cycle
   }
 }
 
@@ -95,6 +99,7 @@ fn Excerpt.print(edit self, line: Line, edit listing: Listing, is_hit: Bool) {
     :event(EventLine { event, is_certain, last, samples }) =>
       listing.add_line(event, last, samples[..event.steps().size], is_certain, is_hit)
     :report(cycle) => listing.add_report(cycle)
+    :unlisted(cycle, write) => listing.add_unlisted(cycle, write)
   }
 }
 

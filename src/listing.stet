@@ -85,7 +85,7 @@ fn Listing.add_cycle_line(edit self, verdict: Verdict) {
   @add_decimal(' ', verdict.cycle, width: 9)
   @output.extend("  ")
   start = @output.size
-  sample = verdict.samples[verdict.samples.size - 1]
+  sample = verdict.sample()
   if sample.strobe is :idle { @output.extend(sample.strobe.symbol) } else { @add_access(sample) }
 
   @pad_to(start + label_column)
@@ -132,6 +132,16 @@ pub fn Listing.add_line(
 
   @add_margin(last - (samples.size - 1), last, is_certain, is_hit)
   @add_event(event, samples)
+  @output.push('\n')
+}
+
+// A search's hit on a write that no event's line shows.
+pub fn Listing.add_unlisted(edit self, cycle: Cycle, write: Sample) {
+  @add_margin(cycle, cycle, is_certain: true, is_hit: true)
+  start = @output.size
+  @output.extend("----  unlisted")
+  @pad_to(start + data_column)
+  @add_access(write)
   @output.push('\n')
 }
 

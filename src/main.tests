@@ -82,7 +82,7 @@ test "--cycles labels the bytes that a branch skipped as discarded" with scenari
 
 fn as_records(samples: [Sample]) -> List<u8> {
   samples.flat_map(sample => {
-    strobes = u8(Int(sample.strobe is :read) + 2 * Int(sample.strobe is :write))
+    strobes = u8(Int(sample.strobe is :read | :both) + 2 * Int(sample.strobe is :write | :both))
     concat([sample.address.le_bytes(), [sample.byte, strobes]])
   })
 }
@@ -449,5 +449,34 @@ test "a search reports damage and bad input as the full listing does" with scena
     report = "-- cycle 12 fits no reading, so the lines just above may be wrong"
     expect run_command("--find reset --before {each(0, 100)}", input: input)
       == CommandResult { ..full, stdout: printed([heading, report]).stdout }
+  })
+}
+
+test "the pushes of an interrupt that a reset abandoned are hits of their own" with scenarios {
+  cycles = "{before_load}, W 01FF F0, W 01FE 16, W 01FD 04, R FFFE 21, {boot}"
+  with_tool(() => {
+    expect run_on(cycles, "--find write:01FE-01FF --before 1 --after 1") == printed([
+      heading,
+      "         6        8  F013  18 00 03  LDP #$0300",
+      " >      10       10  ----  unlisted              W 01FF=F0",
+      " >      11       11  ----  unlisted              W 01FE=16",
+      "        14       14  F000  reset",
+    ])
+  })
+}
+
+test "an unexplained write is a hit below its report, but both strobes aren't a write"
+    with scenarios {
+  var samples = kiln_samples()
+  samples[12] = Sample { strobe: :write, address: 0xC001, byte: 0xFF }
+  samples[27].strobe = :both
+  with_tool(() => {
+    expect run_command("--binary --find write:C001", input: as_records(samples)).stdout.lines() == [
+      heading,
+      "-- cycle 12 fits no reading, so the lines just above may be wrong",
+      " >      12       12  ----  unlisted              W C001=FF",
+      "...",
+      "-- cycle 27 fits no reading, so the lines just above may be wrong",
+    ]
   })
 }

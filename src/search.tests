@@ -96,7 +96,7 @@ test "a search prints what a plain search of the full listing does" (
   samples = window.samples()
   terms = probes.first_items(4).map(probe => probe.term(samples))
   expect find(samples, terms, context)
-    == search_model.search(full_listing(samples), terms, context.before, context.after)
+    == search_model.search(full_listing(samples), samples, terms, context.before, context.after)
 }
 
 test "each line keeps its `?` and its stretch, and damage is always reported" (
@@ -108,9 +108,47 @@ test "each line keeps its `?` and its stretch, and damage is always reported" (
   full = search_model.read_rows(full_listing(samples)[1..])
   parts = find(samples, [probe.term(samples)], context)[1..].split_where(line => line == "...")
   shown = parts.flat_map(part => search_model.read_rows(part))
-  expect shown.all(row => {
+  expect shown.filter(row => not row.text.contains("unlisted")).all(row => {
     full.any(each => (each.text, each.stretch) == (row.text.replace(">", " "), row.stretch))
   })
 
   expect shown.count(row => row.is_report()) == full.count(row => row.is_report())
+}
+
+test "every write on the bus is shown in a hit" (window: Window) {
+  samples = window.samples()
+  lines = find(samples, [:write(everywhere, none)])[1..].filter(line => line[1] == '>')
+  hits = search_model.read_rows(lines)
+  for cycle, sample in samples {
+    if sample.strobe is :write { expect hits.any(hit => hit.shows_write(cycle, sample)) }
+  }
+}
+
+test "a write is unlisted just if no line shows it, wherever a capture begins, ends or is cut" {
+  set_time_limit(120s)
+
+  opcode = each<u8?>(0x28, 0x2A, 0x31, 0x32, 0x51, none)
+  var run =
+    machine.with_program([(0xF000, [0x50, 0xF8, 0xEF]), (0xEFF8, [0x08, 0x00, opcode else 0])])
+  for _ in 0..3 { run.run_instruction() }
+  first = run.cycles.size
+  if opcode is none { run.interrupt(0xFFFC) } else { run.run_instruction() }
+  end = run.cycles.size
+  run.run_until(end + 3)
+
+  // A reset may then have come in the CALL's last cycle.
+  if opcode == 0x51 { expect run.samples()[end - 1].address == 0xF000 }
+
+  terms: List<Term> = [:write(everywhere, none), :reset]
+  reset = Sample { strobe: :read, address: 0xF000, byte: 0 }
+  stray = Sample { strobe: :write, address: 0x0300, byte: 0 }
+  for start in 0..end {
+    for stop in max(start + 1, first)..=end + 3 {
+      for tail in [List<Sample>(), [reset], [stray, stray]] {
+        samples = run.samples()[start..stop] + tail
+        expect find(samples, terms)
+          == search_model.search(full_listing(samples), samples, terms, 0, 0)
+      }
+    }
+  }
 }

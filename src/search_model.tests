@@ -1,5 +1,6 @@
 // A plain search for the tests, which works on the whole text of a full listing. It's written from
 // the ticket's words, and deliberately shares no rule with the real one.
+import ./capture { Sample }
 import ./query { Range, Term }
 
 // A line of the full listing, with the marks just above it and the mark of its uncertain stretch.
@@ -33,6 +34,10 @@ pub fn read_rows(lines: [Text]) -> List<Row> {
 
 fn from_hex(digits: Str) -> Int { digits.parse_digits(16) else panic("not hex") }
 
+fn hex(number: Int, width: Int) -> Text { number.hex(width).upper_ascii() }
+
+pub fn write_text(sample: Sample) -> Text { "W {hex(sample.address, 4)}={hex(sample.byte, 2)}" }
+
 fn is_within(address: Str, range: Range) -> Bool { range.low <= from_hex(address) <= range.high }
 
 fn shows_access(line: Str, strobe: Str, range: Range, byte: u8?) -> Bool {
@@ -58,8 +63,35 @@ fn Row.matches(self, term: Term) -> Bool {
   }
 }
 
-pub fn search(listing: [Text], terms: [Term], before: Int, after: Int) -> List<Text> {
-  rows = read_rows(listing[1..])
+pub fn Row.shows_write(self, cycle: Int, sample: Sample) -> Bool {
+  @first <= cycle <= @last and @text.contains(write_text(sample))
+}
+
+// Gives a line to each matching write that has none.
+fn with_unlisted(listing: [Text], samples: [Sample], terms: [Term]) -> List<Text> {
+  rows = read_rows(listing)
+  var lines = copy listing
+  for cycle, sample in samples {
+    if sample.strobe is not :write or rows.any(row => row.shows_write(cycle, sample)) { continue }
+    number = "{cycle}".pad_start(9)
+    line = " {number}{number}  ----  unlisted              {write_text(sample)}"
+    if terms.any(term => read_rows([line])[0].matches(term)) {
+      later = lines.find_where(each => numbers_in(each).first_items(2).any(n => n > cycle))
+      lines.insert(later else lines.size, line)
+    }
+  }
+
+  lines
+}
+
+pub fn search(
+  listing: [Text],
+  samples: [Sample],
+  terms: [Term],
+  before: Int,
+  after: Int,
+) -> List<Text> {
+  rows = read_rows(with_unlisted(listing[1..], samples, terms))
   hits = rows.map(row => terms.any(term => row.matches(term)))
   var lines = copy listing[..1], previous: Int? = none
   for at, row in rows {
