@@ -11,6 +11,9 @@ pub table Strobe | symbol: Str {
 // The bus during one cycle. The lines float when it's idle, so then the address and byte are 0.
 pub data Sample { strobe: Strobe, address: u16, byte: u8 }
 
+// A cycle's place in the capture.
+pub type Cycle = Int where it >= 0
+
 pub const idle = Sample { strobe: :idle, address: 0, byte: 0 }
 
 pub table Problem | message: LogLine {

@@ -1,8 +1,8 @@
 // Prints a search's hits and the lines around them, with the gaps and the marks that they need.
 import ./candidate { Event }
-import ./capture { Sample }
+import ./capture { Cycle, Sample }
 import ./decoder { Verdict }
-import ./listing { Cycle, Listing, Mark }
+import ./listing { Listing, Mark }
 
 // An array's size can't be isa.most_steps, but the prover checks that it's enough.
 const most_steps = 7

@@ -1,6 +1,7 @@
 // Writes the decoder's verdicts as lines of text.
+import ./calls { Call }
 import ./candidate { Event, Executed }
-import ./capture { Sample }
+import ./capture { Cycle, Sample }
 import ./decoder { Verdict }
 import ./isa { Form }
 
@@ -16,8 +17,6 @@ const instruction_column = 16
 const data_column = 28
 
 const label_column = 11  // This counts from where a cycle's line shows the bus.
-
-pub type Cycle = Int where it >= 0
 
 // Where a stretch of uncertainty begins, or where a certain one follows it.
 pub data Mark { cycle: Cycle, is_uncertain: Bool }
@@ -142,6 +141,26 @@ pub fn Listing.add_unlisted(edit self, cycle: Cycle, write: Sample) {
   @output.extend("----  unlisted")
   @pad_to(start + data_column)
   @add_access(write)
+  @output.push('\n')
+}
+
+pub fn Listing.add_caller(edit self, call: Call) {
+  @output.extend("                     in ")
+  match call.callee {
+    :routine(target) => {
+      @output.extend("CALL $")
+      @add_word(target)
+    }
+    :handler(source) => {
+      @output.extend("interrupt ")
+      @output.extend(source.name)
+    }
+  }
+
+  @output.extend(" from ")
+  @add_word(call.from)
+  @output.extend(" at cycle")
+  @add_decimal(' ', call.first, width: 1)
   @output.push('\n')
 }
 

@@ -1,4 +1,4 @@
-// busdecode [--binary] [--cycles | --find TERM... [--before N] [--after N]] [FILE]
+// busdecode [--binary] [--cycles | --find TERM... [--before N] [--after N] [--calls]] [FILE]
 //
 // Reads a capture of a K8's bus from the file or from standard input, and prints what ran.
 must only panic explicitly
@@ -26,9 +26,11 @@ data Options {
   find: List<cli.AnyText>,
   before: LineCount?,  // also print N lines before each hit
   after: LineCount?,   // also print N lines after each hit
+  calls: Bool,         // print the calls and interrupts that each hit is in
 }
   where find.is_empty() or not cycles, "--find can't be used with --cycles",
-    not find.is_empty() or (before is none and after is none), "--before and --after need --find"
+    not find.is_empty() or (before is none and after is none and not calls),
+    "--before, --after and --calls need --find"
 
 Options is cli.Cli { file as "FILE", find as "--find TERM" }
 
@@ -46,7 +48,7 @@ fn Options.search(self) -> Search? fails cli.Error {
     wanted.add(term)
   }
 
-  Search(wanted, Context { before: @before else 0, after: @after else 0 })
+  Search(wanted, Context { before: @before else 0, after: @after else 0 }, shows_calls: @calls)
 }
 
 // Why a capture couldn't be read to its end.

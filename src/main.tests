@@ -392,6 +392,7 @@ test "a bad count, or options that don't go together, are refused" with scenario
     "--find reset --cycles",
     "--before 0",
     "--after 1",
+    "--calls",
     "--find reset --before 10001",
     "--find reset --after -1",
     "--find reset --after x",
@@ -478,5 +479,138 @@ test "an unexplained write is a hit below its report, but both strobes aren't a 
       "...",
       "-- cycle 27 fits no reading, so the lines just above may be wrong",
     ]
+  })
+}
+
+test "each hit has its callers, innermost first" with scenarios {
+  options = "--find write:C001 --calls"
+  with_tool(() => {
+    expect run_on(door_cycles(0, 125), options) == printed([
+      heading,
+      " >      39       42  F01F  28 01 C0  STA $C001   W C001=00",
+      "                     in CALL $F01F from F026 at cycle 32",
+      "                     in interrupt door from F012 at cycle 20",
+      "                     in CALL $F00F from F006 at cycle 9",
+      "...",
+      " >      73       76  F01F  28 01 C0  STA $C001   W C001=01",
+      "                     in CALL $F01F from F01B at cycle 66",
+      "                     in CALL $F00F from F006 at cycle 9",
+    ])
+  })
+}
+
+test "a reset has the callers that it cut off, and closes them" with scenarios {
+  handler = "R FFFA 2B, R FFFB F0, R F014 02, R F02B 2A, R F02C 01, R F02D 02, R F02E 53"
+  cycles = "{door_cycles(0, 24)}, {handler}, {door_cycles(0, 17)}"
+  options = "--find reset --find write:0200-02FF --before 1 --calls"
+  with_tool(() => {
+    expect run_on(cycles, options) == printed([
+      heading,
+      "-- uncertain from cycle 0",
+      "?>       0        0  F000  reset",
+      "?        1        2  F000  10 C8     LDA #$C8",
+      "-- certain from cycle 3",
+      " >       3        6  F002  28 00 02  STA $0200   W 0200=C8",
+      "...",
+      "        20       26  F012  interrupt timer       W 01FD=F0  W 01FC=12  W 01FB=04  R FFFA=2B  R FFFB=F0",
+      " >      31       31  F000  reset",
+      "                     in interrupt timer from F012 at cycle 20",
+      "                     in CALL $F00F from F006 at cycle 9",
+      "        32       33  F000  10 C8     LDA #$C8",
+      " >      34       37  F002  28 00 02  STA $0200   W 0200=C8",
+    ])
+  })
+}
+
+// The same thermostat, whose door stays shut.
+const shut_capture = """
+  R F000 10, R F001 C8, R F002 28, R F003 00, R F004 02, R F005 06, W 0200 C8, R F006 51,
+  R F007 0F, R F008 F0, R F009 20, R F00A 02, W 01FF F0, W 01FE 09, R F00B C0, R F00F 20,
+  R F010 00, R F011 C0, R F012 24, R C000 B4, R F013 00, R F014 02, R F015 10, R 0200 C8,
+  R F016 01, R F017 42, R F018 02, R F019 10, R F01A 00, R F01B 51, R F01C 1F, R F01D F0,
+  R F01E 52, W 01FD F0, W 01FC 1E, R F01F 28, R F01F 28, R F020 01, R F021 C0, R F022 52,
+  W C001 01, R F023 32, R 01FC 1E, R 01FD F0, R F024 10, R F01E 52, R F01F 28, R 01FE 09,
+  R 01FF F0, R F020 01, R F009 20, R F00A 02, R F00B C0, R F00C 50, R C002 00, R F00D 06,
+  R F00E F0, R F00F 20, R F010 00, R F006 51, R F007 0F, R F008 F0, R F009 20, W 01FF F0,
+  W 01FE 09, R F00A 02, R F00F 20, R F010 00, R F011 C0, R F012 24, R C000 D0, R F013 00,
+  R F014 02, R F015 10, R 0200 C8, R F016 01, R F017 42, R F018 02, R F019 10, R F01A 00,
+  R F01B 51, R F01C 1F, R F01D F0, R F01E 52, R F01F 28, W 01FD F0, W 01FC 1E, R F020 01,
+  R F01F 28, R F020 01, R F021 C0, R F022 52, W C001 00, R F023 32, R 01FC 1E, R 01FD F0,
+  R F024 10, R F01E 52, R F01F 28, R 01FE 09, R 01FF F0, R F020 01, R F009 20, R F00A 02,
+  R F00B C0, R F00C 50, R C002 00, R F00D 06, R F00E F0, R F00F 20
+  """
+
+fn shut_cycles(start: Int, end: Int) -> Text {
+  shut_capture.replace("\n", " ").split(',').list()[start..end].join(",")
+}
+
+test "a fetch isn't a read, and a RET is still in its call" with scenarios {
+  options = "--find at:F019-F01A --find read:F000-FFFF --find read:01FC --calls"
+  with_tool(() => {
+    expect run_on(shut_cycles(0, 110), options) == printed([
+      heading,
+      " >      41       44  F022  52        RET         R 01FC=1E  R 01FD=F0",
+      "                     in CALL $F01F from F01B at cycle 30",
+      "                     in CALL $F00F from F006 at cycle 9",
+      "...",
+      " >      80       81  F019  10 00     LDA #$00",
+      "                     in CALL $F00F from F006 at cycle 60",
+      "...",
+      " >      93       96  F022  52        RET         R 01FC=1E  R 01FD=F0",
+      "                     in CALL $F01F from F01B at cycle 82",
+      "                     in CALL $F00F from F006 at cycle 60",
+    ])
+  })
+}
+
+test "a write whose instruction began before the capture is a hit" with scenarios {
+  options = "--find write:C001 --after 1 --calls"
+  with_tool(() => {
+    expect run_on(shut_cycles(38, 100), options) == printed([
+      heading,
+      "-- uncertain from cycle 0",
+      " >       2        2  ----  unlisted              W C001=01",
+      "?        3        6  F022  52        RET         R 01FC=1E  R 01FD=F0",
+      "...",
+      " >      51       54  F01F  28 01 C0  STA $C001   W C001=00",
+      "                     in CALL $F01F from F01B at cycle 44",
+      "                     in CALL $F00F from F006 at cycle 22",
+      "        55       58  F022  52        RET         R 01FC=1E  R 01FD=F0",
+    ])
+  })
+}
+
+fn glitched_cycles() -> Text { "{shut_cycles(0, 23)}, R 0210 C8, {shut_cycles(24, 70)}" }
+
+test "an unexplained cycle is reported though it isn't a hit, and closes every call"
+    with scenarios {
+  with_tool(() => {
+    result = run_on(glitched_cycles(), "--find write:C001 --calls")
+    expect result.exit_code == 1
+    expect result.stdout
+      == printed([
+        heading,
+        "-- cycle 23 fits no reading, so the lines just above may be wrong",
+        "...",
+        " >      37       40  F01F  28 01 C0  STA $C001   W C001=01",
+        "                     in CALL $F01F from F01B at cycle 30",
+      ]).stdout
+  })
+}
+
+test "a report that's a hit has its callers and the lines around it" with scenarios {
+  with_tool(() => {
+    result = run_on(glitched_cycles(), "--find unexplained --before 2 --after 1 --calls")
+    expect result.exit_code == 1
+    expect result.stdout
+      == printed([
+        heading,
+        "         9       14  F006  51 0F F0  CALL $F00F  W 01FF=F0  W 01FE=09",
+        "        16       19  F00F  20 00 C0  LDA $C000   R C000=B4",
+        "-- cycle 23 fits no reading, so the lines just above may be wrong",
+        "                     in CALL $F00F from F006 at cycle 9",
+        "-- uncertain from cycle 24",
+        "?       26       28  F017  42 02     BCS $F01B   taken",
+      ]).stdout
   })
 }

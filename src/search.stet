@@ -1,19 +1,21 @@
 // Finds the lines that match a query, as the decoder's verdicts arrive.
-import ./capture { Sample }
+import ./calls { Calls }
+import ./capture { Cycle, Sample }
 import ./decoder { Verdict }
 import ./excerpt { Context, EventLine, Excerpt, Line }
-import ./listing { Cycle, Listing, Mark, each_event }
+import ./listing { Listing, Mark, each_event }
 import ./query { Query }
 
 pub type Search {
   query: Query,
   excerpt: Excerpt,
+  calls: Calls?,  // This is none unless callers are shown.
   is_uncertain: Bool = false,
-  writes: List<(Cycle, Sample)> = [],  // These match, and came after the last line.
+  writes: Deque<(Cycle, Sample)> = Deque(),  // These match, and came after the last line.
 }
 
-pub fn Search.new(take query: Query, context: Context) -> Search {
-  Search { query, excerpt: Excerpt(context) }
+pub fn Search.new(take query: Query, context: Context, shows_calls: Bool) -> Search {
+  Search { query, excerpt: Excerpt(context), calls: if shows_calls { Calls() } else { none } }
 }
 
 // This takes the place of `Listing.add`.
@@ -29,19 +31,20 @@ pub fn Search.add(edit self, verdict: Verdict, edit listing: Listing) {
 
   sample = verdict.sample()
   if sample.strobe is :write and @query.matches_access(sample) {
-    @writes.push((verdict.cycle, sample))
+    @writes.push_back((verdict.cycle, sample))
   }
 
   each_event(verdict, event => {
     is_hit = @query.matches_event(event, verdict.samples.last_items(event.steps().size))
     @add_line(:event(EventLine(event, verdict)), is_hit, edit listing)
   })
+
+  if edit @calls is some(calls) { calls.add(verdict) }
 }
 
 // Prints what's still due once the capture has ended.
 pub fn Search.finish(edit self, edit listing: Listing) {
-  for (cycle, write) in @writes { @excerpt.add(:unlisted(cycle, write), true, edit listing) }
-  @writes.clear()
+  @add_unlisted(Int.max_value(), edit listing)
   @excerpt.finish(edit listing)
 }
 
@@ -49,10 +52,20 @@ pub fn Search.finish(edit self, edit listing: Listing) {
 // because a write is an instruction's last step, unless it's one of a CALL's or an interrupt's
 // pushes. No reading ends anything else between those and their jump.
 inline fn Search.add_line(edit self, line: Line, is_hit: Bool, edit listing: Listing) {
-  for (cycle, write) in @writes {
-    if cycle < line.first() { @excerpt.add(:unlisted(cycle, write), true, edit listing) }
-  }
+  if not @writes.is_empty() { @add_unlisted(line.first(), edit listing) }
+  @pass_on(line, is_hit, edit listing)
+}
 
-  @writes.clear()
+// Gives each waiting write a line of its own, unless it's in the line that begins at `shown_from`.
+fn Search.add_unlisted(edit self, shown_from: Cycle, edit listing: Listing) {
+  while @writes.pop_front() is some((cycle, write)) {
+    if cycle < shown_from { @pass_on(:unlisted(cycle, write), true, edit listing) }
+  }
+}
+
+inline fn Search.pass_on(edit self, line: Line, is_hit: Bool, edit listing: Listing) {
   @excerpt.add(line, is_hit, edit listing)
+  if is_hit and edit @calls is some(calls) {
+    calls.each_open(line.first(), call => listing.add_caller(call))
+  }
 }

@@ -4,7 +4,7 @@ import ./isa { Source }
 import ./listing { View }
 import ./machine { Code }
 import ./query { Range, Term }
-import ./search_model
+import ./search_model { Extras }
 
 fn each_verdict(samples: [Sample], visit: fn(Verdict)) {
   var decoder = Decoder(16)
@@ -22,14 +22,31 @@ fn full_listing(samples: [Sample], view: View = :events) -> List<Text> {
   lines_in(printed)
 }
 
-fn find(samples: [Sample], terms: [Term], context: Context = Context {}) -> List<Text> {
+fn find(
+  samples: [Sample],
+  terms: [Term],
+  context: Context = Context {},
+  shows_calls: Bool = false,
+) -> List<Text> {
   var wanted = Query()
   for term in terms { wanted.add(term) }
 
-  var search = Search(wanted, context), printed = Listing(:events)
+  var search = Search(wanted, context, shows_calls), printed = Listing(:events)
   each_verdict(samples, verdict => search.add(verdict, edit printed))
   search.finish(edit printed)
   lines_in(printed)
+}
+
+fn check_against_model(samples: [Sample], terms: [Term], context: Context, shows_calls: Bool) {
+  labels = full_listing(samples, :cycles)[1..].filter(line => not line.starts_with("--"))
+  extras = Extras {
+    before: context.before,
+    after: context.after,
+    labels: if shows_calls { labels } else { none },
+  }
+
+  expect find(samples, terms, context, shows_calls)
+    == search_model.search(full_listing(samples), samples, terms, extras)
 }
 
 // A wrong strobe, or a wrong bit in the address.
@@ -92,11 +109,11 @@ test "a search prints what a plain search of the full listing does" (
   window: Window,
   probes: List<Probe>,
   context: Context,
+  shows_calls: Bool,
 ) {
   samples = window.samples()
   terms = probes.first_items(4).map(probe => probe.term(samples))
-  expect find(samples, terms, context)
-    == search_model.search(full_listing(samples), samples, terms, context.before, context.after)
+  check_against_model(samples, terms, context, shows_calls)
 }
 
 test "each line keeps its `?` and its stretch, and damage is always reported" (
@@ -146,9 +163,79 @@ test "a write is unlisted just if no line shows it, wherever a capture begins, e
     for stop in max(start + 1, first)..=end + 3 {
       for tail in [List<Sample>(), [reset], [stray, stray]] {
         samples = run.samples()[start..stop] + tail
-        expect find(samples, terms)
-          == search_model.search(full_listing(samples), samples, terms, 0, 0)
+        check_against_model(samples, terms, Context {}, shows_calls: true)
       }
     }
   }
+}
+
+const every_line: List<Term> = [
+  :at(everywhere),
+  :write(everywhere, none),
+  :interrupt(none),
+  :reset,
+  :unexplained,
+]
+
+test "each line has the callers that a plain search gives it" (window: Window) {
+  check_against_model(window.samples(), every_line, Context {}, shows_calls: true)
+}
+
+// This asks the simulated K8, and not the listing.
+test "each caller really ran, and its return address was still on the stack" (
+  seed: Int,
+  code: Code,
+  start: u8,
+) {
+  run = machine.random_run(seed, 500, code)
+  var hit = 0
+  for line in find(run.samples()[start..500], every_line, shows_calls: true) {
+    words = line[2..].words().list()
+    if line[1] == '>' { hit = start + (words[0].to_int() else panic("no cycle")) }
+    ["in", .., from, "at", "cycle", cycle] = words else continue
+
+    call = run.actions.first_where(action => action.first - start == cycle.to_int())
+      else panic("it never ran")
+    expect call.last < hit and from.parse_digits(16) == Int(call.address)
+    expect call.vector is not none or call.bytes is [0x51, _, _]
+    expect not run.actions.any(action => action.is_reset() and call.last < action.last < hit)
+
+    slots = run.cycles[call.first..]
+      .filter(each => each.role is :push)[..2]
+      .map(each => each.sample.address)
+    expect not run.cycles[call.last + 1..hit].any(
+      each => each.role is :write | :push | :pop and slots.has(each.sample.address)
+    )
+  }
+}
+
+// Runs a store to get the decoder in step, calls the code at $F100, and lists the callers of its
+// TAB.
+fn callers_of_tab(code: List<u8>) -> List<Text> {
+  var run = machine.with_program([
+    (0xF000, [0x28, 0x00, 0x02, 0x51, 0x00, 0xF1]),
+    (0xF100, code + [0x03, 0x28, 0x00, 0x02]),
+  ])
+  run.run_until(50)
+  tab = u16(0xF100 + code.size)
+  lines = find(run.samples(), [:at(Range { low: tab, high: tab })], shows_calls: true)
+  expect lines[1].ends_with("TAB")
+  lines[2..].map(line => "{line.trim()}")
+}
+
+test "a call is closed by a write or a pop of its return address, and not by a read" {
+  expect callers_of_tab(
+    each([], [0x32, 0x33], [0x20, 0xFE, 0x01], [0x28, 0xFD, 0x01], [0x28, 0xFE, 0x02])
+  ) == ["in CALL $F100 from F003 at cycle 5"]
+  expect callers_of_tab(each([0x33], [0x28, 0xFF, 0x01], [0x2A, 0xFE, 0x01])) == []
+}
+
+test "calls that never return are closed as the stack wraps around" {
+  var run = machine.with_program([(0xF000, [0x50, 0x00, 0xF1]), (0xF100, [0x51, 0x00, 0xF1])])
+  run.run_until(each(3500, 3600, 4000))
+  run.interrupt(0xFFFA)
+  check_against_model(run.samples(), [:interrupt(none)], Context {}, shows_calls: true)
+  expect find(run.samples(), [:interrupt(none)], shows_calls: true)
+      .count(line => line.contains(" in CALL"))
+    == 128
 }

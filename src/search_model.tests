@@ -84,18 +84,43 @@ fn with_unlisted(listing: [Text], samples: [Sample], terms: [Term]) -> List<Text
   lines
 }
 
-pub fn search(
-  listing: [Text],
-  samples: [Sample],
-  terms: [Term],
-  before: Int,
-  after: Int,
-) -> List<Text> {
+// What's asked for besides the hits. If callers are, `labels` has each cycle's line from --cycles.
+pub data Extras { before: Int = 0, after: Int = 0, labels: List<Text>? = none }
+
+fn callers(rows: [Row], labels: [Text], cycle: Int) -> List<Text> {
+  var lines = List<Text>()
+  for call in reverse rows {
+    if call.is_report() or call.text[0] == '?' or call.last >= cycle { continue }
+    words = call.text[21..].words().list()
+    name = match words {
+      [_, "interrupt", source, ..] => "interrupt {source}"
+      [_, "51", _, _, _, target, ..] => "CALL {target}"
+      else => continue
+    }
+
+    slots = words.filter(word => word.contains("="))[..2].map(word => word[..4])
+    is_spoiled = labels[call.last + 1..cycle].any(line => {
+      slots.any(
+        slot => line.contains("W {slot}") or (line.contains("R {slot}") and line.contains("pop"))
+      )
+    })
+
+    is_cut_off =
+      rows.any(row => call.last < row.last < cycle and (row.is_report() or row.matches(:reset)))
+    if not (is_spoiled or is_cut_off) {
+      lines.push("{" ".repeat(21)}in {name} from {words[0]} at cycle {call.first}")
+    }
+  }
+
+  lines
+}
+
+pub fn search(listing: [Text], samples: [Sample], terms: [Term], extras: Extras) -> List<Text> {
   rows = read_rows(with_unlisted(listing[1..], samples, terms))
   hits = rows.map(row => terms.any(term => row.matches(term)))
   var lines = copy listing[..1], previous: Int? = none
   for at, row in rows {
-    is_near_hit = hits[max(at - after, 0)..min(at + before + 1, hits.size)].has(true)
+    is_near_hit = hits[max(at - extras.after, 0)..min(at + extras.before + 1, hits.size)].has(true)
     if not (is_near_hit or row.is_report()) { continue }
     if previous == at - 1 {
       lines.extend(row.marks)
@@ -106,6 +131,7 @@ pub fn search(
 
     is_flagged = hits[at] and not row.is_report()
     lines.push(if is_flagged { "{row.text[..1]}>{row.text[2..]}" } else { row.text })
+    if hits[at] and extras.labels is some(labels) { lines.append(callers(rows, labels, row.first)) }
     previous = at
   }
 
