@@ -16,6 +16,26 @@ pub type Term =
   | interrupt(Source?)
   | unexplained
 
+spec fn Range.has(self, address: u16) -> Bool { @low <= address <= @high }
+
+spec fn Term.matches_access(self, sample: Sample) -> Bool {
+  match (self, sample.strobe) {
+    (:read(range, byte), :read) | (:write(range, byte), :write) =>
+      range.has(sample.address) and (byte is none or byte == sample.byte)
+    else => false
+  }
+}
+
+// Whether the term matches the event, whatever its data.
+spec fn Term.names(self, event: Event) -> Bool {
+  match (self, event) {
+    (:at(range), :executed(done)) => range.has(done.address)
+    (:interrupt(wanted), :interrupt(source)) => wanted is none or wanted == source
+    (:reset, :reset) => true
+    else => false
+  }
+}
+
 pub table Problem | message: LogLine {
   unknown_term    | "expected read:, write:, at:, reset, interrupt or unexplained"
   unknown_source  | "expected the source timer, door or overheat"
@@ -71,9 +91,26 @@ fn access_key(address: u16, byte: u8?) -> Size {
   if byte is some(exact) { (Int(exact) + 1) * 0x10000 + address } else { address }
 }
 
-pub fn Query.new() -> Query { Query {} }
+pub fn Query.new() -> Query {
+  claim every sample: Sample { not result.matches_access(sample) }
+  claim every event: Event { not result.names(event) }
+  claim not result.finds_unexplained
+
+  Query {}
+}
 
 pub fn Query.add(edit self, term: Term) {
+  // It then matches just what it did before, and what the term does.
+  claim every sample: Sample {
+    @matches_access(sample) == ((old self).matches_access(sample) or term.matches_access(sample))
+  }
+
+  claim every event: Event {
+    @names(event) == ((old self).names(event) or term.names(event))
+  }
+
+  claim @finds_unexplained == (old @finds_unexplained or term is :unexplained)
+
   match term {
     :read(range, byte) => add_range(edit @reads, range, byte)
     :write(range, byte) => add_range(edit @writes, range, byte)
@@ -101,17 +138,25 @@ pub inline fn Query.matches_access(self, sample: Sample) -> Bool {
   }
 }
 
-// Whether the event's line matches. It has a sample for each step, but only shows those of data.
-pub inline fn Query.matches_event(self, event: Event, samples: [Sample]) -> Bool {
-  proved require samples.size == event.steps().size
-
-  for index, step in event.steps() {
-    if step.has_bus() and @matches_access(samples[index]) { return true }
-  }
-
+inline fn Query.names(self, event: Event) -> Bool {
   match event {
     :executed(done) => @opcode_addresses.has(done.address)
     :interrupt(source) => @sources.has(source)
     :reset => @finds_resets
   }
+}
+
+// Whether the event's line matches. It has a sample for each step, but only shows those of data.
+pub inline fn Query.matches_event(self, event: Event, samples: [Sample]) -> Bool {
+  proved require samples.size == event.steps().size
+  claim result
+    == (@names(event)
+      or any index, step in event.steps() { step.has_bus() and @matches_access(samples[index]) })
+
+  if @names(event) { return true }
+  for index, step in event.steps() {
+    if step.has_bus() and @matches_access(samples[index]) { return true }
+  }
+
+  false
 }
