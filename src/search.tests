@@ -239,3 +239,37 @@ test "calls that never return are closed as the stack wraps around" {
       .count(line => line.contains(" in CALL"))
     == 128
 }
+
+// The lines of a search with --calls, from the first that has the text on.
+fn lines_from(text: Str, run: machine.Machine) -> List<Text> {
+  lines = find(run.samples(), every_line, shows_calls: true)
+  copy lines[(lines.find_where(line => line.contains(text)) else panic("not listed"))..]
+}
+
+test "a line keeps a caller that was closed before the line above it began" {
+  // The JMP fetches $F000 in its first cycle, which may have been a reset.
+  var run = machine.with_program([(0xEFFF, [0x50, 0x00, 0x00, 0x28, 0x00, 0x02, 0x51, 0xFF, 0xEF])])
+  for _ in 0..5 { run.run_instruction() }
+  expect lines_from("?>      16", run) == [
+    "?>      16       16  F000  reset",
+    "                     in CALL $EFFF from F005 at cycle 9",
+    "?>      17       18  F000  00        NOP",
+    "?>      16       19  EFFF  50 00 00  JMP $0000",
+    "                     in CALL $EFFF from F005 at cycle 9",
+  ]
+}
+
+test "a call is closed by a pop that's in only some readings" {
+  // The POPs bring the stack to $0134. Had the branch not been taken, LDP and POP would have run.
+  var run = machine.with_program([
+    (0xF000, List.filled(0x35, u8(0x33)) + [0x51, 0x00, 0xF1]),
+    (0xF100, [0x43, 0x02, 0x18, 0x00, 0x20, 0x33, 0x01]),
+  ])
+  for _ in 0..0x35 + 4 { run.run_instruction() }
+  expect lines_from("LDA $0133", run) == [
+    "?>     118      121  F104  20 33 01  LDA $0133   R 0133=38",
+    "                     in CALL $F100 from F035 at cycle 107",
+    "?>     122      123  F106  01        INA",
+    "?>     122      123  F107  00        NOP",
+  ]
+}
