@@ -4,6 +4,9 @@
 - Does the report of an unexplained cycle stand in the uncertain stretch that it ends? It doesn't,
   since that cycle isn't one of the stretch's. So where a search begins with a report, or has one
   after `...`, no mark is printed above it.
+- Must a search that prints nearly every line, or more than the full listing with `--calls`, be no
+  slower too? It has the listing's work to do as well as its own, so it's taken not to be meant.
+  README.md gives the cost.
 
 ## Rules that must always hold
 Rules 1, 3, 4, 8 and 12 are about a faithful capture. One that has resets in it is faithful.
