@@ -1,15 +1,16 @@
 # Notes
 
 ## Open questions
-- Does the report of an unexplained cycle stand in the uncertain stretch that it ends? It doesn't,
-  since that cycle isn't one of the stretch's. So where a search begins with a report, or has one
-  after `...`, no mark is printed above it.
-- Must a search that prints nearly every line, or more than the full listing with `--calls`, be no
-  slower too? It has the listing's work to do as well as its own, so it's taken not to be meant.
-  README.md gives the cost.
+- Should a window hide the report of an unexplained cycle that's outside it? The ticket asks for just
+  the window's part of the output, but doesn't name rules 6 and 11, and damage that's noticed after a
+  window can make its lines wrong. So every report is printed, wherever its cycle is.
+- Does a window that begins within an uncertain stretch show that stretch's mark, though the mark's
+  cycle is outside it? It does, for rules 5 and 11. Likewise, a line that crosses the window's last
+  cycle keeps the marks above it.
 
 ## Rules that must always hold
-Rules 1, 3, 4, 8 and 12 are about a faithful capture. One that has resets in it is faithful.
+Rules 1, 3, 4, 8 and 12 are about a faithful capture. One that has resets in it is faithful. With
+`--from` or `--to`, rules 2, 4, 5 and 10 are about the window's cycles and lines.
 
 1. A byte that was fetched ahead and then discarded is never listed as executed.
 2. Every bus cycle gets exactly one label, in the order of the capture.
@@ -28,6 +29,8 @@ Rules 1, 3, 4, 8 and 12 are about a faithful capture. One that has resets in it 
 11. A search never looks surer than the full listing: each line keeps its `?` and its uncertain
     stretch, and damage is always reported.
 12. Every caller that's shown really ran, and its return address was still on the stack.
+13. Every line in a window is printed, unless a search skips it.
+14. Each of those lines reads exactly as it does without a window.
 
 ## Other rules
 - The processor and the capture formats are invented. PROCESSOR.md defines the processor, and
@@ -59,3 +62,12 @@ Rules 1, 3, 4, 8 and 12 are about a faithful capture. One that has resets in it 
 - An `unlisted` line never has a `?`, since the write was on the bus. A write that no line shows and
   no term matches has no line, even next to a hit.
 - `--before` or `--after` without `--find` is refused even if its N is 0.
+- The report of an unexplained cycle doesn't stand in the uncertain stretch that it ends. So where a
+  search begins with a report, or has one after `...`, no mark is printed above it.
+- A search may be slower than the full listing if it prints nearly every line, or prints more than
+  that listing with `--calls`.
+- A mark whose cycle is in a window is printed even if no line follows it, except by a search.
+- A report outside a window is never a hit. `...` stands between it and another line only if a search
+  skipped some of the window's lines there.
+- A line that crosses a window's end is a hit even if the access that matches is outside the window.
+- The N of `--from` and `--to` is digits alone, with no sign, and may have any number of them.
