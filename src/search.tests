@@ -52,10 +52,10 @@ fn check_against_model(samples: [Sample], terms: [Term], context: Context, shows
 // A wrong strobe, or a wrong bit in the address.
 data Glitch { at: u8, strobe: capture.Strobe?, bit: u8 }
 
-// A window on random code, which may begin and end anywhere.
-data Window { seed: Int, code: Code, start: u8, size: u8, glitches: List<Glitch> }
+// A capture of random code, which may begin and end anywhere.
+data Recording { seed: Int, code: Code, start: u8, size: u8, glitches: List<Glitch> }
 
-fn Window.samples(self) -> List<Sample> {
+fn Recording.samples(self) -> List<Sample> {
   run = machine.random_run(@seed, 600, @code)
   var samples = copy run.samples()[@start..Int(@start) + @size + 1]
   for glitch in @glitches.first_items(4) {
@@ -106,22 +106,22 @@ fn Probe.term(self, samples: [Sample]) -> Term {
 }
 
 test "a search prints what a plain search of the full listing does" (
-  window: Window,
+  recording: Recording,
   probes: List<Probe>,
   context: Context,
   shows_calls: Bool,
 ) {
-  samples = window.samples()
+  samples = recording.samples()
   terms = probes.first_items(4).map(probe => probe.term(samples))
   check_against_model(samples, terms, context, shows_calls)
 }
 
 test "each line keeps its `?` and its stretch, and damage is always reported" (
-  window: Window,
+  recording: Recording,
   probe: Probe,
   context: Context,
 ) {
-  samples = window.samples()
+  samples = recording.samples()
   full = search_model.read_rows(full_listing(samples)[1..])
   parts = find(samples, [probe.term(samples)], context)[1..].split_where(line => line == "...")
   shown = parts.flat_map(part => search_model.read_rows(part))
@@ -132,8 +132,8 @@ test "each line keeps its `?` and its stretch, and damage is always reported" (
   expect shown.count(row => row.is_report()) == full.count(row => row.is_report())
 }
 
-test "every write on the bus is shown in a hit" (window: Window) {
-  samples = window.samples()
+test "every write on the bus is shown in a hit" (recording: Recording) {
+  samples = recording.samples()
   lines = find(samples, [:write(everywhere, none)])[1..].filter(line => line[1] == '>')
   hits = search_model.read_rows(lines)
   for cycle, sample in samples {
@@ -177,8 +177,8 @@ const every_line: List<Term> = [
   :unexplained,
 ]
 
-test "each line has the callers that a plain search gives it" (window: Window) {
-  check_against_model(window.samples(), every_line, Context {}, shows_calls: true)
+test "each line has the callers that a plain search gives it" (recording: Recording) {
+  check_against_model(recording.samples(), every_line, Context {}, shows_calls: true)
 }
 
 // This asks the simulated K8, and not the listing.
