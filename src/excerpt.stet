@@ -2,7 +2,8 @@
 import ./candidate { Event }
 import ./capture { Cycle, Sample }
 import ./decoder { Verdict }
-import ./listing { Listing, Mark }
+import ./listing { Listing }
+import ./marks { Mark }
 
 // An array's size can't be isa.most_steps, but the prover checks that it's enough.
 const most_steps = 7

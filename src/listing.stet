@@ -4,6 +4,8 @@ import ./candidate { Event, Executed }
 import ./capture { Cycle, Sample }
 import ./decoder { Verdict }
 import ./isa { Form }
+import ./marks { Mark, Marks }
+import ./window { Window, whole_capture }
 
 // A listing has a line either for each instruction, interrupt and reset, or for each cycle.
 pub table View | heading: Str {
@@ -18,53 +20,61 @@ const data_column = 28
 
 const label_column = 11  // This counts from where a cycle's line shows the bus.
 
-// Where a stretch of uncertainty begins, or where a certain one follows it.
-pub data Mark { cycle: Cycle, is_uncertain: Bool }
-
 // `output` has the lines that the caller hasn't taken yet.
 pub type Listing {
   pub output: List<u8> = [],
   view: View,
-  is_uncertain: Bool = false,
+  pub readonly window: Window,
+  marks: Marks = Marks(),
   pub readonly unexplained: Int = 0,
 }
 
-pub fn Listing.new(view: View) -> Listing { Listing { view } }
+pub fn Listing.new(view: View, shown: Window = whole_capture) -> Listing {
+  Listing { view, window: shown }
+}
 
 pub fn Listing.add(edit self, verdict: Verdict) {
   claim terminates
-  claim @is_uncertain
+  claim @marks.is_uncertain
     == not (verdict.opinion.is_certain or verdict.opinion.labels.has(:unexplained))
 
   if verdict.cycle == 0 { @add_heading() }
   @mark_change(verdict)
   match @view {
-    :events => each_event(verdict, event => @add_event_line(event, verdict))
-    :cycles => @add_cycle_line(verdict)
+    :events => each_event(verdict, event => {
+      if @window.has_event(event, verdict.cycle) {
+        @add_held_marks()
+        @add_event_line(event, verdict)
+      }
+    })
+    :cycles => if @window.has(verdict.cycle) { @add_cycle_line(verdict) }
   }
 }
 
 pub fn Listing.add_heading(edit self) { @output.extend(@view.heading) }
 
-// Adds a line where a stretch of uncertainty begins or ends, or where the readings ran out.
+// Adds a line where a stretch of uncertainty begins or ends, or where the readings ran out. That's
+// reported even outside the window, since it can show that the window's lines are wrong.
 fn Listing.mark_change(edit self, verdict: Verdict) {
   spec is_unexplained = verdict.opinion.labels.has(:unexplained)
   claim @unexplained == old @unexplained + Int(is_unexplained)
-  claim @is_uncertain == not (verdict.opinion.is_certain or is_unexplained)
+  claim @marks.is_uncertain == not (verdict.opinion.is_certain or is_unexplained)
 
-  // An uncertain stretch is marked at its first cycle, and no mark ends it early.
-  claim if @is_uncertain {
+  // In the window, no mark is held back. An uncertain stretch is marked at its first cycle, and no
+  // mark ends it early.
+  claim if @window.has(verdict.cycle) { @marks.held.is_empty() }
+  claim if @marks.is_uncertain and @window.has(verdict.cycle) and (old @marks).held.is_empty() {
     mark = "-- uncertain from cycle {verdict.cycle}\n"
-    @output == if old @is_uncertain { old @output } else { old @output + mark.bytes }
+    @output == if (old @marks).is_uncertain { old @output } else { old @output + mark.bytes }
   }
 
-  if verdict.opinion.labels.has(:unexplained) {
-    @is_uncertain = false
-    @add_report(verdict.cycle)
-  } else if verdict.opinion.is_certain == @is_uncertain {
-    @is_uncertain = not verdict.opinion.is_certain
-    @add_mark(Mark { cycle: verdict.cycle, is_uncertain: @is_uncertain })
-  }
+  @marks.add(verdict, @window)
+  if @window.has(verdict.cycle) { @add_held_marks() }
+  if verdict.opinion.labels.has(:unexplained) { @add_report(verdict.cycle) }
+}
+
+inline fn Listing.add_held_marks(edit self) {
+  while @marks.next() is some(mark) { @add_mark(mark) }
 }
 
 pub fn Listing.add_report(edit self, cycle: Cycle) {

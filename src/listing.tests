@@ -1,5 +1,6 @@
 import ./decoder { Decoder }
 import ./machine { Action, Code, Machine }
+import ./window_model { Choice }
 
 fn each_verdict(samples: [Sample], visit: fn(Verdict)) {
   var decoder = Decoder(16)
@@ -7,8 +8,8 @@ fn each_verdict(samples: [Sample], visit: fn(Verdict)) {
   decoder.finish(visit)
 }
 
-fn print_lines(samples: [Sample], view: View) -> List<Text> {
-  var listing = Listing(view)
+fn print_lines(samples: [Sample], view: View, shown: Window = whole_capture) -> List<Text> {
+  var listing = Listing(view, shown)
   each_verdict(samples, verdict => listing.add(verdict))
   listing.output.utf8_lossy().lines().map(line => "{line}")
 }
@@ -298,3 +299,55 @@ test "an uncertain stretch is marked again after an unexplained cycle" {
 }
 
 test "an empty capture prints nothing" { expect print_lines([], each(View.all)).is_empty() }
+
+test "a window is what a plain cut of the full listing gives" (
+  seed: Int,
+  code: Code,
+  view: View,
+  glitches: List<u8>,
+  choice: Choice,
+) {
+  var samples = machine.random_run(seed, 256, code).samples()
+  for at in glitches { samples[at].strobe = :both }
+  shown = choice.window(samples.size)
+  expect print_lines(samples, view, shown)
+    == window_model.cut(print_lines(samples, view), samples.size, shown)
+}
+
+// It's uncertain from cycle 6 to 12, where the lines of two readings overlap.
+fn two_readings() -> List<Sample> {
+  code: List<u8> = [0x28, 0x00, 0x02, 0x41, 0x02, 0x00, 0x40, 0x50, 0x58, 0xF0]
+  var run = machine.with_program([(0xF000, code), (0xF058, [0x32])])
+  run.run_until(20)
+  run.samples()
+}
+
+test "every window of a short capture is right, wherever it's damaged" {
+  var samples = two_readings()
+  if edit samples.get(each(0..=samples.size)) is some(sample) { sample.strobe = :both }
+  view = each(View.all)
+  full = print_lines(samples, view)
+  for from in 0..=samples.size {
+    for to in from..=samples.size {
+      shown = Window { from, to }
+      expect print_lines(samples, view, shown) == window_model.cut(full, samples.size, shown)
+    }
+  }
+}
+
+test "a window that begins in an uncertain stretch has that stretch's mark" {
+  expect print_lines(two_readings(), :events, Window { from: 9, to: 9 })[1..] == [
+    "-- uncertain from cycle 6",
+    "?        8        9  F005  00        NOP",
+    "?        9       12  F007  50 58 F0  JMP $F058",
+  ]
+}
+
+test "a line keeps the mark of a stretch that begins after the window" {
+  expect print_lines(two_readings(), :events, Window { from: 5, to: 5 })[1..] == [
+    "-- certain from cycle 5",
+    "-- uncertain from cycle 6",
+    "?        5        7  F003  41 02     BNE $F007   not taken",
+    "?        5        7  F003  41 02     BNE $F007   taken",
+  ]
+}

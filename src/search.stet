@@ -3,7 +3,8 @@ import ./calls { Calls }
 import ./capture { Cycle, Sample }
 import ./decoder { Verdict }
 import ./excerpt { Context, EventLine, Excerpt, Line }
-import ./listing { Listing, Mark, each_event }
+import ./listing { Listing, each_event }
+import ./marks { Mark }
 import ./query { Query }
 
 pub type Search {

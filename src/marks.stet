@@ -1,0 +1,36 @@
+// Finds where uncertain stretches begin and end, and holds each mark until a window needs it.
+import ./capture { Cycle }
+import ./decoder { Verdict }
+import ./isa
+import ./window { Window }
+
+// Where a stretch of uncertainty begins, or where a certain one follows it.
+pub data Mark { cycle: Cycle, is_uncertain: Bool }
+
+// Before the window, `held` has the mark of the uncertain stretch that's under way. After it, it
+// has those that may yet stand above a line which began in the window.
+pub type Marks { pub readonly is_uncertain: Bool = false, pub readonly held: Deque<Mark> = Deque() }
+
+pub fn Marks.new() -> Marks { Marks {} }
+
+pub inline fn Marks.add(edit self, verdict: Verdict, shown: Window) {
+  (cycle, opinion) = (verdict.cycle, verdict.opinion)
+  if opinion.labels.has(:unexplained) {
+    @is_uncertain = false
+    @held.clear()
+  } else if opinion.is_certain == @is_uncertain {
+    @is_uncertain = not opinion.is_certain
+    if cycle <= shown.from { @held.clear() }
+    may_be_shown = if cycle < shown.from {
+      @is_uncertain
+    } else {
+      cycle - shown.to < isa.most_steps
+    }
+
+    if may_be_shown { @held.push_back(Mark { cycle, is_uncertain: @is_uncertain }) }
+  }
+}
+
+// Takes the oldest mark. They're all due in each of the window's cycles, and above each of its
+// lines.
+pub inline fn Marks.next(edit self) -> Mark? { @held.pop_front() }
