@@ -4,14 +4,14 @@ import ./capture { Cycle, Sample }
 import ./decoder { Verdict }
 import ./excerpt { Context, EventLine, Excerpt, Line }
 import ./listing { Listing, each_event }
-import ./marks { Mark }
+import ./marks { Marks }
 import ./query { Query }
 
 pub type Search {
   query: Query,
   excerpt: Excerpt,
   calls: Calls?,  // This is none unless callers are shown.
-  is_uncertain: Bool = false,
+  marks: Marks = Marks(),
   writes: Deque<(Cycle, Sample)> = Deque(),  // These match, and came after the last line.
 }
 
@@ -19,25 +19,35 @@ pub fn Search.new(take query: Query, context: Context, shows_calls: Bool) -> Sea
   Search { query, excerpt: Excerpt(context), calls: if shows_calls { Calls() } else { none } }
 }
 
-// This takes the place of `Listing.add`.
+// This takes the place of `Listing.add`, and searches the listing's window.
 pub fn Search.add(edit self, verdict: Verdict, edit listing: Listing) {
   if verdict.cycle == 0 { listing.add_heading() }
-  if verdict.opinion.labels.has(:unexplained) {
-    @is_uncertain = false
-    @add_line(:report(verdict.cycle), @query.finds_unexplained, edit listing)
-  } else if verdict.opinion.is_certain == @is_uncertain {
-    @is_uncertain = not verdict.opinion.is_certain
-    @excerpt.add_mark(Mark { cycle: verdict.cycle, is_uncertain: @is_uncertain })
-  }
+  @marks.add(verdict, listing.window)
+  is_unexplained = verdict.opinion.labels.has(:unexplained)
+  if listing.window.has(verdict.cycle) {
+    @add_held_marks()
+    if is_unexplained {
+      @add_line(:report(verdict.cycle), @query.finds_unexplained, edit listing)
+    }
 
-  sample = verdict.sample()
-  if sample.strobe is :write and @query.matches_access(sample) {
-    @writes.push_back((verdict.cycle, sample))
+    sample = verdict.sample()
+    if sample.strobe is :write and @query.matches_access(sample) {
+      @writes.push_back((verdict.cycle, sample))
+    }
+  } else if is_unexplained {
+    @add_unlisted(verdict.cycle, edit listing)
+    @excerpt.add_outside_report(verdict.cycle, edit listing)
   }
 
   each_event(verdict, event => {
-    is_hit = @query.matches_event(event, verdict.samples.last_items(event.steps().size))
-    @add_line(:event(EventLine(event, verdict)), is_hit, edit listing)
+    if listing.window.has_event(event, verdict.cycle) {
+      @add_held_marks()
+      is_hit = @query.matches_event(event, verdict.samples.last_items(event.steps().size))
+      @add_line(:event(EventLine(event, verdict)), is_hit, edit listing)
+    } else {
+      // The window's last writes can't wait for the capture's end, or their callers would be lost.
+      @add_unlisted(verdict.cycle, edit listing)
+    }
   })
 
   if edit @calls is some(calls) { calls.add(verdict) }
@@ -47,6 +57,10 @@ pub fn Search.add(edit self, verdict: Verdict, edit listing: Listing) {
 pub fn Search.finish(edit self, edit listing: Listing) {
   @add_unlisted(Int.max_value(), edit listing)
   @excerpt.finish(edit listing)
+}
+
+inline fn Search.add_held_marks(edit self) {
+  while @marks.next() is some(mark) { @excerpt.add_mark(mark) }
 }
 
 // A line shows each write in its cycles, and only the first line after a write can do so. That's

@@ -5,6 +5,8 @@ import ./listing { View }
 import ./machine { Code }
 import ./query { Range, Term }
 import ./search_model { Extras }
+import ./window { Window, whole_capture }
+import ./window_model { Choice }
 
 fn each_verdict(samples: [Sample], visit: fn(Verdict)) {
   var decoder = Decoder(16)
@@ -27,17 +29,24 @@ fn find(
   terms: [Term],
   context: Context = Context {},
   shows_calls: Bool = false,
+  shown: Window = whole_capture,
 ) -> List<Text> {
   var wanted = Query()
   for term in terms { wanted.add(term) }
 
-  var search = Search(wanted, context, shows_calls), printed = Listing(:events)
+  var search = Search(wanted, context, shows_calls), printed = Listing(:events, shown)
   each_verdict(samples, verdict => search.add(verdict, edit printed))
   search.finish(edit printed)
   lines_in(printed)
 }
 
-fn check_against_model(samples: [Sample], terms: [Term], context: Context, shows_calls: Bool) {
+fn check_against_model(
+  samples: [Sample],
+  terms: [Term],
+  context: Context,
+  shows_calls: Bool,
+  shown: Window = whole_capture,
+) {
   labels = full_listing(samples, :cycles)[1..].filter(line => not line.starts_with("--"))
   extras = Extras {
     before: context.before,
@@ -45,8 +54,8 @@ fn check_against_model(samples: [Sample], terms: [Term], context: Context, shows
     labels: if shows_calls { labels } else { none },
   }
 
-  expect find(samples, terms, context, shows_calls)
-    == search_model.search(full_listing(samples), samples, terms, extras)
+  expect find(samples, terms, context, shows_calls, shown)
+    == search_model.search(full_listing(samples), samples, terms, extras, shown)
 }
 
 // A wrong strobe, or a wrong bit in the address.
@@ -116,20 +125,35 @@ test "a search prints what a plain search of the full listing does" (
   check_against_model(samples, terms, context, shows_calls)
 }
 
+test "a search of a window prints what a plain search of the listing's cut does" (
+  recording: Recording,
+  probes: List<Probe>,
+  context: Context,
+  shows_calls: Bool,
+  choice: Choice,
+) {
+  samples = recording.samples()
+  terms = probes.first_items(4).map(probe => probe.term(samples))
+  check_against_model(samples, terms, context, shows_calls, choice.window(samples.size))
+}
+
 test "each line keeps its `?` and its stretch, and damage is always reported" (
   recording: Recording,
   probe: Probe,
   context: Context,
+  choice: Choice,
 ) {
   samples = recording.samples()
   full = search_model.read_rows(full_listing(samples)[1..])
-  parts = find(samples, [probe.term(samples)], context)[1..].split_where(line => line == "...")
-  shown = parts.flat_map(part => search_model.read_rows(part))
-  expect shown.filter(row => not row.text.contains("unlisted")).all(row => {
-    full.any(each => (each.text, each.stretch) == (row.text.replace(">", " "), row.stretch))
-  })
+  for searched in [whole_capture, choice.window(samples.size)] {
+    lines = find(samples, [probe.term(samples)], context, shown: searched)[1..]
+    shown = lines.split_where(line => line == "...").flat_map(part => search_model.read_rows(part))
+    expect shown.filter(row => not row.text.contains("unlisted")).all(row => {
+      full.any(each => (each.text, each.stretch) == (row.text.replace(">", " "), row.stretch))
+    })
 
-  expect shown.count(row => row.is_report()) == full.count(row => row.is_report())
+    expect shown.count(row => row.is_report()) == full.count(row => row.is_report())
+  }
 }
 
 test "every write on the bus is shown in a hit" (recording: Recording) {
@@ -179,6 +203,26 @@ const every_line: List<Term> = [
 
 test "each line has the callers that a plain search gives it" (recording: Recording) {
   check_against_model(recording.samples(), every_line, Context {}, shows_calls: true)
+}
+
+test "every window of a short capture is searched right, wherever a reset or damage cuts it" {
+  set_time_limit(120s)
+
+  // Each routine calls the next, so a CALL that's cut short leaves unlisted writes with callers.
+  var run = machine.with_program([
+    (0xF000, [0x28, 0x00, 0x02, 0x51, 0x00, 0xF1]),
+    (0xF100, [0x51, 0x00, 0xF0]),
+  ])
+  run.run_until(20)
+  stray = Sample { strobe: :write, address: 0x0300, byte: 0 }
+  samples = run.samples()[..each(16..20)] + List.filled(each(0, 2), stray) + run.samples()[..13]
+  context = each(Context {}, Context { before: 1, after: 1 })
+  terms: List<Term> = [:write(everywhere, none), :unexplained]
+  for from in 0..=samples.size {
+    for to in from..=samples.size {
+      check_against_model(samples, terms, context, shows_calls: true, shown: Window { from, to })
+    }
+  }
 }
 
 // This asks the simulated K8, and not the listing.

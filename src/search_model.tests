@@ -2,6 +2,8 @@
 // the ticket's words, and deliberately shares no rule with the real one.
 import ./capture { Sample }
 import ./query { Range, Term }
+import ./window { Window }
+import ./window_model
 
 // A line of the full listing, with the marks just above it and the mark of its uncertain stretch.
 pub data Row { text: Text, first: Int, last: Int, marks: List<Text>, stretch: Text? }
@@ -115,9 +117,21 @@ fn callers(rows: [Row], labels: [Text], cycle: Int) -> List<Text> {
   lines
 }
 
-pub fn search(listing: [Text], samples: [Sample], terms: [Term], extras: Extras) -> List<Text> {
-  rows = read_rows(with_unlisted(listing[1..], samples, terms))
-  hits = rows.map(row => terms.any(term => row.matches(term)))
+pub fn search(
+  listing: [Text],
+  samples: [Sample],
+  terms: [Term],
+  extras: Extras,
+  shown: Window,
+) -> List<Text> {
+  full = listing[..1] + with_unlisted(listing[1..], samples, terms)
+  all_rows = read_rows(full[1..])
+  rows = read_rows(window_model.cut(full, samples.size, shown)[1..])
+  hits = rows.map(row => {
+    is_outside = row.is_report() and not (shown.from <= row.first <= shown.to)
+    not is_outside and terms.any(term => row.matches(term))
+  })
+
   var lines = copy listing[..1], previous: Int? = none
   for at, row in rows {
     is_near_hit = hits[max(at - extras.after, 0)..min(at + extras.before + 1, hits.size)].has(true)
@@ -131,7 +145,10 @@ pub fn search(listing: [Text], samples: [Sample], terms: [Term], extras: Extras)
 
     is_flagged = hits[at] and not row.is_report()
     lines.push(if is_flagged { "{row.text[..1]}>{row.text[2..]}" } else { row.text })
-    if hits[at] and extras.labels is some(labels) { lines.append(callers(rows, labels, row.first)) }
+    if hits[at] and extras.labels is some(labels) {
+      lines.append(callers(all_rows, labels, row.first))
+    }
+
     previous = at
   }
 
