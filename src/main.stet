@@ -1,4 +1,5 @@
-// busdecode [--binary] [--cycles | --find TERM... [--before N] [--after N] [--calls]] [FILE]
+// busdecode [--binary] [--from N] [--to N]
+//     [--cycles | --find TERM... [--before N] [--after N] [--calls]] [FILE]
 //
 // Reads a capture of a K8's bus from the file or from standard input, and prints what ran.
 must only panic explicitly
@@ -12,6 +13,7 @@ import ./lines { Lines }
 import ./listing { Listing }
 import ./query { Query }
 import ./search { Search }
+import ./window { Bound, Window }
 
 const flush_bytes = 1 << 16
 const byte_order_mark = "\u{FEFF}"
@@ -21,6 +23,8 @@ data Options {
   file: cli.FileOrDash?,
   binary: Bool,  // read four bytes for each cycle, and not a line of text
   cycles: Bool,  // print each bus cycle with its label instead
+  from: Bound?,  // print only the lines that end at cycle N or later, counting from 0
+  to: Bound?,    // print only the lines that begin at cycle N or earlier
   // print only what matches read:RANGE[=BYTE], write:RANGE[=BYTE], at:RANGE, reset,
   // interrupt[:SOURCE] or unexplained, where RANGE is as in C001 or C000-C0FF
   find: List<cli.AnyText>,
@@ -32,9 +36,15 @@ data Options {
     not find.is_empty() or (before is none and after is none and not calls),
     "--before, --after and --calls need --find"
 
-Options is cli.Cli { file as "FILE", find as "--find TERM" }
+Options is cli.Cli {
+  file as "FILE", from as "--from N", to as "--to N", find as "--find TERM"
+}
 
-// Returns none if the options ask for a full listing.
+fn Options.window(self) -> Window fails cli.Error {
+  Window.between(@from, @to) else fail cli.invalid("busdecode", "--from is greater than --to")
+}
+
+// Returns none if the options ask for no search.
 fn Options.search(self) -> Search? fails cli.Error {
   if @find.is_empty() { return none }
 
@@ -115,9 +125,9 @@ inline fn print_verdict(edit listing: Listing, edit searching: Search?, verdict:
 }
 
 // Returns the exit code. Whatever was read before an error in the input is still decoded.
-fn run(options: Options, take searching: Search?) -> u8 {
+fn run(options: Options, shown: Window, take searching: Search?) -> u8 {
   var decoder = Decoder(), input_error: InputError? = none
-  var listing = Listing(if options.cycles { :cycles } else { :events })
+  var listing = Listing(if options.cycles { :cycles } else { :events }, shown)
   read_capture(options, sample => {
     decoder.push(sample, verdict => print_verdict(edit listing, edit searching, verdict))
   }) catch InputError(error) {
@@ -139,8 +149,9 @@ fn run(options: Options, take searching: Search?) -> u8 {
 
 fn main() -> u8 {
   options = cli.read<Options>("busdecode") catch e { return cli.report(e) }
+  shown = options.window() catch e { return cli.report(e) }
   searching = options.search() catch e { return cli.report(e) }
-  run(options, searching) catch lost {
+  run(options, shown, searching) catch lost {
     io.report(3, "busdecode: the output is incomplete: {lost.cause}")
   }
 }

@@ -614,3 +614,137 @@ test "a report that's a hit has its callers and the lines around it" with scenar
       ]).stdout
   })
 }
+
+test "a line that crosses either end of a window is printed whole" with scenarios {
+  options = "--from 26 --to 32"
+  with_tool(() => {
+    expect run_on(door_cycles(0, 80), options) == printed([
+      heading,
+      "        20       26  F012  interrupt door        W 01FD=F0  W 01FC=12  W 01FB=04  R FFFC=23  R FFFD=F0",
+      "        28       29  F023  32        PSH         W 01FA=B4",
+      "        30       31  F024  10 00     LDA #$00",
+      "        32       37  F026  51 1F F0  CALL $F01F  W 01F9=F0  W 01F8=29",
+    ])
+  })
+}
+
+test "each cycle of a window has the label that later cycles give it" with scenarios {
+  options = "--cycles --from 61 --to 63"
+  with_tool(() => {
+    expect run_on(door_cycles(0, 80), options) == printed([
+      "     cycle  bus        label",
+      "        61  R F017=42  opcode",
+      "        62  R F018=02  operand",
+      "        63  R F019=10  discarded",
+    ])
+  })
+}
+
+// This ends each turn with a JMP $F000.
+const restarting_capture = """
+  R F000 10, R F001 C8, R F002 28, R F003 00, R F004 02, R F005 2A, W 0200 C8, R F006 01,
+  R F007 02, R F008 10, R 0201 00, R F009 01, W 0201 01, R F00A 28, R F00B 01, R F00C C0,
+  R F00D 50, R F00E 00, W C001 01, R F00F F0, R F010 FF, R F011 FF, R F012 FF, R F000 10,
+  R F001 C8, R F002 28, R F003 00, R F004 02, R F005 2A, W 0200 C8, R F006 01, R F007 02,
+  R F008 10, R 0201 01, R F009 01, W 0201 02, R F00A 28, R F00B 01, R F00C C0, R F00D 50,
+  R F00E 00, W C001 01
+  """
+
+test "a window has its marks" with scenarios {
+  options = "--from 14 --to 34"
+  with_tool(() => {
+    expect run_on(restarting_capture, options) == printed([
+      heading,
+      "        13       14  F008  10 01     LDA #$01",
+      "        15       18  F00A  28 01 C0  STA $C001   W C001=01",
+      "        19       22  F00D  50 00 F0  JMP $F000",
+      "-- uncertain from cycle 23",
+      "?       23       23  F000  reset",
+      "-- certain from cycle 24",
+      "        24       25  F000  10 C8     LDA #$C8",
+      "        26       29  F002  28 00 02  STA $0200   W 0200=C8",
+      "        30       35  F005  2A 01 02  INC $0201   R 0201=01  W 0201=02",
+    ])
+  })
+}
+
+test "a window begins at cycle 0 unless --from is given" with scenarios {
+  options = "--to 15"
+  with_tool(() => {
+    expect run_on(door_cycles(0, 80), options) == printed([
+      heading,
+      "-- uncertain from cycle 0",
+      "?        0        0  F000  reset",
+      "?        1        2  F000  10 C8     LDA #$C8",
+      "-- certain from cycle 3",
+      "         3        6  F002  28 00 02  STA $0200   W 0200=C8",
+      "         7        8  F005  06        EI",
+      "         9       14  F006  51 0F F0  CALL $F00F  W 01FF=F0  W 01FE=09",
+    ])
+  })
+}
+
+test "a search takes its lines from the window, and callers from before it too" with scenarios {
+  options = "--find write:C001 --before 1 --after 1 --calls --from 74 --to 126"
+  with_tool(() => {
+    expect run_on(door_cycles(0, 140), options) == printed([
+      heading,
+      " >      73       76  F01F  28 01 C0  STA $C001   W C001=01",
+      "                     in CALL $F01F from F01B at cycle 66",
+      "                     in CALL $F00F from F006 at cycle 9",
+      "        77       80  F022  52        RET         R 01FC=1E  R 01FD=F0",
+      "...",
+      "       118      123  F01B  51 1F F0  CALL $F01F  W 01FD=F0  W 01FC=1E",
+      " >     125      128  F01F  28 01 C0  STA $C001   W C001=00",
+      "                     in CALL $F01F from F01B at cycle 118",
+      "                     in CALL $F00F from F006 at cycle 96",
+    ])
+  })
+}
+
+test "only a write in the window is an unlisted hit" with scenarios {
+  options = "--find write:0000-FFFF --from 20"
+  with_tool(() => {
+    expect run_on(door_cycles(74, 122), options) == printed([
+      heading,
+      " >      22       27  F006  51 0F F0  CALL $F00F  W 01FF=F0  W 01FE=09",
+      "...",
+      " >      47       47  ----  unlisted              W 01FD=F0",
+    ])
+  })
+}
+
+test "a window with nothing in it prints the heading, unless the capture is empty" with scenarios {
+  options = each("--from 5000000000", "--from 99999999999999999999", "--from 15 --to 15")
+  with_tool(() => {
+    expect run_on(door_cycles(0, 80), options) == printed([heading])
+    expect run_command(options) == CommandResult {}
+  })
+}
+
+test "a bad window is refused, and its option is named" with scenarios {
+  options = each("--from 9 --to 8", "--from -1", "--from x", "--to -1", "--to 1e3", "--to")
+  with_tool(() => {
+    result = run_on(door_cycles(0, 20), options)
+    expect (result.exit_code, result.stdout) == (2, "")
+    expect result.stderr.contains(options.cut(' ').0)
+  })
+}
+
+test "damage and bad input are reported though they're outside the window" with scenarios {
+  cycles = glitched_cycles() + each("", ", R F0")
+  report = "-- cycle 23 fits no reading, so the lines just above may be wrong"
+  with_tool(() => {
+    full = run_on(cycles)
+    early = printed([heading, "        16       19  F00F  20 00 C0  LDA $C000   R C000=B4", report])
+    late = printed([heading, report, "        37       40  F01F  28 01 C0  STA $C001   W C001=01"])
+    expect run_on(cycles, "--from 16 --to 19") == CommandResult { ..full, stdout: early.stdout }
+    expect run_on(cycles, "--from 37 --to 40") == CommandResult { ..full, stdout: late.stdout }
+
+    // It isn't a hit, so it has no callers and no lines around it.
+    expect run_on(
+      cycles,
+      "--find unexplained --before 1 --after 1 --calls {each("--to 22", "--from 24")}",
+    ) == CommandResult { ..full, stdout: printed([heading, report]).stdout }
+  })
+}

@@ -13,3 +13,34 @@ pub fn Window.has(self, cycle: Cycle) -> Bool { @from <= cycle <= @to }
 pub inline fn Window.has_event(self, event: Event, last: Cycle) -> Bool {
   @from <= last and last - event.steps().size < @to
 }
+
+// A cycle's number as it was typed, without its leading zeros. It may be too large for an Int.
+pub type Bound { digits: Text, cycle: Cycle }
+
+pub Bound is Shown {
+  fn text(self) -> Text { @digits }
+}
+
+pub Bound is FromText {
+  misfit = "must be a decimal number, 0 or more"
+
+  fn read(text: Str) -> Bound? {
+    if text.is_empty() or not text.bytes.all(byte => byte.is_digit()) { return none }
+
+    // No capture reaches the largest Int, so that stands for any larger number too.
+    cycle = text.parse_digits(10) else Int.max_value()
+    Bound { digits: text[min(text.skip(0, "0"), text.size - 1)..], cycle }
+  }
+}
+
+fn Bound.is_after(self, other: Bound) -> Bool {
+  if @cycle != other.cycle { return @cycle > other.cycle }
+  (@digits.size, @digits[..]) > (other.digits.size, other.digits[..])
+}
+
+// Returns none if the window would end before it begins.
+pub fn Window.between(from: Bound?, to: Bound?) -> Window? {
+  if from is some(first) and to is some(last) and first.is_after(last) { return none }
+
+  Window { from: from?.cycle else whole_capture.from, to: to?.cycle else whole_capture.to }
+}
