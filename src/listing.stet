@@ -38,15 +38,14 @@ pub fn Listing.add(edit self, verdict: Verdict) {
   claim @marks.is_uncertain
     == not (verdict.opinion.is_certain or verdict.opinion.labels.has(:unexplained))
 
+  // A cycle gets a line just if it's in the window.
+  claim Listing.add_cycle_line.calls.size
+    == Int(@view is :cycles and @window.from <= verdict.cycle <= @window.to)
+
   if verdict.cycle == 0 { @add_heading() }
   @mark_change(verdict)
   match @view {
-    :events => each_event(verdict, event => {
-      if @window.has_event(event, verdict.cycle) {
-        @add_held_marks()
-        @add_event_line(event, verdict)
-      }
-    })
+    :events => each_event(verdict, event => @add_if_in_window(event, verdict))
     :cycles => if @window.has(verdict.cycle) { @add_cycle_line(verdict) }
   }
 }
@@ -66,6 +65,21 @@ fn Listing.mark_change(edit self, verdict: Verdict) {
   claim if @marks.is_uncertain and @window.has(verdict.cycle) and (old @marks).held.is_empty() {
     mark = "-- uncertain from cycle {verdict.cycle}\n"
     @output == if (old @marks).is_uncertain { old @output } else { old @output + mark.bytes }
+  }
+
+  // A stretch that began before the window gets the mark that was held for it.
+  claim if @marks.is_uncertain
+      and (old @marks).is_uncertain
+      and @window.has(verdict.cycle)
+      and (old @marks).held.size == 1
+      and (old @marks).held[0].is_uncertain {
+    @output == old @output + "-- uncertain from cycle {(old @marks).held[0].cycle}\n".bytes
+  }
+
+  // No window hides damage.
+  claim if is_unexplained {
+    report = "-- cycle {verdict.cycle} fits no reading, so the lines just above may be wrong\n"
+    @output == old @output + report.bytes
   }
 
   @marks.add(verdict, @window)
@@ -117,8 +131,22 @@ pub inline fn each_event(verdict: Verdict, visit: fn(Event)) {
   if events.has(:reset) { visit(:reset) }
 }
 
-fn Listing.add_event_line(edit self, event: Event, verdict: Verdict) {
+inline fn Listing.add_if_in_window(edit self, event: Event, verdict: Verdict) {
   proved require verdict.opinion.events.has(event)
+  claim if @window.has_event(event, verdict.cycle) {
+    Listing.add_event_line(event: event) called
+  } else {
+    @output == old @output
+  }
+
+  if @window.has_event(event, verdict.cycle) {
+    @add_held_marks()
+    @add_event_line(event, verdict)
+  }
+}
+
+fn Listing.add_event_line(edit self, event: Event, verdict: Verdict) {
+  proved require verdict.opinion.events.has(event), @marks.held.is_empty()
 
   // The line begins with `?` unless all readings have the event.
   claim @output.get(old @output.size) == if verdict.opinion.is_event_certain { ' ' } else { '?' }

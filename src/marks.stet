@@ -1,4 +1,5 @@
 // Finds where uncertain stretches begin and end, and holds each mark until a window needs it.
+import ./candidate { Event }
 import ./capture { Cycle }
 import ./decoder { Verdict }
 import ./isa
@@ -14,6 +15,18 @@ pub type Marks { pub readonly is_uncertain: Bool = false, pub readonly held: Deq
 pub fn Marks.new() -> Marks { Marks {} }
 
 pub inline fn Marks.add(edit self, verdict: Verdict, shown: Window) {
+  claim @is_uncertain
+    == not (verdict.opinion.is_certain or verdict.opinion.labels.has(:unexplained))
+
+  // An uncertain stretch gets its mark if any line of the window could stand in it, and that mark
+  // isn't dropped or followed by another while the stretch lasts.
+  claim if @is_uncertain and old @is_uncertain { @held == old @held }
+  claim every event: Event {
+    if @is_uncertain and not old @is_uncertain and verdict.cycle - event.steps().size < shown.to {
+      @held.last() == Mark { cycle: verdict.cycle, is_uncertain: true }
+    }
+  }
+
   (cycle, opinion) = (verdict.cycle, verdict.opinion)
   if opinion.labels.has(:unexplained) {
     @is_uncertain = false

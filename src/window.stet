@@ -7,10 +7,12 @@ pub data Window { from: Cycle, to: Cycle } where from <= to
 
 pub const whole_capture = Window { from: 0, to: Int.max_value() }
 
-pub fn Window.has(self, cycle: Cycle) -> Bool { @from <= cycle <= @to }
+pub fn Window.has(self, cycle: Int) -> Bool { @from <= cycle <= @to }
 
 // Whether it has any cycle of the event that ends in the cycle `last`.
 pub inline fn Window.has_event(self, event: Event, last: Cycle) -> Bool {
+  claim result == any cycle in last - event.steps().size + 1..=last { @has(cycle) }
+
   @from <= last and last - event.steps().size < @to
 }
 
