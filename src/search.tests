@@ -205,17 +205,21 @@ test "each line has the callers that a plain search gives it" (recording: Record
   check_against_model(recording.samples(), every_line, Context {}, shows_calls: true)
 }
 
-test "every window of a short capture is searched right, wherever a reset or damage cuts it" {
-  set_time_limit(120s)
-
-  // Each routine calls the next, so a CALL that's cut short leaves unlisted writes with callers.
+// Each routine calls the next, so a CALL that's cut short leaves unlisted writes with callers.
+fn nested_calls() -> List<Sample> {
   var run = machine.with_program([
     (0xF000, [0x28, 0x00, 0x02, 0x51, 0x00, 0xF1]),
     (0xF100, [0x51, 0x00, 0xF0]),
   ])
   run.run_until(20)
+  run.samples()
+}
+
+test "every window of a short capture is searched right, wherever a reset or damage cuts it" {
+  set_time_limit(120s)
+
   stray = Sample { strobe: :write, address: 0x0300, byte: 0 }
-  samples = run.samples()[..each(16..20)] + List.filled(each(0, 2), stray) + run.samples()[..13]
+  samples = nested_calls()[..each(16..20)] + List.filled(each(0, 2), stray) + nested_calls()[..13]
   context = each(Context {}, Context { before: 1, after: 1 })
   terms: List<Term> = [:write(everywhere, none), :unexplained]
   for from in 0..=samples.size {
@@ -223,6 +227,16 @@ test "every window of a short capture is searched right, wherever a reset or dam
       check_against_model(samples, terms, context, shows_calls: true, shown: Window { from, to })
     }
   }
+}
+
+test "an unlisted write at a window's end keeps its callers, though later calls reuse the stack" {
+  samples = nested_calls()[..16] + nested_calls()[..20]
+  lines =
+    find(samples, [:write(everywhere, none)], shows_calls: true, shown: Window { from: 15, to: 15 })
+  expect lines.filter(line => not line.starts_with("--"))[1..] == [
+    " >      15       15  ----  unlisted              W 01FD=F1",
+    "                     in CALL $F100 from F003 at cycle 5",
+  ]
 }
 
 // This asks the simulated K8, and not the listing.
