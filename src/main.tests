@@ -163,6 +163,18 @@ test "a binary capture of an idle bus is refused as text, though its line never 
   })
 }
 
+const no_cycle = "busdecode: the text has a comment but no cycle, so it may need --binary\n"
+
+test "a binary capture that reads as one comment is refused as text" with scenarios {
+  input = each<List<u8>>(
+    [0x23, 0x02, 0x07, 0x01],
+    [0x23, 0xF0, 0x32, 0x01, 0x24, 0xF0, 0x10, 0x01, 0xFA, 0x01, 0xB4, 0x02],
+  )
+  with_tool(() => {
+    expect run_command("", input: input) == CommandResult { exit_code: 2, stderr: no_cycle }
+  })
+}
+
 test "a line that has outgrown any cycle is refused at once, and for the right reason" (
   is_idle: Bool,
   good_bytes: u8,
