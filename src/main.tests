@@ -175,6 +175,28 @@ test "a binary capture that reads as one comment is refused as text" with scenar
   })
 }
 
+// Some bytes of a file that may or may not be text.
+type Scrap = comment(List<u8>) | space | ending(Ending) | bytes(List<u8>)
+
+test "only blank input passes for an empty capture" (scraps: List<Scrap>) with scenarios {
+  input = scraps.flat_map(scrap => match scrap {
+    :comment(bytes) => concat(["#", bytes])
+    :space => concat([" \t"])
+    :ending(ending) => concat([ending.text])
+    :bytes(bytes) => copy bytes
+  })
+
+  with_tool(() => {
+    result = run_command(each("", "--cycles", "--find reset --from 9"), input: input)
+    if input.trim().is_empty() {
+      expect result == CommandResult {}
+    } else if result.stdout.is_empty() {
+      expect result.exit_code == 2
+      if input.trim().starts_with("#") { expect result.stderr.ends_with(no_cycle) }
+    }
+  })
+}
+
 test "a line that has outgrown any cycle is refused at once, and for the right reason" (
   is_idle: Bool,
   good_bytes: u8,
