@@ -52,10 +52,10 @@ Rules 1, 3, 4, 8 and 12 are about a faithful capture. One that has resets in it 
 - Lines are in the order of their last cycles. A reset follows any other line that ends in its cycle.
 - An unexplained cycle ends the capture before it, and the next cycle begins a new one. An undefined
   opcode and both strobes at once normally show up this way.
-- A comment may hold any bytes. So a binary capture that's given without `--binary`, begins with $23
-  and has no $0A or $0D is one comment, and prints nothing.
-- A malformed line or a partial binary record ends the input. What came before it is still listed.
-- An empty capture prints nothing.
+- A comment may hold any bytes.
+- A malformed line or a partial binary record ends the input. What came before it is still listed. If
+  that's a comment but no cycle, both the line and the lack of a cycle are reported.
+- An empty capture prints nothing, and nor does text that has only blank lines.
 - A line stands in the stretch that its last cycle is in.
 - A term's words are in lower case. Only its hex digits may be in either.
 - A write that's only in a line with `?` counts as shown, and gets no `unlisted` line.

@@ -61,10 +61,17 @@ fn Options.search(self) -> Search? fails cli.Error {
   Search(wanted, Context { before: @before else 0, after: @after else 0 }, shows_calls: @calls)
 }
 
+// What has been read of a text so far.
+data Progress { lines: Int = 0, has_comment: Bool = false, has_cycle: Bool = false }
+
+// A binary capture can look like that, since a comment may hold any bytes.
+fn Progress.has_only_comments(self) -> Bool { @has_comment and not @has_cycle }
+
 // Why a capture couldn't be read to its end.
 type InputError =
   | unreadable(io.Error)
-  | bad_line(number: Int, capture.Problem)
+  | bad_line(Progress, capture.Problem)
+  | only_comments
   | cut_short(cycle: Int)
 
 type OutputLost { cause: io.Error }
@@ -82,19 +89,25 @@ fn read_text(take input: io.Reader, visit: fn(Sample) fails OutputLost) {
   _ = input.fill(byte_order_mark.size)
   if input.buffered().starts_with(byte_order_mark) { input.skip(byte_order_mark.size) }
 
-  var lines = Lines(), number = 0
+  var lines = Lines(), progress = Progress {}
   while input.fill(1) > 0 {
-    lines.push(input.buffered(), line => read_line(line, edit number, visit))
+    lines.push(input.buffered(), line => read_line(line, edit progress, visit))
     input.skip(input.buffered().size)
   }
 
-  lines.finish(line => read_line(line, edit number, visit))
+  lines.finish(line => read_line(line, edit progress, visit))
+  if progress.has_only_comments() { fail InputError.only_comments }
 }
 
-inline fn read_line(line: [u8], edit number: Int, visit: fn(Sample) fails OutputLost) {
-  number += 1
-  parsed = capture.parse_line(line) catch problem { fail InputError.bad_line(number, problem) }
-  if parsed is some(sample) { visit(sample) }
+inline fn read_line(line: [u8], edit progress: Progress, visit: fn(Sample) fails OutputLost) {
+  progress.lines += 1
+  parsed = capture.parse_line(line) catch problem { fail InputError.bad_line(progress, problem) }
+  if parsed is some(sample) {
+    progress.has_cycle = true
+    visit(sample)
+  } else if line.has('#') {
+    progress.has_comment = true
+  }
 }
 
 fn read_records(take input: io.Reader, visit: fn(Sample) fails OutputLost) {
@@ -143,8 +156,16 @@ fn run(options: Options, shown: Window, take searching: Search?) -> u8 {
     some(:unreadable(error)) => io.report(2, "busdecode: {error}")
     some(:cut_short(cycle)) =>
       io.report(2, "busdecode: the capture ends partway through cycle {cycle}")
-    some(:bad_line(number, problem)) => io.report(2, "busdecode: line {number}: {problem.message}")
+    some(:only_comments) => report_only_comments()
+    some(:bad_line(progress, problem)) => {
+      code = io.report(2, "busdecode: line {progress.lines}: {problem.message}")
+      if progress.has_only_comments() { report_only_comments() } else { code }
+    }
   }
+}
+
+fn report_only_comments() -> u8 {
+  io.report(2, "busdecode: the text has a comment but no cycle, so it may need --binary")
 }
 
 fn main() -> u8 {

@@ -125,9 +125,14 @@ test "each cycle of a text is read, however its lines are spaced, commented and 
     if layout.has_cycle { samples.push(sample) }
   }
 
+  is_refused = samples.is_empty() and layouts.any(layout => layout.comment is not none)
   with_tool(() => {
     expect run_command("--cycles", input: text)
-      == run_command("--cycles --binary", input: as_records(samples))
+      == if is_refused {
+        CommandResult { exit_code: 2, stderr: no_cycle }
+      } else {
+        run_command("--cycles --binary", input: as_records(samples))
+      }
   })
 }
 
@@ -172,6 +177,15 @@ test "a binary capture that reads as one comment is refused as text" with scenar
   )
   with_tool(() => {
     expect run_command("", input: input) == CommandResult { exit_code: 2, stderr: no_cycle }
+  })
+}
+
+test "a malformed line that follows only comments is still named" with scenarios {
+  with_tool(() => {
+    expect run_command("", input: "# kiln 2\nR F0\n") == CommandResult {
+      exit_code: 2,
+      stderr: "busdecode: line 2: expected an address of four hex digits\n{no_cycle}",
+    }
   })
 }
 
