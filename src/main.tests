@@ -796,3 +796,80 @@ test "damage and bad input are reported though they're outside the window" with 
     ) == CommandResult { ..full, stdout: printed([heading, report]).stdout }
   })
 }
+
+// The example's cycles from `start` up to `end`, with a wrong address in some of them.
+fn damaged_door(start: Int, end: Int, addresses: [(Int, Str)]) -> Text {
+  var lines = door_cycles(0, end).split(',').map(line => "{line}")
+  for (cycle, address) in addresses {
+    lines[cycle] = "{lines[cycle][..2]}{address}{lines[cycle][6..]}"
+  }
+
+  lines[start..].join(",")
+}
+
+fn printed_with_damage(count: Int, lines: [Str]) -> CommandResult {
+  stderr = "busdecode: {count} of the cycles fit no reading\n"
+  CommandResult { ..printed(lines), exit_code: 1, stderr }
+}
+
+test "a CALL that pushes both bytes to one address is unexplained" with scenarios {
+  with_tool(() => {
+    expect run_on(damaged_door(0, 32, [(12, "01FE")])) == printed_with_damage(1, [
+      heading,
+      "-- uncertain from cycle 0",
+      "?        0        0  F000  reset",
+      "?        1        2  F000  10 C8     LDA #$C8",
+      "-- certain from cycle 3",
+      "         3        6  F002  28 00 02  STA $0200   W 0200=C8",
+      "         7        8  F005  06        EI",
+      "-- cycle 13 fits no reading, so the lines just above may be wrong",
+      "-- uncertain from cycle 14",
+      "-- certain from cycle 16",
+      "        16       19  F00F  20 00 C0  LDA $C000   R C000=B4",
+      "        20       26  F012  interrupt door        W 01FD=F0  W 01FC=12  W 01FB=04  R FFFC=23  R FFFD=F0",
+      "        28       29  F023  32        PSH         W 01FA=B4",
+      "        30       31  F024  10 00     LDA #$00",
+    ])
+  })
+}
+
+test "an RTI whose last pop skips an address is unexplained" with scenarios {
+  with_tool(() => {
+    expect run_on(damaged_door(36, 62, [(53, "01FF")])) == printed_with_damage(1, [
+      heading,
+      "         3        6  F01F  28 01 C0  STA $C001   W C001=00",
+      "         7       10  F022  52        RET         R 01F8=29  R 01F9=F0",
+      "        12       13  F029  33        POP         R 01FA=B4",
+      "-- cycle 17 fits no reading, so the lines just above may be wrong",
+      "-- uncertain from cycle 18",
+      "-- certain from cycle 20",
+      "        20       23  F012  24 00 02  CMP $0200   R 0200=C8",
+      "        24       25  F015  10 01     LDA #$01",
+    ])
+  })
+}
+
+test "the stack wraps within its page, and may be anywhere for the next instruction"
+    with scenarios {
+  cycles = """
+    R F000 00, R F001 00, R F002 51, R F003 0A, R F004 F0, R F005 32, R F006 33, R F007 50,
+    W 0100 F0, W 01FF 05, R F008 02, R F00A 52, R F00B FF, R 01FF 05, R 0100 F0, R F00C FF,
+    R F005 32, R F006 33, W 0140 00, R F007 50, R 0140 00, R F008 02, R F009 F0, R F00A 52,
+    R F00B FF
+    """
+  with_tool(() => {
+    expect run_on(cycles) == printed([
+      heading,
+      "-- uncertain from cycle 0",
+      "?        0        0  F000  reset",
+      "?        1        2  F000  00        NOP",
+      "?        3        4  F001  00        NOP",
+      "-- certain from cycle 5",
+      "         5       10  F002  51 0A F0  CALL $F00A  W 0100=F0  W 01FF=05",
+      "        12       15  F00A  52        RET         R 01FF=05  R 0100=F0",
+      "        17       18  F005  32        PSH         W 0140=00",
+      "        19       20  F006  33        POP         R 0140=00",
+      "        21       24  F007  50 02 F0  JMP $F002",
+    ])
+  })
+}
