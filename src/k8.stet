@@ -3,7 +3,8 @@
 // deliberately calls nothing else of the decoder's.
 //
 // It has no registers or memory, so it can do all that a K8 can and more: a read may give any byte,
-// a branch may go either way, and an interrupt may come before any instruction.
+// a branch may go either way, an interrupt may come before any instruction, and the stack pointer
+// may be anywhere when an instruction or an interrupt begins.
 import ./candidate { BusUse, Event, Executed, Move, QueueUse }
 import ./capture { Sample }
 import ./isa { Form, Instruction, Source, Step }
@@ -16,7 +17,14 @@ pub type Cause = instruction(Instruction) | interrupt(Source)
 
 // An instruction or an interrupt that's under way. It's whole if the capture has its start, and its
 // opcode's fetch. `word` gathers its operand, its return address or what its vector holds.
-pub data Job { cause: Cause, address: u16, is_whole: Bool, done: u8 = 0, word: u16 = 0 }
+pub data Job {
+  cause: Cause,
+  address: u16,
+  is_whole: Bool,
+  done: u8 = 0,
+  word: u16 = 0,
+  stack_pointer: u8? = none,  // This is none until the job has pushed or popped.
+}
 
 // The processor between two cycles. `pc` is the address of the next byte that it will take.
 pub spec data State { queue: List<Fetched> = [], pc: u16, job: Job? = none }
@@ -67,6 +75,11 @@ spec fn State.queue_use(self, cycle: Cycle) -> QueueUse {
   }
 }
 
+spec fn State.is_on_stack(self, address: u16, above_pointer: Int) -> Bool {
+  pointer = @job?.stack_pointer else return 0x100 <= address <= 0x1FF
+  address == 0x100 + (pointer + above_pointer) % 256
+}
+
 // Whether the processor can go through this cycle next.
 pub spec fn State.allows(self, cycle: Cycle) -> Bool {
   opaque
@@ -84,8 +97,8 @@ pub spec fn State.allows(self, cycle: Cycle) -> Bool {
     :fetch(_) => strobe is :read and address == (@pc + @queue.size) % 0x10000
     :read | :vector => strobe is :read
     :write => strobe is :write
-    :pop => strobe is :read and 0x100 <= address <= 0x1FF
-    :push => strobe is :write and 0x100 <= address <= 0x1FF
+    :pop => strobe is :read and @is_on_stack(address, above_pointer: 1)
+    :push => strobe is :write and @is_on_stack(address, above_pointer: 0)
   }
 
   begins_rightly and uses_bus_rightly and match @step_in(cycle) {
@@ -114,7 +127,14 @@ spec fn State.job_after(self, cycle: Cycle) -> Job? {
     else => job.word
   }
 
-  Job { ..job, done: job.done +% 1, word }
+  // A push writes at the pointer and then lowers it, and a pop raises it and then reads.
+  stack_pointer: u8? = match @bus_use(cycle) {
+    :push => u8((cycle.sample.address + 255) % 256)
+    :pop => u8(cycle.sample.address % 256)
+    else => job.stack_pointer
+  }
+
+  Job { ..job, done: job.done +% 1, word, stack_pointer }
 }
 
 spec fn Job.is_over(self) -> Bool { @done >= @form().steps().size }

@@ -67,6 +67,7 @@ data Job {
   bytes: List<u8> = [],
   word: List<u8?> = [],
   vector: u16? = none,
+  stack: u16? = none,  // This is where its latest push or pop in the capture was.
 }
 
 // A byte of the queue is none if it was fetched before the capture. `pcs` lists, in order, every
@@ -93,6 +94,11 @@ fn values_of(byte: u8?) -> List<Int> {
 }
 
 fn Job.addresses(self) -> List<u16>? { addresses_with(@word[0], @word[1]) }
+
+fn Job.is_next_on_stack(self, address: u16, direction: Int) -> Bool {
+  last = @stack else return 0x100 <= address <= 0x1FF
+  address == 0x100 + (Int(last) + direction) % 0x100
+}
 
 // Drops each pc that the sample rules out.
 fn State.pcs_given(self, step: Step, sample: Sample) -> List<u16>? {
@@ -137,8 +143,8 @@ fn State.allows(self, job: Job, sample: Sample) -> Bool {
   fits_role = match @role_of(step) {
     :idle => sample.strobe is :idle
     :write => sample.strobe is :write
-    :pop => sample.strobe is :read and 0x100 <= address <= 0x1FF
-    :push => sample.strobe is :write and 0x100 <= address <= 0x1FF
+    :pop => sample.strobe is :read and job.is_next_on_stack(address, 1)
+    :push => sample.strobe is :write and job.is_next_on_stack(address, -1)
     else => sample.strobe is :read
   }
 
@@ -171,6 +177,7 @@ fn State.outcomes(self, started: Job, sample: Sample) -> List<Outcome> {
     job.word = [u8.wrap(sample.address), u8(sample.address / 256)]
   }
 
+  if role is :push | :pop { job.stack = sample.address }
   if step is :vector_low { job.vector = sample.address }
   if step is :pop_target or role is :vector { job.word.push(sample.byte) }
 
