@@ -36,10 +36,12 @@ Rules 1, 3, 4, 8 and 12 are about a faithful capture. One that has resets in it 
 - The processor and the capture formats are invented. PROCESSOR.md defines the processor, and
   README.md the formats.
 - A line marked `?` doesn't count as listed as executed, and may name a byte that was discarded.
-- Registers, flags, memory and the stack pointer aren't followed, even after a reset. So in a run, a
-  branch may go either way, an interrupt may come before any instruction, data may be any byte, and
-  a stack access may be anywhere in page $01.
-- Damage is noticed only if, and when, it contradicts every reading.
+- Registers, flags and memory aren't followed, even after a reset. So in a run, a branch may go either
+  way, an interrupt may come before any instruction, and data may be any byte.
+- Within one instruction or interrupt, each push is one address below the last and each pop one
+  above, wrapping within page $01. That holds of a partial one too. But the stack pointer isn't
+  followed from one to the next, so the first access of each may be anywhere in that page.
+- Damage is noticed only if, and when, it contradicts every reading. A flipped data bit often doesn't.
 - An instruction is listed only if the capture has its opcode's fetch and its last cycle, and an
   interrupt only if it has all of its cycles. The cycles of a partial one still get labels.
 - In rule 9, a run is without a line if it ran that instruction but fetched its opcode before the

@@ -58,6 +58,7 @@ type Task {
   // These are the bytes of its operand, its return address or its vector, as far as they're seen.
   low: u8? = none,
   high: u8? = none,
+  stack_pointer: u8? = none,  // This is none until the capture shows one of its pushes or pops.
 }
   claim @step < @form.steps().size
 
@@ -266,19 +267,24 @@ fn Candidate.prefetch(self, sample: Sample) -> (Candidate, BusUse)? {
 fn Task.access(self, step: Step, sample: Sample) -> BusUse? {
   is_read = sample.strobe is :read
   is_write = sample.strobe is :write
-  is_stack = sample.address >> 8 == isa.stack_page
   is_operand = @address().may_be(sample.address)
   match step {
     :read_operand if is_read and is_operand => :read
     :write_operand if is_write and is_operand => :write
     :read_pointer if is_read => :read
     :write_pointer if is_write => :write
-    :pop_byte | :pop_low | :pop_high if is_read and is_stack => :pop
-    :push_byte | :push_high | :push_low if is_write and is_stack => :push
+    :pop_byte | :pop_low | :pop_high if is_read and @may_use_stack(sample, 1) => :pop
+    :push_byte | :push_high | :push_low if is_write and @may_use_stack(sample, 0) => :push
     :vector_low if is_read and isa.source_with_vector(sample.address) is not none => :vector
     :vector_high if is_read and @may_have_vector(sample.address -% 1) => :vector
     else => none
   }
+}
+
+// Whether the sample's address may be that far above the stack pointer.
+fn Task.may_use_stack(self, sample: Sample, offset: u8) -> Bool {
+  pointer = @stack_pointer else return sample.address >> 8 == isa.stack_page
+  sample.address == address.word(pointer +% offset, isa.stack_page)
 }
 
 // A return address on the stack shows exactly which of the fetched bytes have been taken.
@@ -339,6 +345,14 @@ fn Task.after_access(self, step: Step, sample: Sample) -> Task {
   }
 
   task = @with_byte(step, sample.byte)
+  if step is :push_byte | :push_high | :push_low {
+    return Task { ..task, stack_pointer: u8.wrap(sample.address) -% 1 }
+  }
+
+  if step is :pop_byte | :pop_low | :pop_high {
+    return Task { ..task, stack_pointer: u8.wrap(sample.address) }
+  }
+
   if step is :vector_low | :vector_high
       and isa.source_with_vector(sample.address & 0xFFFE) is some(source) {
     is_whole = @origin is some(:interrupt(_))

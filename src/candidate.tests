@@ -55,6 +55,16 @@ test "a call pushes the address after it, in the stack's page" {
   expect not fits("{call}, {each("W 02FF F0", "W 01FF F1", "W 01FF F0, W 01FE 04")}")
 }
 
+test "each push is just below the last, and each pop just above, even if the start was missed" {
+  expect fits("W 0100 F0, W 01FF 00, W 01FE 04, R FFFC 34", at_start)
+  expect not fits("W 0100 F0, W {each("0100", "0101", "01FE", "00FF")} 00", at_start)
+  expect not fits("W 0100 F0, W 01FF 00, W {each("01FF", "0100", "01FD")} 04", at_start)
+
+  popped = "R F000 53, R F001 00, R 01FE 04, R 01FF 34"
+  expect fits("{popped}, R 0100 12")
+  expect not fits("{popped}, R {each("01FF", "01FE", "0101", "0200")} 12")
+}
+
 test "a return goes to the address that it popped" {
   popped = "R F000 52, R F001 00, R 01FE 34, R 01FF 12, R F002 00"
   expect fits("{popped}, R 1234 00") and not fits("{popped}, R 1235 00")

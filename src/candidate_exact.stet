@@ -38,6 +38,7 @@ spec fn Task.as_job(self, cause: k8.Cause, pc: u16, word: u16) -> k8.Job {
     is_whole: @origin is some(:instruction(_) | :interrupt(_)),
     done: @step,
     word: if @has_high() { word } else if @has_low() { word % 256 } else { 0 },
+    stack_pointer: @stack_pointer,
   }
 }
 

@@ -19,17 +19,22 @@ pub spec fn Candidate.is_true_of(self, state: k8.State) -> Bool {
 spec fn Task.is_true_of(self, job: k8.Job, pc: u16) -> Bool {
   has_bytes =
     (@low is none or @low == job.word % 256) and (@high is none or @high == job.word / 256)
-  (@form, @step) == (job.form(), job.done) and @step > 0 and has_bytes and match @origin {
-    none => not job.is_whole
-    some(:instruction(instruction)) => job.is_whole
-      and job.cause == :instruction(instruction)
-      and @operand() == job.word
-      and pc == job.address +% u16(min(@step, @form.size))
-    some(:interrupt(none)) => job.is_whole
-    some(:interrupt(some(source))) => job.is_whole and job.cause == :interrupt(source)
-    some(:earlier_interrupt(source)) =>
-      not job.is_whole and job.cause == :interrupt(source) and @step > vector_step
-  }
+  has_stack = @stack_pointer is none or @stack_pointer == job.stack_pointer
+  (@form, @step) == (job.form(), job.done)
+    and @step > 0
+    and has_bytes
+    and has_stack
+    and match @origin {
+      none => not job.is_whole
+      some(:instruction(instruction)) => job.is_whole
+        and job.cause == :instruction(instruction)
+        and @operand() == job.word
+        and pc == job.address +% u16(min(@step, @form.size))
+      some(:interrupt(none)) => job.is_whole
+      some(:interrupt(some(source))) => job.is_whole and job.cause == :interrupt(source)
+      some(:earlier_interrupt(source)) =>
+        not job.is_whole and job.cause == :interrupt(source) and @step > vector_step
+    }
 }
 
 pub spec fn right_guess(state: k8.State, cycle: k8.Cycle) -> Guess {
