@@ -873,3 +873,72 @@ test "the stack wraps within its page, and may be anywhere for the next instruct
     ])
   })
 }
+
+test "damage after a window is counted in its last line" with scenarios {
+  cycles = door_cycles(0, 56) + ",-".repeat(40)
+  options = "--from 26 --to 32"
+  with_tool(() => {
+    expect run_on(cycles, options) == printed_with_damage(8, [
+      heading,
+      "        20       26  F012  interrupt door        W 01FD=F0  W 01FC=12  W 01FB=04  R FFFC=23  R FFFD=F0",
+      "        28       29  F023  32        PSH         W 01FA=B4",
+      "        30       31  F024  10 00     LDA #$00",
+      "        32       37  F026  51 1F F0  CALL $F01F  W 01F9=F0  W 01F8=29",
+      "-- unexplained cycles after the window: 8, the first at cycle 56",
+    ])
+  })
+}
+
+const five_glitches: List<(Int, Str)> = [
+  (16, "F410"),
+  (34, "F429"),
+  (72, "F41F"),
+  (104, "F411"),
+  (126, "F421"),
+]
+
+test "a window narrows a search for damage" with scenarios {
+  cycles = damaged_door(0, 140, five_glitches)
+  options = "--find unexplained --before 1 --from 56 --to 85"
+  with_tool(() => {
+    expect run_on(cycles, options) == printed_with_damage(5, [
+      heading,
+      "-- unexplained cycles before the window: 2, the last at cycle 34",
+      "        66       71  F01B  51 1F F0  CALL $F01F  W 01FD=F0  W 01FC=1E",
+      "-- cycle 72 fits no reading, so the lines just above may be wrong",
+      "-- unexplained cycles after the window: 2, the first at cycle 104",
+    ])
+  })
+}
+
+test "damage before a window is counted above its first mark" with scenarios {
+  cycles = damaged_door(0, 140, five_glitches)
+  options = "--from 129 --to 137"
+  with_tool(() => {
+    expect run_on(cycles, options) == printed_with_damage(5, [
+      heading,
+      "-- unexplained cycles before the window: 5, the last at cycle 126",
+      "-- uncertain from cycle 127",
+      "?      129      132  F022  52        RET         R 01FC=1E  R 01FD=F0",
+      "-- certain from cycle 133",
+      "       134      137  F01E  52        RET         R 01FE=09  R 01FF=F0",
+    ])
+  })
+}
+
+test "the cycles' view reports damage in the window, and counts the rest" with scenarios {
+  cycles = damaged_door(0, 110, five_glitches[1..4])
+  options = "--cycles --from 69 --to 72"
+  with_tool(() => {
+    expect run_on(cycles, options) == printed_with_damage(3, [
+      "     cycle  bus        label",
+      "-- unexplained cycles before the window: 1, the last at cycle 34",
+      "        69  W 01FD=F0  push",
+      "        70  W 01FC=1E  push",
+      "        71  R F01F=28  discarded",
+      "-- cycle 72 fits no reading, so the lines just above may be wrong",
+      "        72  R F41F=28  unexplained",
+      "-- unexplained cycles after the window: 1, the first at cycle 104",
+    ])
+  })
+}
