@@ -779,21 +779,22 @@ test "a bad window is refused, and its option is named" with scenarios {
   })
 }
 
-test "damage and bad input are reported though they're outside the window" with scenarios {
+test "damage is counted and bad input reported, though they're outside the window" with scenarios {
   cycles = glitched_cycles() + each("", ", R F0")
-  report = "-- cycle 23 fits no reading, so the lines just above may be wrong"
+  before = "-- unexplained cycles before the window: 1, the last at cycle 23"
+  after = "-- unexplained cycles after the window: 1, the first at cycle 23"
   with_tool(() => {
     full = run_on(cycles)
-    early = printed([heading, "        16       19  F00F  20 00 C0  LDA $C000   R C000=B4", report])
-    late = printed([heading, report, "        37       40  F01F  28 01 C0  STA $C001   W C001=01"])
+    early = printed([heading, "        16       19  F00F  20 00 C0  LDA $C000   R C000=B4", after])
+    late = printed([heading, before, "        37       40  F01F  28 01 C0  STA $C001   W C001=01"])
     expect run_on(cycles, "--from 16 --to 19") == CommandResult { ..full, stdout: early.stdout }
     expect run_on(cycles, "--from 37 --to 40") == CommandResult { ..full, stdout: late.stdout }
 
     // It isn't a hit, so it has no callers and no lines around it.
-    expect run_on(
-      cycles,
-      "--find unexplained --before 1 --after 1 --calls {each("--to 22", "--from 24")}",
-    ) == CommandResult { ..full, stdout: printed([heading, report]).stdout }
+    for (bound, count) in [("--to 22", after), ("--from 24", before), ("--from 5000", before)] {
+      expect run_on(cycles, "--find unexplained --before 1 --after 1 --calls {bound}")
+        == CommandResult { ..full, stdout: printed([heading, count]).stdout }
+    }
   })
 }
 

@@ -137,7 +137,13 @@ test "a search of a window prints what a plain search of the listing's cut does"
   check_against_model(samples, terms, context, shows_calls, choice.window(samples.size))
 }
 
-test "each line keeps its `?` and its stretch, and damage is always reported" (
+// How many unexplained cycles outside the window a line stands for.
+fn count_in(line: Str) -> Int {
+  (_, some(rest)) = line.cut_text(" the window: ") else return 0
+  rest.cut(',').0.to_int() else panic("no count")
+}
+
+test "each line keeps its `?` and its stretch, and damage is always reported or counted" (
   recording: Recording,
   probe: Probe,
   context: Context,
@@ -147,12 +153,16 @@ test "each line keeps its `?` and its stretch, and damage is always reported" (
   full = search_model.read_rows(full_listing(samples)[1..])
   for searched in [whole_capture, choice.window(samples.size)] {
     lines = find(samples, [probe.term(samples)], context, shown: searched)[1..]
-    shown = lines.split_where(line => line == "...").flat_map(part => search_model.read_rows(part))
+    shown = lines
+      .split_where(line => line == "..." or count_in(line) > 0)
+      .flat_map(part => search_model.read_rows(part))
     expect shown.filter(row => not row.text.contains("unlisted")).all(row => {
       full.any(each => (each.text, each.stretch) == (row.text.replace(">", " "), row.stretch))
     })
 
-    expect shown.count(row => row.is_report()) == full.count(row => row.is_report())
+    reports = shown.filter(row => row.is_report())
+    expect reports.all(row => searched.from <= row.first <= searched.to)
+    expect reports.size + lines.sum(line => count_in(line)) == full.count(row => row.is_report())
   }
 }
 

@@ -126,11 +126,8 @@ pub fn search(
 ) -> List<Text> {
   full = listing[..1] + with_unlisted(listing[1..], samples, terms)
   all_rows = read_rows(full[1..])
-  rows = read_rows(window_model.cut(full, samples.size, shown)[1..])
-  hits = rows.map(row => {
-    is_outside = row.is_report() and not (shown.from <= row.first <= shown.to)
-    not is_outside and terms.any(term => row.matches(term))
-  })
+  rows = read_rows(window_model.kept_lines(full, samples.size, shown)[1..])
+  hits = rows.map(row => terms.any(term => row.matches(term)))
 
   var lines = copy listing[..1], previous: Int? = none
   for at, row in rows {
@@ -152,5 +149,5 @@ pub fn search(
     previous = at
   }
 
-  lines
+  window_model.with_counts(lines, listing, shown)
 }

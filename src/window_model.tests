@@ -36,10 +36,31 @@ fn is_in(line: Str, shown: Window) -> Bool {
 
 // `listing` has its heading, and is of a capture with that many cycles.
 pub fn cut(listing: [Text], cycles: Int, shown: Window) -> List<Text> {
+  with_counts(kept_lines(listing, cycles, shown), listing, shown)
+}
+
+// Adds to `lines` the counts of the listing's reports that are outside the window.
+pub fn with_counts(lines: [Text], listing: [Text], shown: Window) -> List<Text> {
+  damage = listing.filter(line => line.contains("fits no reading")).map(line => span_of(line).0)
+  (early, late) = (damage.filter(at => at < shown.from), damage.filter(at => at > shown.to))
+  var all = copy lines
+  if early.max() is some(last) {
+    all.insert(1, "-- unexplained cycles before the window: {early.size}, the last at cycle {last}")
+  }
+
+  if late.min() is some(first) {
+    all.push("-- unexplained cycles after the window: {late.size}, the first at cycle {first}")
+  }
+
+  all
+}
+
+// The heading, and the window's lines with their marks.
+pub fn kept_lines(listing: [Text], cycles: Int, shown: Window) -> List<Text> {
   var lines = copy listing[..1]
   for at in 1..listing.size {
     (line, below) = (listing[at][..], listing[at + 1..])
-    is_kept = if is_in(line, shown) or line.contains("fits no reading") {
+    is_kept = if is_in(line, shown) {
       true
     } else if not is_mark(line) {
       false

@@ -11,9 +11,9 @@ yes "$turn" | head -n 11000000 > loop.txt
 "$PROGRAM" --from 9000000 --to 9100000 loop.txt > out
 cmp expected out
 
-# Damage in the last cycle is reported, long after the window has ended.
+# Damage in the last cycle is counted, long after the window has ended.
 "$PROGRAM" --to 100 loop.txt > expected
-echo '-- cycle 11000000 fits no reading, so the lines just above may be wrong' >> expected
+echo '-- unexplained cycles after the window: 1, the first at cycle 11000000' >> expected
 echo 'W 0300 00' >> loop.txt
 code=0
 "$PROGRAM" --to 100 loop.txt > out 2> err || code=$?
