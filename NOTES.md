@@ -1,12 +1,7 @@
 # Notes
 
 ## Open questions
-- Should a window hide the report of an unexplained cycle that's outside it? The ticket asks for just
-  the window's part of the output, but doesn't name rules 6 and 11, and damage that's noticed after a
-  window can make its lines wrong. So every report is printed, wherever its cycle is.
-- Does a window that begins within an uncertain stretch show that stretch's mark, though the mark's
-  cycle is outside it? It does, for rules 5 and 11. Likewise, a line that crosses the window's last
-  cycle keeps the marks above it.
+None.
 
 ## Rules that must always hold
 Rules 1, 3, 4, 8 and 12 are about a faithful capture. One that has resets in it is faithful. With
@@ -20,14 +15,15 @@ Rules 1, 3, 4, 8 and 12 are about a faithful capture. One that has resets in it 
    opcode's fetch on, is listed, at least as a possibility. So is every reset.
 5. A stretch is marked uncertain exactly when several readings of it remain after all later cycles
    have been heard.
-6. A cycle that fits no reading is reported, never passed over, and decoding goes on after it.
+6. A cycle that fits no reading is never passed over, and decoding goes on after it. It's reported if
+   it's in the window and otherwise counted, exactly once.
 7. No input crashes or hangs the command.
 8. Nothing that a reset abandoned or discarded is listed as executed.
 9. A line has a `?` only if some run of the K8 gives the capture without it.
 10. A search misses nothing. Every matching line of the full listing is a hit, and every matching
     write on the bus is shown in one.
 11. A search never looks surer than the full listing: each line keeps its `?` and its uncertain
-    stretch, and damage is always reported.
+    stretch, and damage is always reported or counted.
 12. Every caller that's shown really ran, and its return address was still on the stack.
 13. Every line in a window is printed, unless a search skips it.
 14. Each of those lines reads exactly as it does without a window.
@@ -69,7 +65,7 @@ Rules 1, 3, 4, 8 and 12 are about a faithful capture. One that has resets in it 
 - A search may be slower than the full listing if it prints nearly every line, or prints more than
   that listing with `--calls`.
 - A mark whose cycle is in a window is printed even if no line follows it, except by a search.
-- A report outside a window is never a hit. `...` stands between it and another line only if a search
-  skipped some of the window's lines there.
+- A window that begins within an uncertain stretch shows that stretch's mark, though the mark's cycle
+  is outside it. Likewise, a line that crosses the window's last cycle keeps the marks above it.
 - A line that crosses a window's end is a hit even if the access that matches is outside the window.
 - The N of `--from` and `--to` is digits alone, with no sign, and may have any number of them.

@@ -71,12 +71,6 @@ pub inline fn Excerpt.add(edit self, line: Line, is_hit: Bool, edit listing: Lis
   }
 }
 
-// A report from outside the window is printed, but isn't a hit or one of the lines around a hit.
-pub fn Excerpt.add_outside_report(edit self, cycle: Cycle, edit listing: Listing) {
-  @hold_at_most(0, edit listing)
-  @print(:report(cycle), edit listing, is_hit: false)
-}
-
 pub fn Excerpt.finish(edit self, edit listing: Listing) { @hold_at_most(0, edit listing) }
 
 // A report is always printed, but it waits its turn, since a hit may yet call for the lines above

@@ -20,6 +20,9 @@ const data_column = 28
 
 const label_column = 11  // This counts from where a cycle's line shows the bus.
 
+// The unexplained cycles on one side of the window, of which `nearest` is the closest to it.
+data Damage { count: Int = 0, nearest: Cycle = 0 }
+
 // `output` has the lines that the caller hasn't taken yet.
 pub type Listing {
   pub output: List<u8> = [],
@@ -27,6 +30,8 @@ pub type Listing {
   pub readonly window: Window,
   marks: Marks = Marks(),
   pub readonly unexplained: Int = 0,
+  before: Damage = Damage {},  // This is emptied once its line is written.
+  after: Damage = Damage {},
 }
 
 pub fn Listing.new(view: View, shown: Window = whole_capture) -> Listing {
@@ -42,7 +47,7 @@ pub fn Listing.add(edit self, verdict: Verdict) {
   claim Listing.add_cycle_line.calls.size
     == Int(@view is :cycles and @window.from <= verdict.cycle <= @window.to)
 
-  if verdict.cycle == 0 { @add_heading() }
+  @add_opening(verdict.cycle)
   @mark_change(verdict)
   match @view {
     :events => each_event(verdict, event => @add_if_in_window(event, verdict))
@@ -50,10 +55,34 @@ pub fn Listing.add(edit self, verdict: Verdict) {
   }
 }
 
-pub fn Listing.add_heading(edit self) { @output.extend(@view.heading) }
+// Adds what stands above all of the window's lines and marks, if it's due at this cycle.
+pub inline fn Listing.add_opening(edit self, cycle: Cycle) {
+  if cycle == 0 { @output.extend(@view.heading) }
+  if cycle == @window.from { @add_count_before() }
+}
 
-// Adds a line where a stretch of uncertainty begins or ends, or where the readings ran out. That's
-// reported even outside the window, since it can show that the window's lines are wrong.
+// Adds what's still due once the capture has ended, which may be before the window begins.
+pub fn Listing.finish(edit self) {
+  @add_count_before()
+  Damage { count, nearest } = @after
+  if count > 0 {
+    @output.extend(
+      "-- unexplained cycles after the window: {count}, the first at cycle {nearest}\n"
+    )
+  }
+}
+
+fn Listing.add_count_before(edit self) {
+  Damage { count, nearest } = replace(edit @before, Damage {})
+  if count > 0 {
+    @output.extend(
+      "-- unexplained cycles before the window: {count}, the last at cycle {nearest}\n"
+    )
+  }
+}
+
+// Adds a line where a stretch of uncertainty begins or ends, or where the readings ran out. Outside
+// the window, that's only counted.
 fn Listing.mark_change(edit self, verdict: Verdict) {
   spec is_unexplained = verdict.opinion.labels.has(:unexplained)
   claim @unexplained == old @unexplained + Int(is_unexplained)
@@ -76,15 +105,24 @@ fn Listing.mark_change(edit self, verdict: Verdict) {
     @output == old @output + "-- uncertain from cycle {(old @marks).held[0].cycle}\n".bytes
   }
 
-  // No window hides damage.
+  // No window hides damage: it's either reported or counted, and on the right side.
   claim if is_unexplained {
     report = "-- cycle {verdict.cycle} fits no reading, so the lines just above may be wrong\n"
-    @output == old @output + report.bytes
+    @output == if @window.has(verdict.cycle) { old @output + report.bytes } else { old @output }
   }
+
+  claim @before.count == old @before.count + Int(is_unexplained and verdict.cycle < @window.from)
+  claim @after.count == old @after.count + Int(is_unexplained and verdict.cycle > @window.to)
 
   @marks.add(verdict, @window)
   if @window.has(verdict.cycle) { @add_held_marks() }
-  if verdict.opinion.labels.has(:unexplained) { @add_report(verdict.cycle) }
+  if verdict.opinion.labels.has(:unexplained) {
+    if @window.has(verdict.cycle) {
+      @add_report(verdict.cycle)
+    } else {
+      @count_outside(verdict.cycle)
+    }
+  }
 }
 
 inline fn Listing.add_held_marks(edit self) {
@@ -94,6 +132,20 @@ inline fn Listing.add_held_marks(edit self) {
 pub fn Listing.add_report(edit self, cycle: Cycle) {
   @unexplained += 1
   @output.extend("-- cycle {cycle} fits no reading, so the lines just above may be wrong\n")
+}
+
+// Takes the place of a report for an unexplained cycle that's outside the window.
+pub fn Listing.count_outside(edit self, cycle: Cycle) {
+  proved require not @window.has(cycle)
+
+  @unexplained += 1
+  if cycle < @window.from {
+    @before.nearest = cycle
+    @before.count += 1
+  } else {
+    if @after.count == 0 { @after.nearest = cycle }
+    @after.count += 1
+  }
 }
 
 pub fn Listing.add_mark(edit self, mark: Mark) {

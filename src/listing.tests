@@ -11,6 +11,7 @@ fn each_verdict(samples: [Sample], visit: fn(Verdict)) {
 fn print_lines(samples: [Sample], view: View, shown: Window = whole_capture) -> List<Text> {
   var listing = Listing(view, shown)
   each_verdict(samples, verdict => listing.add(verdict))
+  listing.finish()
   listing.output.utf8_lossy().lines().map(line => "{line}")
 }
 

@@ -149,6 +149,7 @@ fn run(options: Options, shown: Window, take searching: Search?) -> u8 {
 
   decoder.finish(verdict => print_verdict(edit listing, edit searching, verdict))
   if edit searching is some(active) { active.finish(edit listing) }
+  listing.finish()
   flush(edit listing)
   match input_error {
     none if listing.unexplained == 0 => 0

@@ -21,7 +21,7 @@ pub fn Search.new(take query: Query, context: Context, shows_calls: Bool) -> Sea
 
 // This takes the place of `Listing.add`, and searches the listing's window.
 pub fn Search.add(edit self, verdict: Verdict, edit listing: Listing) {
-  if verdict.cycle == 0 { listing.add_heading() }
+  listing.add_opening(verdict.cycle)
   @marks.add(verdict, listing.window)
   is_unexplained = verdict.opinion.labels.has(:unexplained)
   if listing.window.has(verdict.cycle) {
@@ -35,8 +35,7 @@ pub fn Search.add(edit self, verdict: Verdict, edit listing: Listing) {
       @writes.push_back((verdict.cycle, sample))
     }
   } else if is_unexplained {
-    @add_unlisted(verdict.cycle, edit listing)
-    @excerpt.add_outside_report(verdict.cycle, edit listing)
+    listing.count_outside(verdict.cycle)
   }
 
   each_event(verdict, event => {
@@ -53,7 +52,7 @@ pub fn Search.add(edit self, verdict: Verdict, edit listing: Listing) {
   if edit @calls is some(calls) { calls.add(verdict) }
 }
 
-// Prints what's still due once the capture has ended.
+// Prints what's still due once the capture has ended. This comes before `Listing.finish`.
 pub fn Search.finish(edit self, edit listing: Listing) {
   @add_unlisted(Int.max_value(), edit listing)
   @excerpt.finish(edit listing)

@@ -37,6 +37,7 @@ fn find(
   var search = Search(wanted, context, shows_calls), printed = Listing(:events, shown)
   each_verdict(samples, verdict => search.add(verdict, edit printed))
   search.finish(edit printed)
+  printed.finish()
   lines_in(printed)
 }
 
