@@ -1,5 +1,5 @@
 // These tests run the real main on a simulated machine.
-import server/scenarios { CommandResult, run_command, start_command, write_file }
+import server/scenarios { CommandResult, becomes_true, run_command, start_command, write_file }
 import ./machine
 
 const kiln_capture: [u8] = embed "../examples/kiln.txt"
@@ -941,5 +941,13 @@ test "the cycles' view reports damage in the window, and counts the rest" with s
       "        72  R F41F=28  unexplained",
       "-- unexplained cycles after the window: 1, the first at cycle 104",
     ])
+  })
+}
+
+test "a live pipe's hits are printed while it's still open" with scenarios {
+  with_tool(() => {
+    process = start_command("--find write:C001")
+    for _ in 0..100 { process.type_bytes(door_capture) }
+    expect becomes_true(1s, () => process.stdout().count("W C001=") >= 290)
   })
 }

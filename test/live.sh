@@ -1,0 +1,24 @@
+#!/bin/sh
+# Pipes captures into the built program, and looks at its output before the input ends.
+set -eu
+examples=$(dirname "$0")/../examples
+
+# Waits until `out` has that many lines with the text. The limit is far more than the second that's
+# promised, to allow for a busy machine, but the input never ends meanwhile.
+await_lines() {
+  for _ in $(seq 200); do
+    [ "$(grep -c -- "$2" out)" -lt "$1" ] || return 0
+    sleep 0.1
+  done
+
+  echo "expected $1 lines with '$2', but got $(grep -c -- "$2" out)" > failure
+}
+
+# The analyzer pauses.
+: > out
+{
+  for _ in $(seq 100); do cat "$examples/door.txt"; done
+  await_lines 290 'W C001='
+} | "$PROGRAM" --find write:C001 >> out
+
+[ ! -e failure ] || { cat failure; exit 1; }
