@@ -21,4 +21,14 @@ await_lines() {
   await_lines 290 'W C001='
 } | "$PROGRAM" --find write:C001 >> out
 
+# It goes on sending, and the one hit is followed by cycles that print nothing.
+: > out
+turn=$(grep -v '^#' "$examples/kiln.txt" | sed -n 5,59p)
+{
+  echo "$turn" | sed 's/W C001 01/W C001 00/'
+  yes "$turn" &
+  await_lines 1 'W C001=00'
+  kill $!
+} | "$PROGRAM" --find write:C001=00 >> out 2> err || true  # The last line may be cut short.
+
 [ ! -e failure ] || { cat failure; exit 1; }
