@@ -27,6 +27,7 @@ Rules 1, 3, 4, 8 and 12 are about a faithful capture. One that has resets in it 
 12. Every caller that's shown really ran, and its return address was still on the stack.
 13. Every line in a window is printed, unless a search skips it.
 14. Each of those lines reads exactly as it does without a window.
+15. However the input is split or timed, the finished output is the same.
 
 ## Other rules
 - The processor and the capture formats are invented. PROCESSOR.md defines the processor, and
@@ -47,6 +48,9 @@ Rules 1, 3, 4, 8 and 12 are about a faithful capture. One that has resets in it 
 - A stretch is also uncertain if its readings differ only in timing, in what came before the
   capture, in what a reset abandoned, or in how much they've seen of an address that's yet to be
   used. A line that all readings share has no `?`, even there.
+- On a live pipe, readings have only met where they also agree on what becomes of each byte in the
+  queue, as they do at a jump. Until then a label or a mark could change, against rules 5 and 15. If
+  they're in one state but don't agree on that, the lines of the 32 cycles before it can wait.
 - Lines are in the order of their last cycles. A reset follows any other line that ends in its cycle.
 - An unexplained cycle ends the capture before it, and the next cycle begins a new one. An undefined
   opcode and both strobes at once normally show up this way.

@@ -13,7 +13,8 @@ import ./run_proofs
 import ./survivors { left_after }
 import ./witness
 
-// The decoder hears this many cycles after a stretch before it asks whether the stretch is final.
+// Unless it's asked sooner, the decoder looks back once it has heard this many cycles after a
+// stretch.
 const lookahead = 2 * longest_wait
 
 // `samples` ends with this cycle's, and includes all the cycles of its events.
@@ -42,7 +43,7 @@ pub spec fn Verdict.is_true(self, heard: [Sample], first: Int, is_over: Bool) ->
     }
 }
 
-// The cycles from `from` up to `to`, which aren't final yet. Their graph is rebuilt when it's
+// The cycles from `from` up to `to`, which aren't all final yet. Their graph is rebuilt when it's
 // needed, since readings can stay apart forever, and a graph is far larger than its samples.
 data Parked {
   start: List<Candidate>,
@@ -51,10 +52,13 @@ data Parked {
   last_ending: List<Fates> = [],  // Looking back from this ending again would find nothing new.
 }
 
-// The cycles with no verdict yet are the parked stretches, and then the graph.
+// The cycles that it holds are the parked stretches, and then the graph. The first few of them may
+// have had their verdicts.
 pub type Decoder {
-  cycles: Int = 0,  // This counts all the samples that it has been given.
-  // These are the cycles with no verdict yet, and a few before them in which an event may begin.
+  cycles: Int = 0,    // This counts all the samples that it has been given.
+  reported: Int = 0,  // This counts its verdicts.
+  settled: Int = 0,   // No later sample can change the verdicts before this cycle.
+  // These are the cycles that it holds, and a few before them in which an event may begin.
   samples: List<Sample> = [],
   parked: List<Parked> = [],
   graph: Graph,
@@ -65,11 +69,11 @@ pub type Decoder {
 }
   claim @graph.cycles() <= @heard.size <= @cycles and left_after(@heard).size > 0
   claim @samples.size <= @heard.size and @samples == @heard[@heard.size - @samples.size..]
-  claim @first_heard() <= @first_cycle() <= @graph_start()
-  claim @samples.size >= min(@heard.size, @cycles - @first_cycle() + isa.most_steps)
+  claim @first_heard() <= @first_held() <= @graph_start() and @first_held() <= @reported <= @cycles
+  claim @samples.size >= min(@heard.size, @cycles - @first_held() + isa.most_steps)
   claim @graph.is_part_of(@heard, @place(@graph_start()))
   claim every index, stretch in @parked {
-    @first_cycle() <= stretch.from <= stretch.to <= @graph_start()
+    @first_held() <= stretch.from <= stretch.to <= @graph_start()
       and stretch.to == @start_of(index + 1)
       and stretch.start == left_after(@heard[..@place(stretch.from)])
   }
@@ -84,7 +88,7 @@ pub type Decoder {
 // The decoder looks back once in `batch` cycles, or in `lookahead` if that's more. The verdicts
 // don't depend on it.
 pub fn Decoder.new(batch: Int = 1024) -> Decoder {
-  claim result.cycles == 0 and result.heard == []
+  claim result.cycles == 0 and result.reported == 0 and result.heard == []
 
   Decoder { graph: Graph(candidate.at_start), last_graph: Graph([]), batch: max(batch, lookahead) }
 }
@@ -94,21 +98,16 @@ fn Decoder.graph_start(self) -> Int { @cycles - @graph.cycles() }
 // The first cycle of a parked stretch, or of the graph if there's no such stretch.
 fn Decoder.start_of(self, index: Int) -> Int { @parked.get(index)?.from else @graph_start() }
 
-// The first cycle with no verdict yet.
-fn Decoder.first_cycle(self) -> Int { @start_of(0) }
+fn Decoder.first_held(self) -> Int { @start_of(0) }
 
 spec fn Decoder.first_heard(self) -> Int { @cycles - @heard.size }
 
 // Takes the next cycle, and reports any earlier ones that have become final.
 pub inline fn Decoder.push<E>(edit self, sample: Sample, report: fn(Verdict) fails E) {
   // Each verdict is on the first cycle that has none yet.
-  claim before deliver(verdict, _) {
-    verdict.cycle == (old self).first_cycle() + deliver.calls.size
-  }
+  claim before deliver(verdict, _) { verdict.cycle == old @reported + deliver.calls.size }
 
-  claim if succeeds {
-    @first_cycle() == (old self).first_cycle() + deliver.calls.size
-  }
+  claim if succeeds { @reported == old @reported + deliver.calls.size }
 
   claim if succeeds { @cycles == old @cycles + 1 }
 
@@ -141,73 +140,64 @@ pub inline fn Decoder.push<E>(edit self, sample: Sample, report: fn(Verdict) fai
 }
 
 fn Decoder.park(edit self) {
-  claim @first_cycle() == (old self).first_cycle()
+  claim @reported == old @reported
 
   @parked.push(Parked { start: @graph.first_candidates, from: @graph_start(), to: @cycles })
   swap(edit @graph, edit @last_graph)
   @graph.rebuild(@last_graph.candidates, [])
 }
 
-// Reports the parked stretches that are final. Where all readings meet in one state, no later cycle
-// can choose among the ways there. It can only settle the fates of the bytes that are still
-// waiting.
-fn Decoder.release<E>(edit self, report: fn(Verdict) fails E) {
-  proved require @graph.cycles() >= longest_wait
+// Reports all the cycles that have become final. `push` only does so once in a batch.
+pub fn Decoder.release<E>(edit self, report: fn(Verdict) fails E) {
   claim before deliver(verdict, _) {
     verdict.is_true(old @heard, (old self).first_heard(), is_over: false)
   }
 
-  claim before deliver(verdict, _) {
-    verdict.cycle == (old self).first_cycle() + deliver.calls.size
-  }
+  claim before deliver(verdict, _) { verdict.cycle == old @reported + deliver.calls.size }
 
-  claim if succeeds {
-    @first_cycle() == (old self).first_cycle() + deliver.calls.size
-  }
+  claim if succeeds { @reported == old @reported + deliver.calls.size }
 
-  claim @heard == old @heard
+  claim @heard == old @heard and @cycles == old @cycles
 
-  (count, ending) = @find_final() else return
-  @report_parked(count, ending, is_over: proof_only(false), report)
-  @parked.remove_range(0, count)
-  @samples.remove_range(0, max(@position(@first_cycle()) - isa.most_steps, 0))
+  latest = @survey_graph()
+  @find_settled(latest)
+
+  // The proof that a verdict is true doesn't rely on `settled`, but on the cycles that follow it.
+  end = min(@settled, @cycles - longest_wait)
+  if end <= @reported { return }
+
+  @report_up_to(end, latest, is_over: proof_only(false), report)
+  @reported = end
+  @parked.remove_range(0, @parked.find_where(stretch => stretch.to > end) else @parked.size)
+  @samples.remove_range(0, max(@position(@first_held()) - isa.most_steps, 0))
 }
 
-// How many of the parked stretches are final, if any are, and the ending of the last of those.
-fn Decoder.find_final(edit self) -> (Size, List<Fates>)? {
-  proved require @graph.cycles() >= longest_wait
-  claim @first_cycle() == (old self).first_cycle()
-  claim if result is some((count, ending)) {
-    0 < count <= @parked.size and @is_ending(ending, @start_of(count), is_over: false)
-  }
+// Looks back from the graph's survey, as far as that could settle any more cycles.
+fn Decoder.find_settled(edit self, latest: Survey) {
+  proved require @is_true(latest, @graph_start()) and latest.cycles() == @graph.cycles()
+  claim @reported == old @reported and @first_held() == (old self).first_held()
 
-  var survey = @graph.look_back(@graph.open_ending()), meet_later = false
-  proof graph_ends_parked(self, survey)
+  if latest.settled is some(row) { @settled = max(@settled, @graph_start() + row) }
+  var ending = copy latest.first_fates
   for index in reverse 0..@parked.size {
-    invariant @is_ending(survey.first_fates, @start_of(index), is_over: false)
+    invariant @is_ending(ending, @start_of(index))
 
-    if meet_later or survey.last_meeting >= longest_wait { return (index + 1, survey.first_fates) }
-    meet_later = survey.last_meeting > 0
-    if not meet_later and @parked[index].last_ending == survey.first_fates { break }
-    @parked[index].last_ending = survey.first_fates
-    survey = @survey_parked(index, survey.first_fates, is_over: proof_only(false))
+    if @settled >= @parked[index].to or @parked[index].last_ending == ending { break }
+    survey = @survey_parked(index, ending)
+    if survey.settled is some(row) { @settled = max(@settled, @parked[index].from + row) }
+    @parked[index].last_ending = ending
+    ending = survey.first_fates
   }
-
-  none
 }
 
 // Ends the capture, and reports all the cycles that are left.
 pub fn Decoder.finish<E>(edit self, report: fn(Verdict) fails E) {
   // Every cycle that has no verdict yet gets one, in order.
-  claim before deliver(verdict, _) {
-    verdict.cycle == (old self).first_cycle() + deliver.calls.size
-  }
+  claim before deliver(verdict, _) { verdict.cycle == old @reported + deliver.calls.size }
 
-  claim if succeeds {
-    @first_cycle() == (old self).first_cycle() + deliver.calls.size
-  }
+  claim if succeeds { @reported == old @reported + deliver.calls.size }
 
-  claim if succeeds { @first_cycle() == @cycles and @cycles == old @cycles }
+  claim if succeeds { @reported == @cycles and @cycles == old @cycles }
 
   // Each verdict is true, given that the capture ends here.
   claim before deliver(verdict, _) {
@@ -216,15 +206,8 @@ pub fn Decoder.finish<E>(edit self, report: fn(Verdict) fails E) {
 
   claim if succeeds { @heard == [] and @parked.is_empty() }
 
-  survey = @graph.look_back(@graph.open_ending())
-  is_over: ProofOnly<Bool> = proof_only(true)
-  proof open_ending_is_true(self)
-  proof stretch_is_true(self, @graph, survey, @graph.open_ending(), @graph_start(), is_over)
-  if not @parked.is_empty() {
-    @report_parked(@parked.size, survey.first_fates, is_over, report)
-  }
-
-  @report_survey(survey, @graph_start(), is_over, report)
+  @report_up_to(@cycles, @survey_graph(), is_over: proof_only(true), report)
+  @reported = @cycles
   @parked.clear()
   @samples.clear()
   @heard = proof_only([])
@@ -244,57 +227,71 @@ fn Decoder.start_over<E>(edit self, sample: Sample, report: fn(Verdict) fails E)
 
   deliver(Verdict { cycle: @cycles, samples: [sample], opinion }, report)
   @cycles += 1
+  @reported = @cycles
 }
 
 // Where the cycle is in `samples`.
 fn Decoder.position(self, cycle: Int) -> Size {
-  proved require @first_cycle() <= cycle <= @cycles
+  proved require @first_held() <= cycle <= @cycles
 
   @samples.size - (@cycles - cycle)
 }
 
-// Reports the first `count` stretches. Each one's ending depends on the stretch after it, so this
-// goes backward and then forward.
-fn Decoder.report_parked<E>(
+// Gives verdicts on the cycles before `end` that have none. `latest` is the graph's survey. Each
+// stretch's ending depends on the stretch after it, so this goes backward and then forward.
+fn Decoder.report_up_to<E>(
   self,
-  count: Size,
-  ending: [Fates],
+  end: Int,
+  latest: Survey,
   is_over: ProofOnly<Bool>,
   report: fn(Verdict) fails E,
 ) {
-  proved require 0 < count <= @parked.size, @is_ending(ending, @start_of(count), is_over)
+  proved require @can_report_up_to(end, is_over)
+  proved require @is_true(latest, @graph_start()) and latest.cycles() == @graph.cycles()
   claim before deliver(verdict, _) { verdict.is_true(@heard, @first_heard(), is_over) }
-  claim before deliver(verdict, _) { verdict.cycle == @first_cycle() + deliver.calls.size }
-  claim if succeeds { @first_cycle() + deliver.calls.size == @start_of(count) }
+  claim before deliver(verdict, _) { verdict.cycle == @reported + deliver.calls.size }
+  claim if succeeds { @reported + deliver.calls.size == end }
 
-  var endings = List.filled(count, List<Fates>())
-  endings[count - 1] = copy ending
+  count = @parked.size
+  var endings = List.filled(count, latest.first_fates)
   for index in reverse 1..count {
-    invariant every later in index - 1..count {
-      @is_ending(endings[later], @parked[later].to, is_over)
+    invariant every later in max(index - 1, 0)..count {
+      @is_ending(endings[later], @parked[later].to)
     }
 
-    endings[index - 1] = @survey_parked(index, endings[index], is_over).first_fates
+    endings[index - 1] = @survey_parked(index, endings[index]).first_fates
   }
 
-  for index in 0..count {
-    invariant @first_cycle() + deliver.calls.size == @start_of(index)
+  for index, stretch in @parked {
+    invariant @reported + deliver.calls.size == @start_of(index).clamp(@reported, end)
 
-    survey = @survey_parked(index, endings[index], is_over)
-    @report_survey(survey, @parked[index].from, is_over, report)
+    if stretch.from < end {
+      @report_survey(@survey_parked(index, endings[index]), stretch.from, end, is_over, report)
+    }
   }
+
+  @report_survey(latest, @graph_start(), end, is_over, report)
 }
 
-fn Decoder.survey_parked(self, index: Size, ending: [Fates], is_over: ProofOnly<Bool>) -> Survey {
-  proved require index < @parked.size and @is_ending(ending, @parked[index].to, is_over)
+// What the graph's cycles would be if the capture ended here.
+fn Decoder.survey_graph(self) -> Survey {
+  claim result.cycles() == @graph.cycles() and @is_true(result, @graph_start())
+
+  survey = @graph.look_back(@graph.open_ending())
+  proof open_ending_is_true(self)
+  proof stretch_is_true(self, @graph, survey, @graph.open_ending(), @graph_start())
+  survey
+}
+
+fn Decoder.survey_parked(self, index: Size, ending: [Fates]) -> Survey {
+  proved require index < @parked.size and @is_ending(ending, @parked[index].to)
   claim result.cycles() == @parked[index].to - @parked[index].from
-  claim @is_true(result, @parked[index].from, is_over)
-  claim @is_ending(result.first_fates, @parked[index].from, is_over)
+  claim @is_true(result, @parked[index].from)
 
   stretch = @parked[index]
   if index == @parked.size - 1 {
     survey = @last_graph.look_back(copy ending)
-    proof stretch_is_true(self, @last_graph, survey, ending, stretch.from, is_over)
+    proof stretch_is_true(self, @last_graph, survey, ending, stretch.from)
     return survey
   }
 
@@ -307,26 +304,32 @@ fn Decoder.survey_parked(self, index: Size, ending: [Fates], is_over: ProofOnly<
   var rebuilt = Graph([])
   rebuilt.rebuild(stretch.start, @samples[@position(stretch.from)..@position(stretch.to)])
   survey = rebuilt.look_back(copy ending)
-  proof stretch_is_true(self, rebuilt, survey, ending, stretch.from, is_over)
+  proof stretch_is_true(self, rebuilt, survey, ending, stretch.from)
   survey
 }
 
+// Gives verdicts on those of the survey's cycles that have none, and are before `end`.
 fn Decoder.report_survey<E>(
   self,
   survey: Survey,
   first: Int,
+  end: Int,
   is_over: ProofOnly<Bool>,
   report: fn(Verdict) fails E,
 ) {
-  proved require @first_cycle() <= first, first + survey.cycles() <= @cycles
-  proved require @is_true(survey, first, is_over)
+  proved require @first_held() <= first, first + survey.cycles() <= @cycles
+  proved require @is_true(survey, first), @can_report_up_to(end, is_over)
+  spec from = first.clamp(@reported, end)
   claim before deliver(verdict, _) { verdict.is_true(@heard, @first_heard(), is_over) }
-  claim before deliver(verdict, _) { verdict.cycle == first + deliver.calls.size }
-  claim if succeeds { deliver.calls.size == survey.cycles() }
+  claim before deliver(verdict, _) { verdict.cycle == from + deliver.calls.size }
+  claim if succeeds {
+    from + deliver.calls.size == (first + survey.cycles()).clamp(@reported, end)
+  }
 
   start = @position(first)
-  for index in 0..survey.cycles() {
+  for index in max(@reported - first, 0)..min(end - first, survey.cycles()) {
     opinion = survey.opinion(index)
+    proof opinion_stays_true(@heard, opinion, @place(first) + index, is_over)
     deliver(Verdict { cycle: first + index, samples: @samples[..=start + index], opinion }, report)
   }
 }

@@ -1,3 +1,4 @@
+import random
 import ./candidate { Event }
 import ./labels { Label }
 import ./machine { Code, Machine }
@@ -375,4 +376,77 @@ test "a processor that's reset every few cycles isn't held, though no cycle may 
   run.run_until(4)
   turn = copy run.samples()[..each(1..=4)]
   expect most_held(List.filled(400, turn).join([]), batch: lookahead) < 3 * lookahead
+}
+
+// Code that's full of loads and short branches, so that readings part and meet with bytes waiting.
+fn doubtful_run(seed: Int) -> List<Sample> {
+  pieces: List<List<u8>> = [[0x41, 0x02], [0x41, 0x03], [0x00], [0x40, 0x02], [0x08], [0x32]]
+  var rng = random.new(seed), code = List<u8>()
+  while code.size < 500 {
+    code.grow_by(rng.below(if rng.below(4) == 0 { 100 } else { 6 }), 0x10)
+    code.extend(pieces[rng.below(pieces.size)])
+  }
+
+  run_of(code, 400).samples()
+}
+
+test "the verdicts don't depend on when the decoder is asked for them" (
+  seed: Int,
+  batch: u8,
+  period: u8,
+  glitch: u16?,
+) {
+  var samples = doubtful_run(seed), decoder = Decoder(batch), findings = List<Finding>()
+  if glitch is some(at) { samples[at % samples.size].strobe = :both }
+  for index, sample in samples {
+    decoder.push(sample, verdict => findings.push(keep(verdict, samples)))
+    if index % (1 + period % 16) == 0 {
+      decoder.release(verdict => findings.push(keep(verdict, samples)))
+    }
+  }
+
+  decoder.finish(verdict => findings.push(keep(verdict, samples)))
+  expect findings == decode(samples, samples.size + 1)
+}
+
+test "once enough cycles follow a certain one, it's released along with all before it" (
+  seed: Int,
+  batch: u8,
+  size: u16,
+) {
+  run = doubtful_run(seed)
+  samples = run[..size % run.size]
+  var decoder = Decoder(batch), reported = 0
+  for sample in samples {
+    decoder.push(sample, _ => { reported += 1 })
+    decoder.release(_ => { reported += 1 })
+  }
+
+  // A byte that's still waiting there has to be certain too.
+  findings = decode(samples)
+  for end in longest_wait..=samples.size - longest_wait {
+    if findings[end - longest_wait..end].all(finding => finding.is_certain) {
+      expect reported >= end
+    }
+  }
+}
+
+test "a jump is released, though the readings part at once and wherever it falls in a batch" {
+  // Nothing ever shows whether the BNE after the JMP was taken.
+  lead = each(0..40)
+  code = concat([List.filled(2 * lead, u8(0x10)), [0x50, 0x00, 0xF1]])
+  var run =
+    machine.with_program([(0xF000, code), (0xF100, [0x41, 0x02] + List.filled(200, u8(0x10)))])
+  for _ in 0..=lead { run.run_instruction() }
+  jumped = run.cycles.size
+  run.run_until(jumped + 150)
+
+  var decoder = Decoder(lookahead), reported = 0
+  for index, sample in run.samples() {
+    decoder.push(sample, _ => { reported += 1 })
+    decoder.release(_ => { reported += 1 })
+    if index + 1 >= jumped + longest_wait { expect reported >= jumped }
+  }
+
+  expect reported < jumped + 5
 }

@@ -4,30 +4,39 @@ part of decoder
 // Where the cycle is among those that it has heard.
 spec fn Decoder.place(self, cycle: Int) -> Int { cycle - @first_heard() }
 
-// These are true fates for the candidates before the cycle, and one that was contradicted has none.
-spec fn Decoder.is_ending(self, fates: [Fates], cycle: Int, is_over: Bool) -> Bool {
-  ends_truly(fates, @heard, @place(cycle), is_over)
+// These are true fates for the candidates before the cycle, if the capture ends with what it has
+// heard. One that was contradicted has none.
+spec fn Decoder.is_ending(self, fates: [Fates], cycle: Int) -> Bool {
+  ends_truly(fates, @heard, @place(cycle))
 }
 
-spec fn ends_truly(fates: [Fates], heard: [Sample], at: Int, is_over: Bool) -> Bool {
+spec fn ends_truly(fates: [Fates], heard: [Sample], at: Int) -> Bool {
   opaque
   if not (0 <= at <= heard.size) { return false }
   layer = left_after(heard[..at])
   fates.size == layer.size and graph.all_go_on(layer, fates, heard, at) and every run: Run {
-    if run.is_reading_of(heard, is_over) { graph.has_true_fates(layer, fates, run, at) }
+    if run.is_reading_of(heard, is_over: true) { graph.has_true_fates(layer, fates, run, at) }
   }
 }
 
-// A survey that begins at the cycle `first` can be printed, and says just what the readings do.
-spec fn Decoder.is_true(self, survey: Survey, first: Int, is_over: Bool) -> Bool {
+// A survey that begins at the cycle `first` is true, and gives the stretch before it a true ending.
+spec fn Decoder.is_true(self, survey: Survey, first: Int) -> Bool {
+  surveys_truly(survey, @heard, @place(first)) and @is_ending(survey.first_fates, first)
+}
+
+// It can be printed, and says just what the readings do if the capture ends with `heard`.
+spec fn surveys_truly(survey: Survey, heard: [Sample], at: Int) -> Bool {
   opaque
-  survey.is_printable(@place(first))
-    and every index in 0..survey.cycles() {
-      survey.opinion(index).is_borne_out(@heard, @place(first) + index)
-    }
+  survey.is_printable(at)
+    and every index in 0..survey.cycles() { survey.opinion(index).is_borne_out(heard, at + index) }
     and every run: Run {
-      if run.is_reading_of(@heard, is_over) { survey.is_true_of(run, @place(first)) }
+      if run.is_reading_of(heard, is_over: true) { survey.is_true_of(run, at) }
     }
+}
+
+// Unless the capture is over, the fate of each byte that's fetched before `end` has been heard.
+spec fn Decoder.can_report_up_to(self, end: Int, is_over: Bool) -> Bool {
+  @reported <= end <= @cycles - if is_over { 0 } else { longest_wait }
 }
 
 proof fn truth_is_left(heard: [Sample], run: Run) {
@@ -53,21 +62,19 @@ proof fn stretch_is_true(
   survey: Survey,
   ending: [Fates],
   first: Int,
-  is_over: Bool,
 ) {
   at = state.place(first)
 
   require stretch.is_part_of(state.heard, at), survey.is_of(stretch, ending)
-  require state.is_ending(ending, first + stretch.cycles(), is_over)
+  require state.is_ending(ending, first + stretch.cycles())
 
-  claim state.is_true(survey, first, is_over)
-  claim state.is_ending(survey.first_fates, first, is_over)
+  claim state.is_true(survey, first)
 
   survivors.all_reach(candidate.at_start, state.heard[..at], 0)
   graph.rows_are_borne_out(stretch, survey, ending, state.heard, at, 0)
   graph.survey_is_printable(stretch, survey, ending, at)
   prove every run: Run {
-    if run.is_reading_of(state.heard, is_over) {
+    if run.is_reading_of(state.heard, is_over: true) {
       survey.is_true_of(run, at)
         and graph.has_true_fates(stretch.first_candidates, survey.first_fates, run, at)
     }
@@ -78,29 +85,21 @@ proof fn stretch_is_true(
 }
 
 proof fn open_ending_is_true(state: Decoder) {
-  claim state.is_ending(state.graph.open_ending(), state.cycles, is_over: true)
+  claim state.is_ending(state.graph.open_ending(), state.cycles)
 }
 
-// A long enough graph shows the fates of the bytes that it began with, whatever comes next.
-proof fn graph_ends_parked(state: Decoder, survey: Survey) {
-  (last, at) = (state.graph, state.place(state.graph_start()))
+// An opinion of a cycle that enough others follow is true, whatever comes next.
+proof fn opinion_stays_true(heard: [Sample], opinion: Opinion, at: Int, is_over: Bool) {
+  require 0 <= at, is_over or at + longest_wait < heard.size
+  require every run: Run {
+    if run.is_reading_of(heard, is_over: true) { opinion.is_true_of(run, at) }
+  }
 
-  require survey.is_of(last, last.open_ending()), last.cycles() >= longest_wait
-
-  claim state.is_ending(survey.first_fates, state.graph_start(), is_over: false)
-
-  open_ending_is_true(state)
-  stretch_is_true(state, last, survey, last.open_ending(), state.graph_start(), is_over: true)
-  prove every run: Run {
-    if run.is_reading_of(state.heard, is_over: false) {
-      graph.has_true_fates(last.first_candidates, survey.first_fates, run, at)
-    }
+  claim every run: Run {
+    if run.is_reading_of(heard, is_over) { opinion.is_true_of(run, at) }
   } by {
-    run_proofs.cut_is_a_reading(run, state.heard)
-    so_far = run_proofs.cut(run, state.heard.size)
-    prove graph.has_true_fates(last.first_candidates, survey.first_fates, so_far, at)
-    prove every slot in 0..4 { so_far.fate(at, slot) == run.fate(at, slot) } by {
-      run_proofs.cut_keeps_fate(run, state.heard.size, at, slot)
-    }
+    run_proofs.cut_is_a_reading(run, heard)
+    if not is_over { run_proofs.cut_keeps_cycle(run, heard.size, at) }
+    prove opinion.is_true_of(run_proofs.cut(run, heard.size), at)
   }
 }

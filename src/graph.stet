@@ -12,6 +12,7 @@ import ./candidate { Candidate, Event, Guess, Move }
 import ./capture { Sample }
 import ./k8 { Run }
 import ./labels { Fates, Labels, no_fates }
+import ./queue { Depth, longest_wait }
 import ./survivors { after_all, left_after }
 import ./witness { may_finish }
 
@@ -67,8 +68,9 @@ pub proof fn two_readings_are_uncertain(opinion: Opinion, one: Run, other: Run, 
   }
 }
 
-// `from` and `to` are positions among the candidates before and after the cycle.
-data Edge { from: Size, to: Size, move: Move }
+// `from` and `to` are positions among the candidates before and after the cycle. `waiting` is the
+// depth of the queue after it.
+data Edge { from: Size, to: Size, move: Move, waiting: Depth }
 
 // One cycle, whose edges run from `start` up to `end`. `candidates` counts those that it began
 // with.
@@ -102,13 +104,15 @@ pub type Graph {
 
 // What looking back over a graph found.
 pub type Survey {
-  // The most cycles after which all readings are in one state, or 0 if they never are.
-  pub readonly last_meeting: Size,
+  // No later sample can change the opinions before this row, which may be before the graph's first.
+  // It's none if the readings never meet.
+  pub readonly settled: Int?,
   pub readonly first_fates: List<Fates>,  // There's one for each of the first candidates.
   tallies: List<Tally>,                   // There's one for each row.
   events: List<Event>,
   fates: ProofOnly<List<List<Fates>>>,
 }
+  claim if @settled is some(row) { row <= @tallies.size }
   claim every tally in @tallies { tally.start <= tally.end <= @events.size }
 
 // What a row's live edges say. Its events run from `start` up to `end`.
@@ -183,7 +187,7 @@ inline fn add_edges(
       (next, move) = current.advance(sample, guess) else continue
       to = found.find(next) else found.size
       if to == found.size { found.push(next) }
-      edges.push(Edge { from, to, move })
+      edges.push(Edge { from, to, move, waiting: next.queue.depth })
     }
   }
 }
@@ -197,7 +201,7 @@ pub fn Graph.look_back(self, take ending: List<Fates>) -> Survey {
   claim result.is_of(self, old ending)
   claim result.cycles() == @cycles() and result.first_fates.size == @first_candidates.size
 
-  var tallies = List.filled(@rows.size, Tally {}), events = List<Event>(), last_meeting: Size = 0
+  var tallies = List.filled(@rows.size, Tally {}), events = List<Event>(), settled: Int? = none
 
   // A candidate with no fates is one that no surviving reading passes through. The two lists
   // take turns, to save allocations.
@@ -212,23 +216,28 @@ pub fn Graph.look_back(self, take ending: List<Fates>) -> Survey {
     tally = step_back(@edges[row.start..row.end], edit before[..row.candidates], after, edit events)
     tallies[index] = tally
     spec fates = fates.with_item_at(index, before[..row.candidates])
-    if last_meeting == 0 and all_meet(@edges[row.start..row.end], after) {
-      last_meeting = index + 1
+    if (settled else index) <= index
+        and unsettled_by(@edges[row.start..row.end], after) is some(count) {
+      end = index + 1 - count
+      settled = max(settled else end, end)
     }
 
     swap(edit before, edit after)
   }
 
   after.truncate(@first_candidates.size)
-  Survey { last_meeting, first_fates: after, tallies, events, fates: proof_only(fates) }
+  Survey { settled, first_fates: after, tallies, events, fates: proof_only(fates) }
 }
 
-// Whether the live edges all lead to the same candidate.
-fn all_meet(edges: [Edge], after: [Fates]) -> Bool {
+// Where a row's live edges all lead to one candidate, no later cycle can choose among the ways
+// there. It can only settle the fates of the bytes that are still waiting. Returns how many of the
+// cycles up to here that could change, or none if the readings don't meet.
+fn unsettled_by(edges: [Edge], after: [Fates]) -> Size? {
   proved require every edge in edges { edge.to < after.size }
 
-  live = edges.first_where(edge => after[edge.to] != no_fates)
-  edges.all(edge => after[edge.to] == no_fates or edge.to == live?.to)
+  live = try edges.first_where(edge => after[edge.to] != no_fates)
+  if edges.any(edge => after[edge.to] != no_fates and edge.to != live.to) { return none }
+  if after[live.to].are_settled(live.waiting) { 0 } else { longest_wait }
 }
 
 // Carries the fates back over one row's edges.

@@ -1,5 +1,5 @@
 // What a bus cycle was for.
-import ./queue { Slot }
+import ./queue { Depth, Slot }
 
 // The first four are the fates of a fetched byte. It's `queued` if the capture ends too soon to
 // say.
@@ -55,6 +55,15 @@ pub fn Fates.union(self, other: Fates) -> Fates { Fates { bits: @bits | other.bi
 pub spec fn Fates.includes(self, other: Fates) -> Bool { @bits | other.bits == @bits }
 
 pub fn Fates.of_slot(self, slot: Slot) -> Labels { Labels { bits: (@bits >> (4 * slot)) & 0xF } }
+
+// Whether each byte in a queue of this depth is known to leave it, and in just one way.
+pub fn Fates.are_settled(self, depth: Depth) -> Bool {
+  for slot in 0..depth {
+    if @of_slot(slot).agreed() is :uncertain | :queued { return false }
+  }
+
+  true
+}
 
 // The fates of the queue as it was before its oldest byte was taken.
 pub fn Fates.before_taking(self, fate: Fate) -> Fates {

@@ -10,7 +10,7 @@ import ./capture { Sample }
 import ./decoder { Decoder, Verdict }
 import ./excerpt { Context, LineCount }
 import ./lines { Lines }
-import ./listing { Listing }
+import ./listing { Listing, View }
 import ./query { Query }
 import ./search { Search }
 import ./window { Bound, Window }
@@ -76,47 +76,73 @@ type InputError =
 
 type OutputLost { cause: io.Error }
 
-fn read_capture(options: Options, visit: fn(Sample) fails OutputLost) {
+// Turns samples into output.
+type Printer { decoder: Decoder = Decoder(), listing: Listing, searching: Search? }
+
+inline fn Printer.push(edit self, sample: Sample) {
+  @decoder.push(sample, verdict => print_verdict(edit @listing, edit @searching, verdict))
+}
+
+// Writes what's ready, before the input is read again. A stream may pause there, so then the
+// decoder doesn't wait for its batch to end.
+fn Printer.catch_up(edit self, input: io.Reader) {
+  if input.size() is none {
+    @decoder.release(verdict => print_verdict(edit @listing, edit @searching, verdict))
+  }
+
+  if not @listing.output.is_empty() { flush(edit @listing) }
+}
+
+fn Printer.finish(edit self) {
+  @decoder.finish(verdict => print_verdict(edit @listing, edit @searching, verdict))
+  if edit @searching is some(active) { active.finish(edit @listing) }
+  @listing.finish()
+  flush(edit @listing)
+}
+
+fn read_capture(options: Options, edit printer: Printer) {
   {
     input = io.reader_or_stdin(options.file?.path())
-    if options.binary { read_records(input, visit) } else { read_text(input, visit) }
+    if options.binary { read_records(input, edit printer) } else { read_text(input, edit printer) }
   } catch io.Error(error) {
     fail InputError.unreadable(error)
   }
 }
 
-fn read_text(take input: io.Reader, visit: fn(Sample) fails OutputLost) {
+fn read_text(take input: io.Reader, edit printer: Printer) {
   _ = input.fill(byte_order_mark.size)
   if input.buffered().starts_with(byte_order_mark) { input.skip(byte_order_mark.size) }
 
   var lines = Lines(), progress = Progress {}
   while input.fill(1) > 0 {
-    lines.push(input.buffered(), line => read_line(line, edit progress, visit))
+    lines.push(input.buffered(), line => read_line(line, edit progress, edit printer))
     input.skip(input.buffered().size)
+    printer.catch_up(input)
   }
 
-  lines.finish(line => read_line(line, edit progress, visit))
+  lines.finish(line => read_line(line, edit progress, edit printer))
   if progress.has_only_comments() { fail InputError.only_comments }
 }
 
-inline fn read_line(line: [u8], edit progress: Progress, visit: fn(Sample) fails OutputLost) {
+inline fn read_line(line: [u8], edit progress: Progress, edit printer: Printer) {
   progress.lines += 1
   parsed = capture.parse_line(line) catch problem { fail InputError.bad_line(progress, problem) }
   if parsed is some(sample) {
     progress.has_cycle = true
-    visit(sample)
+    printer.push(sample)
   } else if line.has('#') {
     progress.has_comment = true
   }
 }
 
-fn read_records(take input: io.Reader, visit: fn(Sample) fails OutputLost) {
+fn read_records(take input: io.Reader, edit printer: Printer) {
   size = capture.record_size
   while input.fill(size) >= size {
     bytes = input.buffered()
     whole = bytes.size - bytes.size % size
-    for at in 0..whole by size { visit(capture.parse_record(bytes[at..at + size])) }
+    for at in 0..whole by size { printer.push(capture.parse_record(bytes[at..at + size])) }
     input.skip(whole)
+    printer.catch_up(input)
   }
 
   if not input.buffered().is_empty() { fail InputError.cut_short(input.position() / size) }
@@ -139,21 +165,15 @@ inline fn print_verdict(edit listing: Listing, edit searching: Search?, verdict:
 
 // Returns the exit code. Whatever was read before an error in the input is still decoded.
 fn run(options: Options, shown: Window, take searching: Search?) -> u8 {
-  var decoder = Decoder(), input_error: InputError? = none
-  var listing = Listing(if options.cycles { :cycles } else { :events }, shown)
-  read_capture(options, sample => {
-    decoder.push(sample, verdict => print_verdict(edit listing, edit searching, verdict))
-  }) catch InputError(error) {
-    input_error = error
-  }
-
-  decoder.finish(verdict => print_verdict(edit listing, edit searching, verdict))
-  if edit searching is some(active) { active.finish(edit listing) }
-  listing.finish()
-  flush(edit listing)
+  view: View = if options.cycles { :cycles } else { :events }
+  var printer = Printer { listing: Listing(view, shown), searching }
+  var input_error: InputError? = none
+  read_capture(options, edit printer) catch InputError(error) { input_error = error }
+  printer.finish()
+  unexplained = printer.listing.unexplained
   match input_error {
-    none if listing.unexplained == 0 => 0
-    none => io.report(1, "busdecode: {listing.unexplained} of the cycles fit no reading")
+    none if unexplained == 0 => 0
+    none => io.report(1, "busdecode: {unexplained} of the cycles fit no reading")
     some(:unreadable(error)) => io.report(2, "busdecode: {error}")
     some(:cut_short(cycle)) =>
       io.report(2, "busdecode: the capture ends partway through cycle {cycle}")

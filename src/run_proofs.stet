@@ -1,6 +1,7 @@
 // The proof that no byte waits for long, so its fate is known without the rest of the run.
 import ./capture { Sample }
 import ./k8 { Cycle, Run, State }
+import ./queue { longest_wait }
 
 // The run's first `size` cycles.
 pub spec fn cut(run: Run, size: Int) -> Run {
@@ -44,7 +45,7 @@ proof fn wait_shrinks(state: State, cycle: Cycle, slot: Int) {
   }
 }
 
-pub proof fn cut_keeps_fate(run: Run, size: Int, at: Int, slot: Int) {
+proof fn cut_keeps_fate(run: Run, size: Int, at: Int, slot: Int) {
   require run.is_real(), 0 <= at <= size <= run.cycles.size, 0 <= slot
   require at + wait_of(run.state(at), slot) <= size
   decreases size - at
@@ -58,4 +59,14 @@ pub proof fn cut_keeps_fate(run: Run, size: Int, at: Int, slot: Int) {
     :took_opcode | :took_operand if slot > 0 => cut_keeps_fate(run, size, at + 1, slot - 1)
     else => {}
   }
+}
+
+pub proof fn cut_keeps_cycle(run: Run, size: Int, at: Int) {
+  require run.is_real(), 0 <= at, at + longest_wait < size <= run.cycles.size
+
+  claim cut(run, size).move(at) == run.move(at) and cut(run, size).label(at) == run.label(at)
+
+  cut_keeps_states(run, size, at)
+  cut_keeps_states(run, size, at + 1)
+  if run.move(at).bus is :fetch(slot) { cut_keeps_fate(run, size, at + 1, slot) }
 }
