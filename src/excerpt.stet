@@ -73,10 +73,10 @@ pub inline fn Excerpt.add(edit self, line: Line, is_hit: Bool, edit listing: Lis
 
 pub fn Excerpt.finish(edit self, edit listing: Listing) { @hold_at_most(0, edit listing) }
 
-// A report is always printed, but it waits its turn, since a hit may yet call for the lines above
-// it.
+// A report is always printed, but it waits behind any lines that a hit may yet call for.
 inline fn Excerpt.hold_at_most(edit self, count: LineCount, edit listing: Listing) {
-  while @held.size > count and @held.pop_front() is some(line) {
+  while (@held.size > count or @held.first() is some(:report(_)))
+      and @held.pop_front() is some(line) {
     if line is :report(_) { @print(line, edit listing, is_hit: false) } else { @skip(line) }
   }
 }

@@ -952,6 +952,18 @@ test "a live pipe's hits are printed while it's still open" with scenarios {
   })
 }
 
+test "a live search doesn't hold a report that no line can come before" with scenarios {
+  // Either the window is over, or the line above the report is a hit.
+  options = each("--find reset --before 100 --to 30", "--find read:C000 --before 100 --from 16")
+  report = "-- cycle 23 fits no reading, so the lines just above may be wrong\n"
+  jumps = "R E000 50, R E001 00, R E002 E0, R E003 00, R E004 00,".repeat(50)
+  with_tool(() => {
+    process = start_command(options)
+    process.type_text("{shut_cycles(0, 23)},R 0210 C8,{jumps}".replace(",", "\n"))
+    expect becomes_true(1s, () => process.stdout().ends_with(report))
+  })
+}
+
 // Random code, and then a reset, a store and a jump to code whose readings never meet again.
 fn run_into_doubt(seed: Int, code: Code, lead: Int) -> List<Sample> {
   var run = machine.random_run(seed, lead, code)

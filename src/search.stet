@@ -3,6 +3,7 @@ import ./calls { Calls }
 import ./capture { Cycle, Sample }
 import ./decoder { Verdict }
 import ./excerpt { Context, EventLine, Excerpt, Line }
+import ./isa
 import ./listing { Listing, each_event }
 import ./marks { Marks }
 import ./query { Query }
@@ -49,10 +50,14 @@ pub fn Search.add(edit self, verdict: Verdict, edit listing: Listing) {
     }
   })
 
+  // Nothing has to wait for a later line once none can begin in the window.
+  cycles_past = verdict.cycle - listing.window.to
+  if cycles_past == isa.most_steps or (cycles_past > 0 and is_unexplained) { @finish(edit listing) }
   if edit @calls is some(calls) { calls.add(verdict) }
 }
 
-// Prints what's still due once the capture has ended. This comes before `Listing.finish`.
+// Prints what's still due once the capture or the window is over. This comes before
+// `Listing.finish`.
 pub fn Search.finish(edit self, edit listing: Listing) {
   @add_unlisted(Int.max_value(), edit listing)
   @excerpt.finish(edit listing)
