@@ -291,6 +291,8 @@ fn Decoder.survey_parked(self, index: Size, ending: [Fates]) -> Survey {
   stretch = @parked[index]
   if index == @parked.size - 1 {
     survey = @last_graph.look_back(copy ending)
+
+    // The graph that was kept is as good as one that's rebuilt.
     proof stretch_is_true(self, @last_graph, survey, ending, stretch.from)
     return survey
   }

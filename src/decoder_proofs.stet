@@ -100,6 +100,8 @@ proof fn opinion_stays_true(heard: [Sample], opinion: Opinion, at: Int, is_over:
   } by {
     run_proofs.cut_is_a_reading(run, heard)
     if not is_over { run_proofs.cut_keeps_cycle(run, heard.size, at) }
+
+    // It's true of the run that stops with what was heard, and that has the same label and event.
     prove opinion.is_true_of(run_proofs.cut(run, heard.size), at)
   }
 }

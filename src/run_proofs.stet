@@ -66,7 +66,5 @@ pub proof fn cut_keeps_cycle(run: Run, size: Int, at: Int) {
 
   claim cut(run, size).move(at) == run.move(at) and cut(run, size).label(at) == run.label(at)
 
-  cut_keeps_states(run, size, at)
-  cut_keeps_states(run, size, at + 1)
   if run.move(at).bus is :fetch(slot) { cut_keeps_fate(run, size, at + 1, slot) }
 }
