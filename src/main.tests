@@ -190,23 +190,25 @@ test "a malformed line that follows only comments is still named" with scenarios
 }
 
 // Some bytes of a file that may or may not be text.
-type Scrap = comment(List<u8>) | space | ending(Ending) | bytes(List<u8>)
+type Scrap = comment(List<u8>) | space | order_mark | ending(Ending) | bytes(List<u8>)
 
 test "only blank input passes for an empty capture" (scraps: List<Scrap>) with scenarios {
   input = scraps.flat_map(scrap => match scrap {
     :comment(bytes) => concat(["#", bytes])
     :space => concat([" \t"])
+    :order_mark => concat(["\u{FEFF}"])
     :ending(ending) => concat([ending.text])
     :bytes(bytes) => copy bytes
   })
 
+  text = (input.strip_prefix("\u{FEFF}") else input[..]).trim()
   with_tool(() => {
     result = run_command(each("", "--cycles", "--find reset --from 9"), input: input)
-    if input.trim().is_empty() {
+    if text.is_empty() {
       expect result == CommandResult {}
     } else if result.stdout.is_empty() {
       expect result.exit_code == 2
-      if input.trim().starts_with("#") { expect result.stderr.ends_with(no_cycle) }
+      if text.starts_with("#") { expect result.stderr.ends_with(no_cycle) }
     }
   })
 }
