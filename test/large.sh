@@ -1,15 +1,9 @@
 #!/bin/sh
 # Runs long captures through the built program: loops, a runaway, resets and a stuck bus.
 set -eu
-examples=$(dirname "$0")/../examples
+. "$(dirname "$0")/helpers.sh"
 
-expect_count() {
-  [ "$2" = "$3" ] || { echo "$1: expected $2, but got $3"; exit 1; }
-}
-
-# The example's cycles 4 to 58 are one turn of its loop, and 200,000 turns are 11 million cycles.
-turn=$(grep -v '^#' "$examples/kiln.txt" | sed -n 5,59p)
-yes "$turn" | head -n 11000000 > loop.txt
+loop_for 11000000 > loop.txt
 "$PROGRAM" loop.txt > out
 expect_count interrupts 200000 "$(grep -c '^ .*interrupt timer' out)"
 expect_count "skipped instructions" 0 "$(grep -c 'LDA #$00' out)"
@@ -20,7 +14,7 @@ records=$(echo "$turn" | while read -r strobe address byte; do
   case $strobe in R) bits=1 ;; W) bits=2 ;; *) bits=0 address=0 byte=0 ;; esac
   printf '\\%03o' $((0x$address % 256)) $((0x$address / 256)) $((0x$byte)) $bits
 done)
-yes "$turn" | head -n 110000 | "$PROGRAM" > from_text
+loop_for 110000 | "$PROGRAM" > from_text
 for _ in $(seq 2000); do printf "$records"; done | dd obs=1001 2> err | "$PROGRAM" --binary > out
 cmp from_text out
 
@@ -31,12 +25,10 @@ expect_count "uncertain cycles" 999999 "$(grep -c '=10  uncertain' out)"
 expect_count "the last fetch, which nothing has taken" 1 "$(grep -c '=10  queued' out)"
 
 # A watchdog resets the processor within each interrupt, and it jumps back to the loop.
-cut_short=$(echo "$turn" | head -n 30; printf 'R F00%s\n' '0 50' '1 20' '2 F0' '3 00' '4 00')
+cut_short=$(loop_for 30; printf 'R F00%s\n' '0 50' '1 20' '2 F0' '3 00' '4 00')
 yes "$cut_short" | head -n 3500000 | "$PROGRAM" > out
 expect_count resets 100000 "$(grep -c '^ .*F000  reset' out)"
 expect_count "abandoned interrupts" 0 "$(grep -c interrupt out)"
 
-code=0
-yes 'R 0100 00' | head -n 200000 | "$PROGRAM" --cycles > out 2> err || code=$?
-expect_count "exit code" 1 "$code"
+yes 'R 0100 00' | head -n 200000 | expect_exit 1 "$PROGRAM" --cycles
 expect_count "labelled cycles" 200000 "$(grep -c 'R 0100=00  [a-z]' out)"

@@ -1,7 +1,7 @@
 #!/bin/sh
 # Pipes captures into the built program, and looks at its output before the input ends.
 set -eu
-examples=$(dirname "$0")/../examples
+. "$(dirname "$0")/helpers.sh"
 
 # Waits until `out` has that many lines with the text. The limit is far more than the second that's
 # promised, to allow for a busy machine, but the input never ends meanwhile.
@@ -23,9 +23,8 @@ await_lines() {
 
 # It goes on sending, and the one hit is followed by cycles that print nothing.
 : > out
-turn=$(grep -v '^#' "$examples/kiln.txt" | sed -n 5,59p)
 {
-  echo "$turn" | sed 's/W C001 01/W C001 00/'
+  turn_with_heater_off
   yes "$turn" &
   await_lines 1 'W C001=00'
   kill $!
