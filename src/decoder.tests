@@ -1,5 +1,6 @@
 import random
 import ./candidate { Event }
+import ./helpers { run_of }
 import ./labels { Label }
 import ./machine { Code, Machine }
 import ./plain { Ending, Reading }
@@ -88,13 +89,6 @@ test "verdicts come out while the capture is still being read" {
     decoder.push(sample, _ => { reported += 1 })
     expect index - reported < 200
   }
-}
-
-// Runs a store to get the decoder in step, and then the code, which begins at $F003.
-fn run_of(code: List<u8>, cycles: Int) -> Machine {
-  var run = machine.with_program([(0xF000, [0x28, 0x00, 0x02] + code)])
-  run.run_until(cycles)
-  run
 }
 
 test "a skipped byte isn't executed, though the addresses never break their run" {

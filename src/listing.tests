@@ -1,28 +1,14 @@
-import ./decoder { Decoder }
+import ./helpers { after_store, each_verdict, listing_of, rows_of, run_of }
 import ./machine { Action, Code, Machine }
 import ./window_model { Choice }
 
-fn each_verdict(samples: [Sample], visit: fn(Verdict)) {
-  var decoder = Decoder(16)
-  for sample in samples { decoder.push(sample, visit) }
-  decoder.finish(visit)
-}
-
-fn print_lines(samples: [Sample], view: View, shown: Window = whole_capture) -> List<Text> {
-  var listing = Listing(view, shown)
-  each_verdict(samples, verdict => listing.add(verdict))
-  listing.finish()
-  listing.output.utf8_lossy().lines().map(line => "{line}")
-}
-
 fn lines_of(run: Machine, end: Int, view: View = :events) -> List<Text> {
-  print_lines(run.samples()[..end], view)
+  listing_of(run.samples()[..end], view)
 }
 
-// Runs a store to get the decoder in step, and returns the next line from its address on.
+// The line of the code's first instruction, from its address on.
 fn line_of(code: List<u8>) -> Text {
-  var run = machine.with_program([(0xF000, [0x28, 0x00, 0x02] + code), (0x0100, [4, 0x34, 0x12])])
-  run.run_until(30)
+  run = run_of(code, 30, [(0x0100, [4, 0x34, 0x12])])
   line = lines_of(run, 30).first_where(each => each.contains("  F003  ")) else panic("not listed")
   expect line.starts_with("         5 ")
   line[21..]
@@ -49,7 +35,7 @@ test line_of {
 }
 
 test "an interrupt is listed at the instruction that it held up" {
-  var run = machine.with_program([(0xF000, [0x28, 0x00, 0x02, 0x01]), (0xFFFE, [0x00, 0xE0])])
+  var run = after_store([0x01], [(0xFFFE, [0x00, 0xE0])])
   run.run_instruction()
   run.interrupt(0xFFFE)
   run.run_until(30)
@@ -61,11 +47,13 @@ test "an interrupt is listed at the instruction that it held up" {
   expect not lines.any(line => line.contains("INA"))
 }
 
+// It's uncertain from cycle 6 to 12, where the lines of two readings overlap.
+fn two_readings(cycles: Int) -> List<Sample> {
+  run_of([0x41, 0x02, 0x00, 0x40, 0x50, 0x58, 0xF0], cycles, [(0xF058, [0x32])]).samples()
+}
+
 test "an uncertain stretch is marked, and so is each thing that may have run in it" {
-  code: List<u8> = [0x28, 0x00, 0x02, 0x41, 0x02, 0x00, 0x40, 0x50, 0x58, 0xF0]
-  var run = machine.with_program([(0xF000, code), (0xF058, [0x32])])
-  run.run_until(30)
-  lines = lines_of(run, 30)
+  lines = listing_of(two_readings(30)[..30])
   start = lines.find("-- uncertain from cycle 6") else panic("not marked")
   expect lines[start + 1..start + 8] == [
     "?        5        7  F003  41 02     BNE $F007   not taken",
@@ -80,8 +68,7 @@ test "an uncertain stretch is marked, and so is each thing that may have run in 
 
 // The cycles are separated by commas.
 fn unmarked_lines(cycles: Str, view: View) -> List<Text> {
-  samples = cycles.split(',').filter_map(line => capture.parse_line(line))
-  print_lines(samples, view)[1..].filter(line => not line.starts_with("--"))
+  rows_of(cycles.split(',').filter_map(line => capture.parse_line(line)), view)
 }
 
 test "an operand that was seen rules out a reading, though its opcode came before the capture" {
@@ -160,8 +147,7 @@ fn true_line(run: Machine, action: Action, start: Int) -> Text {
 
 // Lists the cycles from `start` up to `end`, and returns the actions that are listed with no `?`.
 fn check_listing(run: Machine, start: Int, end: Int) -> List<Action> {
-  lines =
-    print_lines(run.samples()[start..end], :events)[1..].filter(line => not line.starts_with("--"))
+  lines = rows_of(run.samples()[start..end])
   actions = run.actions.filter(action => start <= action.fetched and action.last < end)
   truth = actions.map(action => true_line(run, action, start))
 
@@ -198,8 +184,7 @@ test "the cycles' view has one line for each cycle, with its true label or else 
 ) {
   run = machine.random_run(seed, 400, code)
   end = Int(start) + 100
-  rows =
-    print_lines(run.samples()[start..end], :cycles)[1..].filter(line => not line.starts_with("--"))
+  rows = rows_of(run.samples()[start..end], :cycles)
   expect rows.size == 100
   for cycle, row in rows {
     truth = run.cycles[start + cycle]
@@ -210,8 +195,7 @@ test "the cycles' view has one line for each cycle, with its true label or else 
 }
 
 test "a cycle's line shows the bus, and what an uncertain label may be" {
-  var run = machine.with_program([(0xF000, [0x28, 0x00, 0x02, 0x08, 0x41, 0x01])])
-  run.run_until(20)
+  run = run_of([0x08, 0x41, 0x01], 20)
 
   // In the last cycle, the processor may be taking the opcode at $F006 or starting an interrupt.
   expect lines_of(run, 14, :cycles).last_items(11) == [
@@ -273,7 +257,7 @@ test "the marks show each uncertain stretch and each unexplained cycle" (
     expected.push(if opinion.is_certain { :certain } else { doubt })
   })
 
-  expect read_marks(print_lines(samples, view), view, samples.size) == expected
+  expect read_marks(listing_of(samples, view), view, samples.size) == expected
 }
 
 test "a line has a `?` just when some reading lacks it" (seed: Int, code: Code, start: u8) {
@@ -283,13 +267,13 @@ test "a line has a `?` just when some reading lacks it" (seed: Int, code: Code, 
     expected.grow_by(verdict.opinion.events.size, not verdict.opinion.is_event_certain)
   })
 
-  lines = print_lines(samples, :events)[1..].filter(line => not line.starts_with("--"))
+  lines = rows_of(samples)
   expect lines.map(line => line[0] == '?') == expected
 }
 
 test "an uncertain stretch is marked again after an unexplained cycle" {
   glitch = Sample { strobe: :both, address: 0, byte: 0 }
-  expect print_lines([capture.idle, glitch, capture.idle], :cycles)[1..] == [
+  expect listing_of([capture.idle, glitch, capture.idle], :cycles)[1..] == [
     "-- uncertain from cycle 0",
     "         0  -          idle",
     "-- cycle 1 fits no reading, so the lines just above may be wrong",
@@ -299,7 +283,7 @@ test "an uncertain stretch is marked again after an unexplained cycle" {
   ]
 }
 
-test "an empty capture prints nothing" { expect print_lines([], each(View.all)).is_empty() }
+test "an empty capture prints nothing" { expect listing_of([], each(View.all)).is_empty() }
 
 test "a window is what a plain cut of the full listing gives" (
   seed: Int,
@@ -311,33 +295,25 @@ test "a window is what a plain cut of the full listing gives" (
   var samples = machine.random_run(seed, 256, code).samples()
   for at in glitches { samples[at].strobe = :both }
   shown = choice.window(samples.size)
-  expect print_lines(samples, view, shown)
-    == window_model.cut(print_lines(samples, view), samples.size, shown)
-}
-
-// It's uncertain from cycle 6 to 12, where the lines of two readings overlap.
-fn two_readings() -> List<Sample> {
-  code: List<u8> = [0x28, 0x00, 0x02, 0x41, 0x02, 0x00, 0x40, 0x50, 0x58, 0xF0]
-  var run = machine.with_program([(0xF000, code), (0xF058, [0x32])])
-  run.run_until(20)
-  run.samples()
+  expect listing_of(samples, view, shown)
+    == window_model.cut(listing_of(samples, view), samples.size, shown)
 }
 
 test "every window of a short capture is right, wherever it's damaged" {
-  var samples = two_readings()
+  var samples = two_readings(20)
   if edit samples.get(each(0..=samples.size)) is some(sample) { sample.strobe = :both }
   view = each(View.all)
-  full = print_lines(samples, view)
+  full = listing_of(samples, view)
   for from in 0..=samples.size {
     for to in from..=samples.size {
       shown = Window { from, to }
-      expect print_lines(samples, view, shown) == window_model.cut(full, samples.size, shown)
+      expect listing_of(samples, view, shown) == window_model.cut(full, samples.size, shown)
     }
   }
 }
 
 test "a window that begins in an uncertain stretch has that stretch's mark" {
-  expect print_lines(two_readings(), :events, Window { from: 9, to: 9 })[1..] == [
+  expect listing_of(two_readings(20), :events, Window { from: 9, to: 9 })[1..] == [
     "-- uncertain from cycle 6",
     "?        8        9  F005  00        NOP",
     "?        9       12  F007  50 58 F0  JMP $F058",
@@ -345,7 +321,7 @@ test "a window that begins in an uncertain stretch has that stretch's mark" {
 }
 
 test "a line keeps the mark of a stretch that begins after the window" {
-  expect print_lines(two_readings(), :events, Window { from: 5, to: 5 })[1..] == [
+  expect listing_of(two_readings(20), :events, Window { from: 5, to: 5 })[1..] == [
     "-- certain from cycle 5",
     "-- uncertain from cycle 6",
     "?        5        7  F003  41 02     BNE $F007   not taken",

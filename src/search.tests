@@ -1,28 +1,22 @@
 import ./capture { Sample }
-import ./decoder { Decoder }
+import ./helpers { each_verdict, lines_in, listing_of, rows_of, run_of }
 import ./isa { Source }
-import ./listing { View }
 import ./machine { Code }
 import ./query { Range, Term }
 import ./search_model { Extras }
 import ./window { Window, whole_capture }
 import ./window_model { Choice }
 
-fn each_verdict(samples: [Sample], visit: fn(Verdict)) {
-  var decoder = Decoder(16)
-  for sample in samples { decoder.push(sample, visit) }
-  decoder.finish(visit)
-}
+const everywhere = Range { low: 0, high: 0xFFFF }
+const stray = Sample { strobe: :write, address: 0x0300, byte: 0 }
 
-fn lines_in(printed: Listing) -> List<Text> {
-  printed.output.utf8_lossy().lines().map(line => "{line}")
-}
-
-fn full_listing(samples: [Sample], view: View = :events) -> List<Text> {
-  var printed = Listing(view)
-  each_verdict(samples, verdict => printed.add(verdict))
-  lines_in(printed)
-}
+const every_line: List<Term> = [
+  :at(everywhere),
+  :write(everywhere, none),
+  :interrupt(none),
+  :reset,
+  :unexplained,
+]
 
 fn find(
   samples: [Sample],
@@ -48,7 +42,7 @@ fn check_against_model(
   shows_calls: Bool,
   shown: Window = whole_capture,
 ) {
-  labels = full_listing(samples, :cycles)[1..].filter(line => not line.starts_with("--"))
+  labels = rows_of(samples, :cycles)
   extras = Extras {
     before: context.before,
     after: context.after,
@@ -56,7 +50,7 @@ fn check_against_model(
   }
 
   expect find(samples, terms, context, shows_calls, shown)
-    == search_model.search(full_listing(samples), samples, terms, extras, shown)
+    == search_model.search(listing_of(samples), samples, terms, extras, shown)
 }
 
 // A wrong strobe, or a wrong bit in the address.
@@ -97,8 +91,6 @@ fn Near.range(self, samples: [Sample]) -> Range {
   address = Int(@sample(samples).address)
   Range { low: u16(max(address - @below, 0)), high: u16(min(address + @above, 0xFFFF)) }
 }
-
-const everywhere = Range { low: 0, high: 0xFFFF }
 
 fn Probe.term(self, samples: [Sample]) -> Term {
   match self {
@@ -151,7 +143,7 @@ test "each line keeps its `?` and its stretch, and damage is always reported or 
   choice: Choice,
 ) {
   samples = recording.samples()
-  full = search_model.read_rows(full_listing(samples)[1..])
+  full = search_model.read_rows(listing_of(samples)[1..])
   for searched in [whole_capture, choice.window(samples.size)] {
     lines = find(samples, [probe.term(samples)], context, shown: searched)[1..]
     shown = lines
@@ -193,7 +185,6 @@ test "a write is unlisted just if no line shows it, wherever a capture begins, e
 
   terms: List<Term> = [:write(everywhere, none), :reset]
   reset = Sample { strobe: :read, address: 0xF000, byte: 0 }
-  stray = Sample { strobe: :write, address: 0x0300, byte: 0 }
   for start in 0..end {
     for stop in max(start + 1, first)..=end + 3 {
       for tail in [List<Sample>(), [reset], [stray, stray]] {
@@ -204,32 +195,18 @@ test "a write is unlisted just if no line shows it, wherever a capture begins, e
   }
 }
 
-const every_line: List<Term> = [
-  :at(everywhere),
-  :write(everywhere, none),
-  :interrupt(none),
-  :reset,
-  :unexplained,
-]
-
 test "each line has the callers that a plain search gives it" (recording: Recording) {
   check_against_model(recording.samples(), every_line, Context {}, shows_calls: true)
 }
 
 // Each routine calls the next, so a CALL that's cut short leaves unlisted writes with callers.
 fn nested_calls() -> List<Sample> {
-  var run = machine.with_program([
-    (0xF000, [0x28, 0x00, 0x02, 0x51, 0x00, 0xF1]),
-    (0xF100, [0x51, 0x00, 0xF0]),
-  ])
-  run.run_until(20)
-  run.samples()
+  run_of([0x51, 0x00, 0xF1], 20, [(0xF100, [0x51, 0x00, 0xF0])]).samples()
 }
 
 test "every window of a short capture is searched right, wherever a reset or damage cuts it" {
   set_time_limit(120s)
 
-  stray = Sample { strobe: :write, address: 0x0300, byte: 0 }
   samples = nested_calls()[..each(16..20)] + List.filled(each(0, 2), stray) + nested_calls()[..13]
   context = each(Context {}, Context { before: 1, after: 1 })
   terms: List<Term> = [:write(everywhere, none), :unexplained]
@@ -278,14 +255,9 @@ test "each caller really ran, and its return address was still on the stack" (
   }
 }
 
-// Runs a store to get the decoder in step, calls the code at $F100, and lists the callers of its
-// TAB.
+// Calls the code at $F100, and lists the callers of the TAB that follows it.
 fn callers_of_tab(code: List<u8>) -> List<Text> {
-  var run = machine.with_program([
-    (0xF000, [0x28, 0x00, 0x02, 0x51, 0x00, 0xF1]),
-    (0xF100, code + [0x03, 0x28, 0x00, 0x02]),
-  ])
-  run.run_until(50)
+  run = run_of([0x51, 0x00, 0xF1], 50, [(0xF100, code + [0x03, 0x28, 0x00, 0x02])])
   tab = u16(0xF100 + code.size)
   lines = find(run.samples(), [:at(Range { low: tab, high: tab })], shows_calls: true)
   expect lines[1].ends_with("TAB")

@@ -1,5 +1,5 @@
 // A plain search for the tests, which works on the whole text of a full listing. It's written from
-// the ticket's words, and deliberately shares no rule with the real one.
+// what README.md and NOTES.md say of searches, and deliberately shares no rule with the real one.
 import ./capture { Sample }
 import ./query { Range, Term }
 import ./window { Window }

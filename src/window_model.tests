@@ -1,5 +1,5 @@
 // A plain window for the tests, which is cut from the whole text of a listing. It's written from
-// the ticket's words and NOTES.md, and deliberately shares no rule with the real one.
+// what README.md and NOTES.md say of windows, and deliberately shares no rule with the real one.
 import ./window { Window }
 
 // A window for a capture of a few hundred cycles. It's often short, and may lie past the end.
