@@ -1,10 +1,9 @@
-// These tests run the real main on a simulated machine.
-import server/scenarios { CommandResult, becomes_true, run_command, start_command, write_file }
-import ./machine { Code }
+// These tests run the real main on a simulated machine. So do those in the files main_*.tests,
+// which have a subject each and use the helpers here.
+import server/scenarios { CommandResult, run_command, start_command }
 import ./recordings {
-  as_records, as_text, before_load, boot, damaged_door, door_capture, door_cycles, five_glitches,
-  glitched_cycles, kiln_capture, kiln_listing, kiln_samples, lead_in, restarting_capture,
-  shut_cycles,
+  as_records, as_text, before_load, boot, damaged_door, door_cycles, five_glitches, glitched_cycles,
+  kiln_capture, kiln_listing, kiln_samples, lead_in, restarting_capture, shut_cycles,
 }
 
 pub const heading = "     first     last  at    bytes     instruction data"
@@ -33,13 +32,6 @@ test "the example is listed, from a file or from standard input" with scenarios 
   })
 }
 
-test "a capture whose lines end in CR is listed, though it begins with a comment" with scenarios {
-  with_tool(() => {
-    expect run_command("", input: kiln_capture.replace("\n", "\r"))
-      == CommandResult { stdout: kiln_listing.utf8_lossy() }
-  })
-}
-
 test "--cycles labels the bytes that a branch skipped as discarded" with scenarios {
   with_tool(() => {
     expect run_command("--cycles kiln.txt").stdout.lines()[15..20] == [
@@ -49,149 +41,6 @@ test "--cycles labels the bytes that a branch skipped as discarded" with scenari
       "        17  R F02B=00  discarded",
       "        18  R F02C=52  opcode",
     ]
-  })
-}
-
-test "a binary capture gives the same listing as its text" with scenarios {
-  samples = machine.random_run(7, 3000).samples()
-  with_tool(() => {
-    write_file("run.bin", as_records(samples))
-    result = run_command("--binary run.bin")
-    expect result.exit_code == 0 and result == run_command("", input: as_text(samples))
-  })
-}
-
-table Ending | text: Str {
-  lf         | "\n"
-  cr_lf      | "\r\n"
-  cr         | "\r"
-}
-
-// How one line is written. It's blank, or only a comment, unless it has a cycle.
-data Layout { has_cycle: Bool, tabs: u8, spaces: u8, comment: List<u8>?, ending: Ending }
-
-fn Layout.line(self, sample: Sample) -> List<u8> {
-  words = if @has_cycle { as_text([sample]).trim() } else { "" }
-  comment = @comment.map(bytes => concat(["#", bytes.filter(byte => byte is not '\r' | '\n')]))
-  spaced = words.replace(" ", " ".repeat(1 + @spaces % 20))
-  concat(["\t".repeat(@tabs % 3), spaced, " ".repeat(@spaces % 2), comment else [], @ending.text])
-}
-
-test "each cycle of a text is read, however its lines are spaced, commented and ended" (
-  has_byte_order_mark: Bool,
-  layouts: List<Layout>,
-) with scenarios {
-  var text = List<u8>(), samples = List<Sample>()
-  if has_byte_order_mark { text.extend("\u{FEFF}") }
-  kiln = kiln_samples()
-  for layout in layouts {
-    sample = kiln[samples.size % kiln.size]
-    text.extend(layout.line(sample))
-    if layout.has_cycle { samples.push(sample) }
-  }
-
-  is_refused = samples.is_empty() and layouts.any(layout => layout.comment is not none)
-  with_tool(() => {
-    expect run_command("--cycles", input: text)
-      == if is_refused {
-        CommandResult { exit_code: 2, stderr: no_cycle }
-      } else {
-        run_command("--cycles --binary", input: as_records(samples))
-      }
-  })
-}
-
-test "a binary capture that stops within a cycle is listed, and then reported" with scenarios {
-  with_tool(() => {
-    write_file("kiln.bin", as_records(kiln_samples()) + List.filled(each(1..=3), u8(1)))
-    expect run_command("--binary kiln.bin") == CommandResult {
-      exit_code: 2,
-      stdout: kiln_listing.utf8_lossy(),
-      stderr: "busdecode: the capture ends partway through cycle 60\n",
-    }
-  })
-}
-
-test "a malformed line ends the capture, and what came before it is still listed" with scenarios {
-  text = "{as_text(kiln_samples())}\nR F0\nR F000 00\n".replace("\n", each(Ending.all).text)
-  with_tool(() => {
-    expect run_command("", input: text) == CommandResult {
-      exit_code: 2,
-      stdout: kiln_listing.utf8_lossy(),
-      stderr: "busdecode: line 62: expected an address of four hex digits\n",
-    }
-  })
-}
-
-test "a binary capture of an idle bus is refused as text, though its line never ends"
-    with scenarios {
-  with_tool(() => {
-    process = start_command("")
-    process.type_bytes(as_records(List.filled(10_000, capture.idle)))
-    expect process.wait_for_exit(1m) == 2
-    expect process.stderr() == "busdecode: line 1: a cycle begins with R, W or -\n"
-  })
-}
-
-const no_cycle = "busdecode: the text has a comment but no cycle, so it may need --binary\n"
-
-test "a binary capture that reads as one comment is refused as text" with scenarios {
-  input = each<List<u8>>(
-    [0x23, 0x02, 0x07, 0x01],
-    [0x23, 0xF0, 0x32, 0x01, 0x24, 0xF0, 0x10, 0x01, 0xFA, 0x01, 0xB4, 0x02],
-  )
-  with_tool(() => {
-    expect run_command("", input: input) == CommandResult { exit_code: 2, stderr: no_cycle }
-  })
-}
-
-test "a malformed line that follows only comments is still named" with scenarios {
-  with_tool(() => {
-    expect run_command("", input: "# kiln 2\nR F0\n") == CommandResult {
-      exit_code: 2,
-      stderr: "busdecode: line 2: expected an address of four hex digits\n{no_cycle}",
-    }
-  })
-}
-
-// Some bytes of a file that may or may not be text.
-type Scrap = comment(List<u8>) | space | order_mark | ending(Ending) | bytes(List<u8>)
-
-test "only blank input passes for an empty capture" (scraps: List<Scrap>) with scenarios {
-  input = scraps.flat_map(scrap => match scrap {
-    :comment(bytes) => concat(["#", bytes])
-    :space => concat([" \t"])
-    :order_mark => concat(["\u{FEFF}"])
-    :ending(ending) => concat([ending.text])
-    :bytes(bytes) => copy bytes
-  })
-
-  text = (input.strip_prefix("\u{FEFF}") else input[..]).trim()
-  with_tool(() => {
-    result = run_command(each("", "--cycles", "--find reset --from 9"), input: input)
-    if text.is_empty() {
-      expect result == CommandResult {}
-    } else if result.stdout.is_empty() {
-      expect result.exit_code == 2
-      if text.starts_with("#") { expect result.stderr.ends_with(no_cycle) }
-    }
-  })
-}
-
-test "a line that has outgrown any cycle is refused at once, and for the right reason" (
-  is_idle: Bool,
-  good_bytes: u8,
-  junk: List<u8>,
-) with scenarios {
-  good = if is_idle { "- " } else { "W 01FF 2A " }
-  piece = concat([junk.filter(byte => byte is not '\r' | '\n' | '#'), "0"])
-  line = concat([good.first_bytes(good_bytes % 11), List.filled(12, piece).join([])])
-  var message = ""
-  _ = capture.parse_line(line) catch problem { message = "busdecode: line 2: {problem.message}\n" }
-  with_tool(() => {
-    process = start_command("")
-    process.type_bytes(concat(["-\n", line]))
-    expect (process.wait_for_exit(1m), process.stderr()) == (2, message)
   })
 }
 
@@ -354,13 +203,6 @@ test "a read of $F000 that later cycles show to be data isn't a reset" with scen
       "         9       10  F016  30        LDA (P)     R F000=10",
       "        11       14  F017  28 02 02  STA $0202   W 0202=10",
     ])
-  })
-}
-
-test "a missing file is reported" with scenarios {
-  with_tool(() => {
-    expect run_command("x")
-      == CommandResult { exit_code: 2, stderr: "busdecode: \"x\": no such file or folder\n" }
   })
 }
 
@@ -829,101 +671,5 @@ test "the cycles' view reports damage in the window, and counts the rest" with s
       "        72  R F41F=28  unexplained",
       "-- unexplained cycles after the window: 1, the first at cycle 104",
     ])
-  })
-}
-
-test "a live pipe's hits are printed while it's still open" with scenarios {
-  with_tool(() => {
-    process = start_command("--find write:C001")
-    for _ in 0..100 { process.type_bytes(door_capture) }
-    expect becomes_true(1s, () => process.stdout().count("W C001=") >= 290)
-  })
-}
-
-test "a live search doesn't hold a report that no line can come before" with scenarios {
-  // Either the window is over, or the line above the report is a hit.
-  options = each("--find reset --before 100 --to 30", "--find read:C000 --before 100 --from 16")
-  report = "-- cycle 23 fits no reading, so the lines just above may be wrong\n"
-  jumps = "R E000 50, R E001 00, R E002 E0, R E003 00, R E004 00,".repeat(50)
-  with_tool(() => {
-    process = start_command(options)
-    process.type_text("{shut_cycles(0, 23)},R 0210 C8,{jumps}".replace(",", "\n"))
-    expect becomes_true(1s, () => process.stdout().ends_with(report))
-  })
-}
-
-// Random code, and then a reset, a store and a jump to code whose readings never meet again.
-fn run_into_doubt(seed: Int, code: Code, lead: Int) -> List<Sample> {
-  var run = machine.random_run(seed, lead, code)
-  program = concat([[0x28, 0x01, 0xC0, 0x50, 0x06, 0xF0, 0x41, 0x02], List.filled(500, u8(0x10))])
-  run.memory[0xF000..0xF000 + program.size].copy_from(program)
-  run.reset_at(run.cycles.size)
-  run.run_until(run.cycles.size + 400)
-  run.samples()
-}
-
-// The last cycle of a line that has one, in either view.
-fn last_cycle(line: Str) -> Int? {
-  if line.starts_with("-- cycle") { return line.words().get(2)?.to_int() }
-  if line.starts_with("--") or line.size < 19 { return none }
-  line[2..19].words().list().first_items(2).filter_map(word => word.to_int()).last()
-}
-
-// The last cycle of the latest jump or reset that all readings share, and that 200 cycles follow.
-fn last_shared_jump(samples: [Sample]) -> Int {
-  jumps = ["JMP", "CALL", "RET", "RTI", "  taken", "interrupt", "reset"]
-  run_command("--binary", input: as_records(samples)).stdout
-      .lines()
-      .filter(line => line[0] != '?' and jumps.any(jump => line.contains(jump)))
-      .filter_map(line => last_cycle(line))
-      .last_where(cycle => cycle + 200 < samples.size)
-    else -1
-}
-
-table LiveView  | options: Str {
-  events        | ""
-  cycles        | "--cycles"
-  window        | "--from 30 --to 900"
-  search        | "--find write:0000-FFFF --after 1 --calls"
-  window_search | "--find write:0000-FFFF --before 1 --to 40"
-}
-
-test "a line is printed 200 cycles after a shared jump, and never differently, however input comes" (
-  seed: Int,
-  code: Code,
-  lead: u16,
-  glitches: List<u16>,
-  view: LiveView,
-  is_binary: Bool,
-  pauses: List<u16>,
-) with scenarios {
-  set_time_limit(120s)
-
-  var samples = run_into_doubt(seed, code, 50 + lead % 1500)
-  for at in glitches.first_items(3) { samples[at % samples.size].address ^= 0x0400 }
-  pieces =
-    samples.map(each => if is_binary { as_records([each]) } else { as_text([each]).into_bytes() })
-  input = pieces.join([])
-  options = if is_binary { "{view.options} --binary" } else { "{view.options}" }
-  with_tool(() => {
-    whole = run_command(options, input: input)
-    process = start_command(options)
-    var sent = 0, arrived = 0, arrived_bytes = 0
-    for pause in pauses.first_items(4).map(at => at % input.size).sorted() + [input.size] {
-      process.type_bytes(input[replace(edit sent, pause)..pause])
-      scenarios.wait(1s)
-      while pieces.get(arrived) is some(piece) and arrived_bytes + piece.size <= sent {
-        (arrived, arrived_bytes) = (arrived + 1, arrived_bytes + piece.size)
-      }
-
-      jump = last_shared_jump(samples[..arrived])
-      due = whole.stdout.lines()
-        .find_last_where(line => last_cycle(line) is some(at) and at <= jump)
-      expect whole.stdout.starts_with(process.stdout())
-      expect process.stdout().count("\n") > (due else -1)
-    }
-
-    process.close_input()
-    expect (process.wait_for_exit(1m), process.stdout()) == (whole.exit_code, whole.stdout)
   })
 }
