@@ -211,3 +211,22 @@ test "a window narrows a search for damage" with scenarios {
     ])
   })
 }
+
+test "a search reports the damage in its window, with or without a hit nearby" with scenarios {
+  cycles = "{door_cycles(0, 18)},W C001 FF,{damaged_door(19, 80, [(63, "F419")])}"
+  options = "--find write:C001 --before 2 --to 70"
+  with_tool(() => {
+    expect run_on(cycles, options) == printed_with_damage(2, [
+      heading,
+      "         9       14  F006  51 0F F0  CALL $F00F  W 01FF=F0  W 01FE=09",
+      "-- cycle 18 fits no reading, so the lines just above may be wrong",
+      " >      18       18  ----  unlisted              W C001=FF",
+      "...",
+      "        30       31  F024  10 00     LDA #$00",
+      "        32       37  F026  51 1F F0  CALL $F01F  W 01F9=F0  W 01F8=29",
+      " >      39       42  F01F  28 01 C0  STA $C001   W C001=00",
+      "...",
+      "-- cycle 63 fits no reading, so the lines just above may be wrong",
+    ])
+  })
+}

@@ -2,8 +2,8 @@
 import server/scenarios { CommandResult, run_command, start_command, write_file }
 import ./capture { Sample }
 import ./machine
-import ./main { with_tool }
-import ./recordings { as_records, as_text, kiln_capture, kiln_listing, kiln_samples }
+import ./main { heading, printed, run_on, with_tool }
+import ./recordings { as_records, as_text, door_cycles, kiln_capture, kiln_listing, kiln_samples }
 
 const no_cycle = "busdecode: the text has a comment but no cycle, so it may need --binary\n"
 
@@ -30,6 +30,26 @@ test "a capture whose lines end in CR is listed, though it begins with a comment
   with_tool(() => {
     expect run_command("", input: kiln_capture.replace("\n", "\r"))
       == CommandResult { stdout: kiln_listing.utf8_lossy() }
+  })
+}
+
+test "one file may mix every kind of spacing, comment and line ending" with scenarios {
+  text = "\u{FEFF}# kiln 2, power-on\r\nR F000 10\r\n\tR  f001\tc8 \nR F002 28 # probe A\r"
+    + "R F003 00\n\n\tR  f004\t02 \r\nR F005 06 # probe A\nW 0200 C8\r\tR  f006\t51 \n\n"
+    + "R F007 0F # probe A\r\nR F008 F0\n\tR  f009\t20 \rR F00A 02 # probe A\n\n"
+    + "W 01FF F0\r\n\tW  01fe\t09 \nR F00B C0 # probe A"
+  with_tool(() => {
+    write_file("kiln2.txt", text)
+    expect run_command("kiln2.txt") == printed([
+      heading,
+      "-- uncertain from cycle 0",
+      "?        0        0  F000  reset",
+      "?        1        2  F000  10 C8     LDA #$C8",
+      "-- certain from cycle 3",
+      "         3        6  F002  28 00 02  STA $0200   W 0200=C8",
+      "         7        8  F005  06        EI",
+      "         9       14  F006  51 0F F0  CALL $F00F  W 01FF=F0  W 01FE=09",
+    ])
   })
 }
 
@@ -84,6 +104,50 @@ test "a binary capture that stops within a cycle is listed, and then reported" w
   })
 }
 
+test "a partial record sets the exit code and the message, though there's damage too"
+    with scenarios {
+  input: List<u8> = [
+    0x00, 0x10, 0x10, 0x41, 0x01, 0x10, 0x21, 0x41, 0x02, 0x10, 0x28, 0x41, 0x03, 0x10, 0x00, 0x41,
+    0x04, 0x10, 0x02, 0x41, 0x05, 0x10, 0x2A, 0x41, 0x00, 0x02, 0x21, 0x42, 0x06, 0x10, 0x01, 0x41,
+    0x07, 0x10, 0x02, 0x41, 0x08, 0x10, 0x08, 0x41, 0x01, 0x02, 0x00, 0x41, 0x09, 0x10, 0x01, 0x41,
+    0x01, 0x02, 0x01, 0x42, 0x0A, 0x10, 0x28, 0x41, 0x0B, 0x10, 0x02, 0x41, 0x0C, 0x10, 0x02, 0x41,
+    0x7F, 0x7F, 0x7F, 0x40, 0x7F, 0x7F, 0x7F, 0x40, 0x7F, 0x7F, 0x7F, 0x40, 0x0D, 0x10, 0x00, 0x41,
+    0x02, 0x02, 0x01, 0x43, 0x10, 0x10,
+  ]
+  listed = printed([
+    "     cycle  bus        label",
+    "-- uncertain from cycle 0",
+    "         0  R 1000=10  uncertain (opcode or operand or discarded or read)",
+    "         1  R 1001=21  uncertain (operand or discarded)",
+    "         2  R 1002=28  opcode",
+    "-- certain from cycle 3",
+    "         3  R 1003=00  operand",
+    "         4  R 1004=02  operand",
+    "         5  R 1005=2A  opcode",
+    "         6  W 0200=21  write",
+    "         7  R 1006=01  operand",
+    "         8  R 1007=02  operand",
+    "         9  R 1008=08  opcode",
+    "        10  R 0201=00  read",
+    "        11  R 1009=01  opcode",
+    "        12  W 0201=01  write",
+    "        13  R 100A=28  queued",
+    "        14  R 100B=02  queued",
+    "        15  R 100C=02  queued",
+    "        16  -          idle",
+    "        17  -          idle",
+    "        18  -          idle",
+    "        19  R 100D=00  queued",
+    "-- cycle 20 fits no reading, so the lines just above may be wrong",
+    "        20  X 0202=01  unexplained",
+  ])
+  stderr = "busdecode: the capture ends partway through cycle 21\n"
+  with_tool(() => {
+    expect run_command("--binary --cycles", input: input)
+      == CommandResult { ..listed, exit_code: 2, stderr }
+  })
+}
+
 test "a malformed line ends the capture, and what came before it is still listed" with scenarios {
   text = "{as_text(kiln_samples())}\nR F0\nR F000 00\n".replace("\n", each(Ending.all).text)
   with_tool(() => {
@@ -92,6 +156,25 @@ test "a malformed line ends the capture, and what came before it is still listed
       stdout: kiln_listing.utf8_lossy(),
       stderr: "busdecode: line 62: expected an address of four hex digits\n",
     }
+  })
+}
+
+test "a malformed line's number counts the comments above it" with scenarios {
+  cycles = "# cut short,{door_cycles(0, 20)},R F01,{door_cycles(20, 24)}"
+  listed = printed([
+    heading,
+    "-- uncertain from cycle 0",
+    "?        0        0  F000  reset",
+    "?        1        2  F000  10 C8     LDA #$C8",
+    "-- certain from cycle 3",
+    "         3        6  F002  28 00 02  STA $0200   W 0200=C8",
+    "         7        8  F005  06        EI",
+    "         9       14  F006  51 0F F0  CALL $F00F  W 01FF=F0  W 01FE=09",
+    "        16       19  F00F  20 00 C0  LDA $C000   R C000=B4",
+  ])
+  stderr = "busdecode: line 22: expected an address of four hex digits\n"
+  with_tool(() => {
+    expect run_on(cycles, "-") == CommandResult { ..listed, exit_code: 2, stderr }
   })
 }
 

@@ -1,7 +1,7 @@
 // What the command prints with --from and --to. Damage around a window is in main_damage.tests.
 import server/scenarios { CommandResult, run_command }
 import ./main { heading, printed, run_on, with_tool }
-import ./recordings { door_cycles, restarting_capture }
+import ./recordings { door_cycles, forking_capture, restarting_capture }
 
 test "a line that crosses either end of a window is printed whole" with scenarios {
   options = "--from 26 --to 32"
@@ -46,6 +46,37 @@ test "a window has its marks" with scenarios {
       "        24       25  F000  10 C8     LDA #$C8",
       "        26       29  F002  28 00 02  STA $0200   W 0200=C8",
       "        30       35  F005  2A 01 02  INC $0201   R 0201=01  W 0201=02",
+    ])
+  })
+}
+
+test "a window in an uncertain stretch has its mark, and the lines of each reading" with scenarios {
+  options = "--from 9 --to 10"
+  with_tool(() => {
+    expect run_on(forking_capture, options) == printed([
+      heading,
+      "-- uncertain from cycle 6",
+      "?        8        9  F005  00        NOP",
+      "?       10       12  F006  40 50     BEQ $F058   taken",
+      "?        9       12  F007  50 58 F0  JMP $F058",
+    ])
+  })
+}
+
+test "a window of the cycles' view has both marks of the stretch that it begins in" with scenarios {
+  options = "--cycles --from 7 --to 13"
+  with_tool(() => {
+    expect run_on(forking_capture, options) == printed([
+      "     cycle  bus        label",
+      "-- uncertain from cycle 6",
+      "         7  R F006=40  uncertain (opcode or discarded)",
+      "         8  R F007=50  uncertain (opcode or operand)",
+      "         9  R F008=58  uncertain (operand or discarded)",
+      "        10  R F009=F0  uncertain (operand or discarded)",
+      "        11  R F00A=00  discarded",
+      "        12  R F00B=00  discarded",
+      "-- certain from cycle 13",
+      "        13  R F058=32  opcode",
     ])
   })
 }
@@ -96,6 +127,20 @@ test "only a write in the window is an unlisted hit" with scenarios {
       " >      22       27  F006  51 0F F0  CALL $F00F  W 01FF=F0  W 01FE=09",
       "...",
       " >      47       47  ----  unlisted              W 01FD=F0",
+    ])
+  })
+}
+
+test "a push that a reset cut off just after the window is a hit, with its callers" with scenarios {
+  cycles = "{door_cycles(0, 36)},{door_cycles(0, 30)}"
+  options = "--find write:0100-01FF --before 1 --calls --from 30 --to 35"
+  with_tool(() => {
+    expect run_on(cycles, options) == printed([
+      heading,
+      "        30       31  F024  10 00     LDA #$00",
+      " >      35       35  ----  unlisted              W 01F9=F0",
+      "                     in interrupt door from F012 at cycle 20",
+      "                     in CALL $F00F from F006 at cycle 9",
     ])
   })
 }

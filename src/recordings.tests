@@ -58,12 +58,12 @@ test "the example is what the firmware really does" {
 
 pub const door_capture: [u8] = embed "../examples/door.txt"
 
-// The example's cycles from `start` up to `end`, separated by commas.
+// The cycles of door.txt from `start` up to `end`, separated by commas.
 pub fn door_cycles(start: Int, end: Int) -> Text {
   door_capture.utf8_lossy().lines()[1..][start..end].join(",")
 }
 
-// The example's cycles from `start` up to `end`, with a wrong address in some of them.
+// The same, with a wrong address in some of them.
 pub fn damaged_door(start: Int, end: Int, addresses: [(Int, Str)]) -> Text {
   var lines = door_cycles(0, end).split(',').map(line => "{line}")
   for (cycle, address) in addresses {
@@ -114,6 +114,13 @@ pub const restarting_capture = """
   R F001 C8, R F002 28, R F003 00, R F004 02, R F005 2A, W 0200 C8, R F006 01, R F007 02,
   R F008 10, R 0201 01, R F009 01, W 0201 02, R F00A 28, R F00B 01, R F00C C0, R F00D 50,
   R F00E 00, W C001 01
+  """
+
+// It's uncertain from cycle 6 to 12, where the lines of two readings overlap.
+pub const forking_capture = """
+  R F000 28, R F001 00, R F002 02, R F003 41, W 0200 00, R F004 02, R F005 00, R F006 40,
+  R F007 50, R F008 58, R F009 F0, R F00A 00, R F00B 00, R F058 32, R F059 00, W 01FF 00,
+  R F05A 00, R F05B 00, R F05C 00, R F05D 00
   """
 
 // This runs STA $C001 and begins an LDP. `before_load` goes on to the opcode of an LDA (P).
