@@ -53,7 +53,7 @@ type Task {
   form: Form,
   step: u8 = 0,
   // This is none if the task began, or its opcode was fetched, before the capture. It's then never
-  // reported.
+  // an event.
   origin: Origin?,
   // These are the bytes of its operand, its return address or its vector, as far as they're seen.
   low: u8? = none,
@@ -63,7 +63,7 @@ type Task {
   claim @step < @form.steps().size
 
 // An interrupt's source is known once it has read its vector. One that began before the capture is
-// followed from there on, as an `earlier_interrupt`, but isn't reported.
+// followed from there on, as an `earlier_interrupt`, but isn't an event.
 type Origin = instruction(Instruction) | interrupt(Source?) | earlier_interrupt(Source)
 
 pub type Candidate { pub readonly queue: Queue, fetch_address: Address, task: Task? }
@@ -307,7 +307,7 @@ fn Candidate.target(self, task: Task) -> Address {
 
 const farthest_back = u8.wrap(-128)
 
-// What to report of a task that has taken all of its bytes and is ending.
+// The event of a task that has taken all of its bytes and is ending.
 fn Candidate.event(self, task: Task, jumped: Bool) -> Event? {
   proved require task.suits(@queue, @fetch_address), task.origin is not some(:interrupt(none))
 

@@ -52,12 +52,25 @@ data Parked {
   last_ending: List<Fates> = [],  // Looking back from this ending again would find nothing new.
 }
 
-// The cycles that it holds are the parked stretches, and then the graph. The first few of them may
-// have had their verdicts.
+// The decoder holds the parked stretches, and then the graph. These places lie along the capture,
+// and each is the number of the cycle that begins there:
+//
+//     first_held     delivered     final_before     graph_start           cycles
+//     |--------------+-------------+----------------|---------------------|
+//     |               parked stretches              |        graph        |
+//
+// - `first_held` begins the oldest stretch that's held, which is kept until all of it is delivered.
+// - `delivered` is the first cycle that has no verdict yet.
+// - `final_before` is how far it has found that no later sample can change a verdict. `release`
+//   delivers up to there, except for the last `longest_wait` cycles. `finish` delivers all, and so
+//   leaves it behind.
+// - `graph_start` follows the last parked cycle, and is `first_held` if nothing is parked.
+//   `delivered` and `final_before` may lie on either side of it.
+// - `cycles` is the next cycle to be pushed.
 pub type Decoder {
-  cycles: Int = 0,    // This counts all the samples that it has been given.
-  reported: Int = 0,  // This counts its verdicts.
-  settled: Int = 0,   // No later sample can change the verdicts before this cycle.
+  cycles: Int = 0,
+  delivered: Int = 0,
+  final_before: Int = 0,
   // These are the cycles that it holds, and a few before them in which an event may begin.
   samples: List<Sample> = [],
   parked: List<Parked> = [],
@@ -69,7 +82,7 @@ pub type Decoder {
 }
   claim @graph.cycles() <= @heard.size <= @cycles and left_after(@heard).size > 0
   claim @samples.size <= @heard.size and @samples == @heard[@heard.size - @samples.size..]
-  claim @first_heard() <= @first_held() <= @graph_start() and @first_held() <= @reported <= @cycles
+  claim @first_heard() <= @first_held() <= @graph_start() and @first_held() <= @delivered <= @cycles
   claim @samples.size >= min(@heard.size, @cycles - @first_held() + isa.most_steps)
   claim @graph.is_part_of(@heard, @place(@graph_start()))
   claim every index, stretch in @parked {
@@ -88,7 +101,7 @@ pub type Decoder {
 // The decoder looks back once in `batch` cycles, or in `lookahead` if that's more. The verdicts
 // don't depend on it.
 pub fn Decoder.new(batch: Int = 1024) -> Decoder {
-  claim result.cycles == 0 and result.reported == 0 and result.heard == []
+  claim result.cycles == 0 and result.delivered == 0 and result.heard == []
 
   Decoder { graph: Graph(candidate.at_start), last_graph: Graph([]), batch: max(batch, lookahead) }
 }
@@ -102,12 +115,12 @@ fn Decoder.first_held(self) -> Int { @start_of(0) }
 
 spec fn Decoder.first_heard(self) -> Int { @cycles - @heard.size }
 
-// Takes the next cycle, and reports any earlier ones that have become final.
-pub inline fn Decoder.push<E>(edit self, sample: Sample, report: fn(Verdict) fails E) {
+// Takes the next cycle, and delivers the verdicts on any earlier ones that have become final.
+pub inline fn Decoder.push<E>(edit self, sample: Sample, visit: fn(Verdict) fails E) {
   // Each verdict is on the first cycle that has none yet.
-  claim before deliver(verdict, _) { verdict.cycle == old @reported + deliver.calls.size }
+  claim before deliver(verdict, _) { verdict.cycle == old @delivered + deliver.calls.size }
 
-  claim if succeeds { @reported == old @reported + deliver.calls.size }
+  claim if succeeds { @delivered == old @delivered + deliver.calls.size }
 
   claim if succeeds { @cycles == old @cycles + 1 }
 
@@ -131,73 +144,80 @@ pub inline fn Decoder.push<E>(edit self, sample: Sample, report: fn(Verdict) fai
   proof survivors.in_two_parts(candidate.at_start, @heard + [sample], @place(@graph_start()))
   proof readings_leave_a_candidate(@heard + [sample])
   proof witness.survivor_has_a_reading(@heard + [sample])
-  if not @graph.follow(sample) { return @start_over(sample, report) }
+  if not @graph.follow(sample) { return @start_over(sample, visit) }
   @samples.push(sample)
   @heard = proof_only(@heard + [sample])
   @cycles += 1
-  if @graph.cycles() == lookahead { @release(report) }
+
+  // Parking at `batch` keeps the graph small, but a stretch's last cycles can't be final until more
+  // have followed. So the release comes `lookahead` cycles into the next graph, when the stretch
+  // can usually go whole, and there's little else to look back over.
+  if @graph.cycles() == lookahead { @release(visit) }
   if @graph.cycles() == @batch { @park() }
 }
 
 fn Decoder.park(edit self) {
-  claim @reported == old @reported
+  claim @delivered == old @delivered
 
   @parked.push(Parked { start: @graph.first_candidates, from: @graph_start(), to: @cycles })
   swap(edit @graph, edit @last_graph)
   @graph.rebuild(@last_graph.candidates, [])
 }
 
-// Reports all the cycles that have become final. `push` only does so once in a batch.
-pub fn Decoder.release<E>(edit self, report: fn(Verdict) fails E) {
+// Delivers a verdict on each cycle that has become final. `push` only does so once in a batch.
+pub fn Decoder.release<E>(edit self, visit: fn(Verdict) fails E) {
   claim before deliver(verdict, _) {
     verdict.is_true(old @heard, (old self).first_heard(), is_over: false)
   }
 
-  claim before deliver(verdict, _) { verdict.cycle == old @reported + deliver.calls.size }
+  claim before deliver(verdict, _) { verdict.cycle == old @delivered + deliver.calls.size }
 
-  claim if succeeds { @reported == old @reported + deliver.calls.size }
+  claim if succeeds { @delivered == old @delivered + deliver.calls.size }
 
   claim @heard == old @heard and @cycles == old @cycles
 
   latest = @survey_graph()
-  @find_settled(latest)
+  @find_final(latest)
 
-  // The proof that a verdict is true doesn't rely on `settled`, but on the cycles that follow it.
-  end = min(@settled, @cycles - longest_wait)
-  if end <= @reported { return }
+  // The proof that a verdict is true relies on the cycles that follow it, not on `final_before`.
+  end = min(@final_before, @cycles - longest_wait)
+  if end <= @delivered { return }
 
-  @report_up_to(end, latest, is_over: proof_only(false), report)
-  @reported = end
+  @deliver_up_to(end, latest, is_over: proof_only(false), visit)
+  @delivered = end
   @parked.remove_range(0, @parked.find_where(stretch => stretch.to > end) else @parked.size)
   @samples.remove_range(0, max(@position(@first_held()) - isa.most_steps, 0))
 }
 
-// Looks back from the graph's survey, as far as that could settle any more cycles.
-fn Decoder.find_settled(edit self, latest: Survey) {
-  proved require @is_true(latest, @graph_start()) and latest.cycles() == @graph.cycles()
-  claim @reported == old @reported and @first_held() == (old self).first_held()
+// Looks back from the graph's survey, as far as that could make any more cycles final.
+fn Decoder.find_final(edit self, latest: Survey) {
+  proved require @is_true_survey(latest, @graph_start()) and latest.cycles() == @graph.cycles()
+  claim @delivered == old @delivered and @first_held() == (old self).first_held()
 
-  if latest.settled is some(row) { @settled = max(@settled, @graph_start() + row) }
+  if latest.final_before is some(row) { @final_before = max(@final_before, @graph_start() + row) }
   var ending = copy latest.first_fates
   for index in reverse 0..@parked.size {
     invariant @is_ending(ending, @start_of(index))
 
-    if @settled >= @parked[index].to or @parked[index].last_ending == ending { break }
+    if @final_before >= @parked[index].to or @parked[index].last_ending == ending { break }
     survey = @survey_parked(index, ending)
-    if survey.settled is some(row) { @settled = max(@settled, @parked[index].from + row) }
+    if survey.final_before is some(row) {
+      @final_before = max(@final_before, @parked[index].from + row)
+    }
+
     @parked[index].last_ending = ending
     ending = survey.first_fates
   }
 }
 
-// Ends the capture, and reports all the cycles that are left.
-pub fn Decoder.finish<E>(edit self, report: fn(Verdict) fails E) {
+// Ends the capture, and delivers the verdicts on all the cycles that are left.
+pub fn Decoder.finish<E>(edit self, visit: fn(Verdict) fails E) {
   // Every cycle that has no verdict yet gets one, in order.
-  claim before deliver(verdict, _) { verdict.cycle == old @reported + deliver.calls.size }
+  claim before deliver(verdict, _) { verdict.cycle == old @delivered + deliver.calls.size }
 
-  claim if succeeds { @reported == old @reported + deliver.calls.size }
+  claim if succeeds { @delivered == old @delivered + deliver.calls.size }
 
-  claim if succeeds { @reported == @cycles and @cycles == old @cycles }
+  claim if succeeds { @delivered == @cycles and @cycles == old @cycles }
 
   // Each verdict is true, given that the capture ends here.
   claim before deliver(verdict, _) {
@@ -206,8 +226,8 @@ pub fn Decoder.finish<E>(edit self, report: fn(Verdict) fails E) {
 
   claim if succeeds { @heard == [] and @parked.is_empty() }
 
-  @report_up_to(@cycles, @survey_graph(), is_over: proof_only(true), report)
-  @reported = @cycles
+  @deliver_up_to(@cycles, @survey_graph(), is_over: proof_only(true), visit)
+  @delivered = @cycles
   @parked.clear()
   @samples.clear()
   @heard = proof_only([])
@@ -216,8 +236,8 @@ pub fn Decoder.finish<E>(edit self, report: fn(Verdict) fails E) {
 
 // Treats a sample that fits no reading as the end of one capture, and the next as the start of
 // another.
-fn Decoder.start_over<E>(edit self, sample: Sample, report: fn(Verdict) fails E) {
-  @finish(report)
+fn Decoder.start_over<E>(edit self, sample: Sample, visit: fn(Verdict) fails E) {
+  @finish(visit)
   opinion = Opinion {
     labels: Labels.of(:unexplained),
     is_certain: false,
@@ -225,9 +245,9 @@ fn Decoder.start_over<E>(edit self, sample: Sample, report: fn(Verdict) fails E)
     is_event_certain: false,
   }
 
-  deliver(Verdict { cycle: @cycles, samples: [sample], opinion }, report)
+  deliver(Verdict { cycle: @cycles, samples: [sample], opinion }, visit)
   @cycles += 1
-  @reported = @cycles
+  @delivered = @cycles
 }
 
 // Where the cycle is in `samples`.
@@ -237,20 +257,20 @@ fn Decoder.position(self, cycle: Int) -> Size {
   @samples.size - (@cycles - cycle)
 }
 
-// Gives verdicts on the cycles before `end` that have none. `latest` is the graph's survey. Each
+// Delivers verdicts on the cycles before `end` that have none. `latest` is the graph's survey. Each
 // stretch's ending depends on the stretch after it, so this goes backward and then forward.
-fn Decoder.report_up_to<E>(
+fn Decoder.deliver_up_to<E>(
   self,
   end: Int,
   latest: Survey,
   is_over: ProofOnly<Bool>,
-  report: fn(Verdict) fails E,
+  visit: fn(Verdict) fails E,
 ) {
-  proved require @can_report_up_to(end, is_over)
-  proved require @is_true(latest, @graph_start()) and latest.cycles() == @graph.cycles()
+  proved require @can_deliver_up_to(end, is_over)
+  proved require @is_true_survey(latest, @graph_start()) and latest.cycles() == @graph.cycles()
   claim before deliver(verdict, _) { verdict.is_true(@heard, @first_heard(), is_over) }
-  claim before deliver(verdict, _) { verdict.cycle == @reported + deliver.calls.size }
-  claim if succeeds { @reported + deliver.calls.size == end }
+  claim before deliver(verdict, _) { verdict.cycle == @delivered + deliver.calls.size }
+  claim if succeeds { @delivered + deliver.calls.size == end }
 
   count = @parked.size
   var endings = List.filled(count, latest.first_fates)
@@ -263,19 +283,19 @@ fn Decoder.report_up_to<E>(
   }
 
   for index, stretch in @parked {
-    invariant @reported + deliver.calls.size == @start_of(index).clamp(@reported, end)
+    invariant @delivered + deliver.calls.size == @start_of(index).clamp(@delivered, end)
 
     if stretch.from < end {
-      @report_survey(@survey_parked(index, endings[index]), stretch.from, end, is_over, report)
+      @deliver_survey(@survey_parked(index, endings[index]), stretch.from, end, is_over, visit)
     }
   }
 
-  @report_survey(latest, @graph_start(), end, is_over, report)
+  @deliver_survey(latest, @graph_start(), end, is_over, visit)
 }
 
 // What the graph's cycles would be if the capture ended here.
 fn Decoder.survey_graph(self) -> Survey {
-  claim result.cycles() == @graph.cycles() and @is_true(result, @graph_start())
+  claim result.cycles() == @graph.cycles() and @is_true_survey(result, @graph_start())
 
   survey = @graph.look_back(@graph.open_ending())
   proof open_ending_is_true(self)
@@ -286,7 +306,7 @@ fn Decoder.survey_graph(self) -> Survey {
 fn Decoder.survey_parked(self, index: Size, ending: [Fates]) -> Survey {
   proved require index < @parked.size and @is_ending(ending, @parked[index].to)
   claim result.cycles() == @parked[index].to - @parked[index].from
-  claim @is_true(result, @parked[index].from)
+  claim @is_true_survey(result, @parked[index].from)
 
   stretch = @parked[index]
   if index == @parked.size - 1 {
@@ -310,31 +330,31 @@ fn Decoder.survey_parked(self, index: Size, ending: [Fates]) -> Survey {
   survey
 }
 
-// Gives verdicts on those of the survey's cycles that have none, and are before `end`.
-fn Decoder.report_survey<E>(
+// Delivers verdicts on those of the survey's cycles that have none, and are before `end`.
+fn Decoder.deliver_survey<E>(
   self,
   survey: Survey,
   first: Int,
   end: Int,
   is_over: ProofOnly<Bool>,
-  report: fn(Verdict) fails E,
+  visit: fn(Verdict) fails E,
 ) {
   proved require @first_held() <= first, first + survey.cycles() <= @cycles
-  proved require @is_true(survey, first), @can_report_up_to(end, is_over)
-  spec from = first.clamp(@reported, end)
+  proved require @is_true_survey(survey, first), @can_deliver_up_to(end, is_over)
+  spec from = first.clamp(@delivered, end)
   claim before deliver(verdict, _) { verdict.is_true(@heard, @first_heard(), is_over) }
   claim before deliver(verdict, _) { verdict.cycle == from + deliver.calls.size }
   claim if succeeds {
-    from + deliver.calls.size == (first + survey.cycles()).clamp(@reported, end)
+    from + deliver.calls.size == (first + survey.cycles()).clamp(@delivered, end)
   }
 
   start = @position(first)
-  for index in max(@reported - first, 0)..min(end - first, survey.cycles()) {
+  for index in max(@delivered - first, 0)..min(end - first, survey.cycles()) {
     opinion = survey.opinion(index)
     proof opinion_stays_true(@heard, opinion, @place(first) + index, is_over)
-    deliver(Verdict { cycle: first + index, samples: @samples[..=start + index], opinion }, report)
+    deliver(Verdict { cycle: first + index, samples: @samples[..=start + index], opinion }, visit)
   }
 }
 
 // Every verdict leaves through here, so that claims can speak of them.
-fn deliver<E>(verdict: Verdict, report: fn(Verdict) fails E) { report(verdict) }
+fn deliver<E>(verdict: Verdict, visit: fn(Verdict) fails E) { visit(verdict) }

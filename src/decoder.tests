@@ -84,10 +84,10 @@ test "the verdicts don't depend on how often the decoder looks back" (
 }
 
 test "verdicts come out while the capture is still being read" {
-  var decoder = Decoder(16), reported = 0
+  var decoder = Decoder(16), delivered = 0
   for index, sample in machine.random_run(1, 2000).samples() {
-    decoder.push(sample, _ => { reported += 1 })
-    expect index - reported < 200
+    decoder.push(sample, _ => { delivered += 1 })
+    expect index - delivered < 200
   }
 }
 
@@ -348,16 +348,16 @@ test "a jump frees what's before it, however late the readings turn out to share
   lead: u8,
   delay: u8,
 ) {
-  var decoder = Decoder(batch), reported = 0
+  var decoder = Decoder(batch), delivered = 0
   loads = 500 + Int(lead)
   for sample in hidden_branches(loads, delay) {
-    decoder.push(sample, _ => { reported += 1 })
+    decoder.push(sample, _ => { delivered += 1 })
   }
 
-  expect reported > 2 * loads - batch - 100
+  expect delivered > 2 * loads - batch - 100
 }
 
-test "a fetch isn't reported while a branch that may have discarded it is in doubt" {
+test "a fetch has no verdict while a branch that may have discarded it is in doubt" {
   // The NOP lets a skipped byte be fetched before the readings part, and the STA shows the truth.
   loads = List.filled(201, u8(0x10))
   code = concat([[0x00], loads[..80], [0x41, 0x03], loads, [0x28, 0x00, 0x02]])
@@ -410,17 +410,17 @@ test "once enough cycles follow a certain one, it's released along with all befo
 ) {
   run = doubtful_run(seed)
   samples = run[..size % run.size]
-  var decoder = Decoder(batch), reported = 0
+  var decoder = Decoder(batch), delivered = 0
   for sample in samples {
-    decoder.push(sample, _ => { reported += 1 })
-    decoder.release(_ => { reported += 1 })
+    decoder.push(sample, _ => { delivered += 1 })
+    decoder.release(_ => { delivered += 1 })
   }
 
   // A byte that's still waiting there has to be certain too.
   findings = decode(samples)
   for end in longest_wait..=samples.size - longest_wait {
     if findings[end - longest_wait..end].all(finding => finding.is_certain) {
-      expect reported >= end
+      expect delivered >= end
     }
   }
 }
@@ -435,12 +435,12 @@ test "a jump is released, though the readings part at once and wherever it falls
   jumped = run.cycles.size
   run.run_until(jumped + 150)
 
-  var decoder = Decoder(lookahead), reported = 0
+  var decoder = Decoder(lookahead), delivered = 0
   for index, sample in run.samples() {
-    decoder.push(sample, _ => { reported += 1 })
-    decoder.release(_ => { reported += 1 })
-    if index + 1 >= jumped + longest_wait { expect reported >= jumped }
+    decoder.push(sample, _ => { delivered += 1 })
+    decoder.release(_ => { delivered += 1 })
+    if index + 1 >= jumped + longest_wait { expect delivered >= jumped }
   }
 
-  expect reported < jumped + 5
+  expect delivered < jumped + 5
 }

@@ -20,7 +20,7 @@ spec fn ends_truly(fates: [Fates], heard: [Sample], at: Int) -> Bool {
 }
 
 // A survey that begins at the cycle `first` is true, and gives the stretch before it a true ending.
-spec fn Decoder.is_true(self, survey: Survey, first: Int) -> Bool {
+spec fn Decoder.is_true_survey(self, survey: Survey, first: Int) -> Bool {
   surveys_truly(survey, @heard, @place(first)) and @is_ending(survey.first_fates, first)
 }
 
@@ -35,8 +35,8 @@ spec fn surveys_truly(survey: Survey, heard: [Sample], at: Int) -> Bool {
 }
 
 // Unless the capture is over, the fate of each byte that's fetched before `end` has been heard.
-spec fn Decoder.can_report_up_to(self, end: Int, is_over: Bool) -> Bool {
-  @reported <= end <= @cycles - if is_over { 0 } else { longest_wait }
+spec fn Decoder.can_deliver_up_to(self, end: Int, is_over: Bool) -> Bool {
+  @delivered <= end <= @cycles - if is_over { 0 } else { longest_wait }
 }
 
 proof fn truth_is_left(heard: [Sample], run: Run) {
@@ -68,7 +68,7 @@ proof fn stretch_is_true(
   require stretch.is_part_of(state.heard, at), survey.is_of(stretch, ending)
   require state.is_ending(ending, first + stretch.cycles())
 
-  claim state.is_true(survey, first)
+  claim state.is_true_survey(survey, first)
 
   survivors.all_reach(candidate.at_start, state.heard[..at], 0)
   graph.rows_are_borne_out(stretch, survey, ending, state.heard, at, 0)

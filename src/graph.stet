@@ -106,13 +106,13 @@ pub type Graph {
 pub type Survey {
   // No later sample can change the opinions before this row, which may be before the graph's first.
   // It's none if the readings never meet.
-  pub readonly settled: Int?,
+  pub readonly final_before: Int?,
   pub readonly first_fates: List<Fates>,  // There's one for each of the first candidates.
   tallies: List<Tally>,                   // There's one for each row.
   events: List<Event>,
   fates: ProofOnly<List<List<Fates>>>,
 }
-  claim if @settled is some(row) { row <= @tallies.size }
+  claim if @final_before is some(row) { row <= @tallies.size }
   claim every tally in @tallies { tally.start <= tally.end <= @events.size }
 
 // What a row's live edges say. Its events run from `start` up to `end`.
@@ -201,7 +201,7 @@ pub fn Graph.look_back(self, take ending: List<Fates>) -> Survey {
   claim result.is_of(self, old ending)
   claim result.cycles() == @cycles() and result.first_fates.size == @first_candidates.size
 
-  var tallies = List.filled(@rows.size, Tally {}), events = List<Event>(), settled: Int? = none
+  var tallies = List.filled(@rows.size, Tally {}), events = List<Event>(), final_before: Int? = none
 
   // A candidate with no fates is one that no surviving reading passes through. The two lists
   // take turns, to save allocations.
@@ -216,28 +216,28 @@ pub fn Graph.look_back(self, take ending: List<Fates>) -> Survey {
     tally = step_back(@edges[row.start..row.end], edit before[..row.candidates], after, edit events)
     tallies[index] = tally
     spec fates = fates.with_item_at(index, before[..row.candidates])
-    if (settled else index) <= index
-        and unsettled_by(@edges[row.start..row.end], after) is some(count) {
+    if (final_before else index) <= index
+        and changeable_cycles(@edges[row.start..row.end], after) is some(count) {
       end = index + 1 - count
-      settled = max(settled else end, end)
+      final_before = max(final_before else end, end)
     }
 
     swap(edit before, edit after)
   }
 
   after.truncate(@first_candidates.size)
-  Survey { settled, first_fates: after, tallies, events, fates: proof_only(fates) }
+  Survey { final_before, first_fates: after, tallies, events, fates: proof_only(fates) }
 }
 
 // Where a row's live edges all lead to one candidate, no later cycle can choose among the ways
-// there. It can only settle the fates of the bytes that are still waiting. Returns how many of the
+// there. It can only decide the fates of the bytes that are still waiting. Returns how many of the
 // cycles up to here that could change, or none if the readings don't meet.
-fn unsettled_by(edges: [Edge], after: [Fates]) -> Size? {
+fn changeable_cycles(edges: [Edge], after: [Fates]) -> Size? {
   proved require every edge in edges { edge.to < after.size }
 
   live = try edges.first_where(edge => after[edge.to] != no_fates)
   if edges.any(edge => after[edge.to] != no_fates and edge.to != live.to) { return none }
-  if after[live.to].are_settled(live.waiting) { 0 } else { longest_wait }
+  if after[live.to].are_known(live.waiting) { 0 } else { longest_wait }
 }
 
 // Carries the fates back over one row's edges.

@@ -174,7 +174,13 @@ proof fn edge_makes_row_true(
 }
 
 // The survey is of a graph of the run, and looks back from a true ending.
-pub spec fn Survey.settles(self, graph: Graph, ending: [Fates], run: Run, offset: Int) -> Bool {
+pub spec fn Survey.looks_back_on(
+  self,
+  graph: Graph,
+  ending: [Fates],
+  run: Run,
+  offset: Int,
+) -> Bool {
   @is_of(graph, ending)
     and graph.follows(run, offset)
     and has_true_fates(graph.candidates, ending, run, offset + graph.cycles())
@@ -190,7 +196,7 @@ proof fn rows_are_true(
 ) {
   count = survey.cycles()
 
-  require survey.settles(graph, ending, run, offset), index < count
+  require survey.looks_back_on(graph, ending, run, offset), index < count
   require count < survey.fates.size, count == graph.rows.size
   decreases count - index
 
@@ -219,7 +225,7 @@ pub spec fn Survey.is_true_of(self, run: Run, offset: Int) -> Bool {
 }
 
 pub proof fn survey_is_true(graph: Graph, survey: Survey, ending: [Fates], run: Run, offset: Int) {
-  require survey.settles(graph, ending, run, offset)
+  require survey.looks_back_on(graph, ending, run, offset)
 
   claim survey.is_true_of(run, offset)
   claim has_true_fates(graph.first_candidates, survey.first_fates, run, offset)

@@ -57,7 +57,7 @@ pub spec fn Fates.includes(self, other: Fates) -> Bool { @bits | other.bits == @
 pub fn Fates.of_slot(self, slot: Slot) -> Labels { Labels { bits: (@bits >> (4 * slot)) & 0xF } }
 
 // Whether each byte in a queue of this depth is known to leave it, and in just one way.
-pub fn Fates.are_settled(self, depth: Depth) -> Bool {
+pub fn Fates.are_known(self, depth: Depth) -> Bool {
   for slot in 0..depth {
     if @of_slot(slot).agreed() is :uncertain | :queued { return false }
   }
