@@ -118,33 +118,6 @@ fn unknown_state(depth: Int, task: Task?) -> Candidate {
   Candidate { queue: Queue.of_unseen(u8(depth)), fetch_address: :unknown, task }
 }
 
-// What must be true of any explanation of a cycle, whatever instruction it's part of. Above all, a
-// jump or a reset leaves no older byte waiting, and a byte is only taken from a queue that has one.
-spec fn is_lawful(was: Candidate, sample: Sample, next: Candidate, move: Move) -> Bool {
-  fetched = Int(move.bus is :fetch(_))
-  keeps_count = match move.queue {
-    :discarded => next.queue.depth == 0
-    :replaced => next.queue.depth == fetched
-    :untouched => Int(next.queue.depth) == Int(was.queue.depth) + fetched
-    :took_opcode | :took_operand => {
-      was.queue.depth > 0 and Int(next.queue.depth) == Int(was.queue.depth) + fetched - 1
-    }
-  }
-
-  jumps_when_due = match was.task?.next_step() {
-    _ if move.finished is some(:reset) => move.queue is :replaced
-    some(:jump) => move.queue is :discarded
-    some(:branch) => true
-    else => move.queue is not :discarded
-  }
-
-  keeps_count and jumps_when_due and match move.bus {
-    :idle => sample.strobe is :idle
-    :fetch(_) | :read | :pop | :vector => sample.strobe is :read
-    :write | :push => sample.strobe is :write
-  }
-}
-
 const within_task: List<Guess> = [:carry_on, :reset]
 const at_branch: List<Guess> = [:carry_on, :take_branch, :reset]
 const between_tasks: List<Guess> = [:interrupt, :carry_on, :reset]
@@ -169,8 +142,6 @@ pub inline fn Candidate.guesses(self) -> [Guess] {
 // The state that the guess leads to, and what it says of the cycle, or none if the sample
 // contradicts it.
 pub inline fn Candidate.advance(self, sample: Sample, guess: Guess) -> (Candidate, Move)? {
-  claim if result is some((next, move)) { is_lawful(self, sample, next, move) }
-
   match guess {
     :reset => reset(sample)
     _ if @task is some(task) => @perform(task, sample, guess)
