@@ -68,7 +68,7 @@ inline fn certain_call(verdict: Verdict) -> Call? {
     else => return none
   }
 
-  samples = verdict.samples.last_items(event.steps().size)
+  samples = verdict.samples_of(event)
   push = event.steps().find(:push_high) else panic("a call pushes its return address")
   (high, low) = (samples[push], samples[push + 1])
   Call {
@@ -127,7 +127,7 @@ pub inline fn Calls.add(edit self, verdict: Verdict) {
   }
 
   (sample, opinion) = (verdict.sample(), verdict.opinion)
-  if opinion.labels.has(:unexplained) or opinion.events.has(:reset) {
+  if verdict.is_unexplained() or opinion.events.has(:reset) {
     @stack.all_closed = min(@stack.all_closed, verdict.cycle)
   }
 

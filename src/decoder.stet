@@ -2,7 +2,7 @@
 // comes later can change it.
 part decoder_proofs
 
-import ./candidate { Candidate }
+import ./candidate { Candidate, Event }
 import ./capture { Sample }
 import ./graph { Graph, Opinion, Survey }
 import ./isa
@@ -27,6 +27,13 @@ pub type Verdict {
   claim every event in @opinion.events { event.is_printable(@samples.size) }
 
 pub fn Verdict.sample(self) -> Sample { @samples[@samples.size - 1] }
+
+// There's one for each step of the event, which has to be among the verdict's.
+pub fn Verdict.samples_of(self, event: Event) -> [Sample] {
+  @samples.last_items(event.steps().size)
+}
+
+pub fn Verdict.is_unexplained(self) -> Bool { @opinion.labels.has(:unexplained) }
 
 // The verdict has the samples up to its cycle, is true of every reading of `heard`, and has no
 // event or doubt of one that they don't bear out. `heard` is the capture so far, which began at the

@@ -16,8 +16,7 @@ pub inline fn EventLine.new(event: Event, verdict: Verdict) -> EventLine {
   proved require verdict.opinion.events.has(event)
 
   var samples = [capture.idle; most_steps]
-  size = event.steps().size
-  samples[..size].copy_from(verdict.samples.last_items(size))
+  samples[..event.steps().size].copy_from(verdict.samples_of(event))
   EventLine { event, is_certain: verdict.opinion.is_event_certain, last: verdict.cycle, samples }
 }
 

@@ -116,7 +116,7 @@ fn Listing.mark_change(edit self, verdict: Verdict) {
 
   @marks.add(verdict, @window)
   if @window.has(verdict.cycle) { @add_held_marks() }
-  if verdict.opinion.labels.has(:unexplained) {
+  if verdict.is_unexplained() {
     if @window.has(verdict.cycle) {
       @add_report(verdict.cycle)
     } else {
@@ -203,7 +203,7 @@ fn Listing.add_event_line(edit self, event: Event, verdict: Verdict) {
   // The line begins with `?` unless all readings have the event.
   claim @output.get(old @output.size) == if verdict.opinion.is_event_certain { ' ' } else { '?' }
 
-  samples = verdict.samples.last_items(event.steps().size)
+  samples = verdict.samples_of(event)
   @add_line(event, verdict.cycle, samples, verdict.opinion.is_event_certain, is_hit: false)
 }
 

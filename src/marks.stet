@@ -28,7 +28,7 @@ pub inline fn Marks.add(edit self, verdict: Verdict, shown: Window) {
   }
 
   (cycle, opinion) = (verdict.cycle, verdict.opinion)
-  if opinion.labels.has(:unexplained) {
+  if verdict.is_unexplained() {
     @is_uncertain = false
     @held.clear()
   } else if opinion.is_certain == @is_uncertain {

@@ -24,7 +24,7 @@ pub fn Search.new(take query: Query, context: Context, shows_calls: Bool) -> Sea
 pub fn Search.add(edit self, verdict: Verdict, edit listing: Listing) {
   listing.add_opening(verdict.cycle)
   @marks.add(verdict, listing.window)
-  is_unexplained = verdict.opinion.labels.has(:unexplained)
+  is_unexplained = verdict.is_unexplained()
   if listing.window.has(verdict.cycle) {
     @add_held_marks()
     if is_unexplained {
@@ -42,7 +42,7 @@ pub fn Search.add(edit self, verdict: Verdict, edit listing: Listing) {
   each_event(verdict, event => {
     if listing.window.has_event(event, verdict.cycle) {
       @add_held_marks()
-      is_hit = @query.matches_event(event, verdict.samples.last_items(event.steps().size))
+      is_hit = @query.matches_event(event, verdict.samples_of(event))
       @add_line(:event(EventLine(event, verdict)), is_hit, edit listing)
     } else {
       // The window's last writes can't wait for the capture's end, or their callers would be lost.
