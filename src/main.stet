@@ -9,7 +9,7 @@ import io
 import ./capture { Sample }
 import ./decoder { Decoder, Verdict }
 import ./excerpt { Context, LineCount }
-import ./lines { Lines }
+import ./splitter { Splitter }
 import ./listing { Listing, View }
 import ./query { Query }
 import ./search { Search }
@@ -113,14 +113,14 @@ fn read_text(take input: io.Reader, edit printer: Printer) {
   _ = input.fill(byte_order_mark.size)
   if input.buffered().starts_with(byte_order_mark) { input.skip(byte_order_mark.size) }
 
-  var lines = Lines(), progress = Progress {}
+  var splitter = Splitter(), progress = Progress {}
   while input.fill(1) > 0 {
-    lines.push(input.buffered(), line => read_line(line, edit progress, edit printer))
+    splitter.push(input.buffered(), line => read_line(line, edit progress, edit printer))
     input.skip(input.buffered().size)
     printer.catch_up(input)
   }
 
-  lines.finish(line => read_line(line, edit progress, edit printer))
+  splitter.finish(line => read_line(line, edit progress, edit printer))
   if progress.has_only_comments() { fail InputError.only_comments }
 }
 

@@ -8,9 +8,9 @@ fn read(line: [u8]) -> Text {
 }
 
 fn read_in_pieces(pieces: [[u8]]) -> List<Text> {
-  var lines = Lines(), found = List<Text>()
-  for piece in pieces { lines.push(piece, line => found.push(read(line))) }
-  lines.finish(line => found.push(read(line)))
+  var splitter = Splitter(), found = List<Text>()
+  for piece in pieces { splitter.push(piece, line => found.push(read(line))) }
+  splitter.finish(line => found.push(read(line)))
   found
 }
 

@@ -8,7 +8,7 @@ const max_held = "R F000 2A x".size
 
 // `held` has the start of a line that began in an earlier piece, with one space after each word.
 // Once nothing more can matter, the line is passed on, and the rest of it is skipped.
-pub type Lines {
+pub type Splitter {
   held: [u8; max_held] = [0; max_held],
   held_size: Size = 0,
   is_skipping: Bool = false,
@@ -16,10 +16,10 @@ pub type Lines {
 }
   claim @held_size < max_held
 
-pub fn Lines.new() -> Lines { Lines {} }
+pub fn Splitter.new() -> Splitter { Splitter {} }
 
 // Visits each line once: either whole, or shortened in a way that `capture.parse_line` can't tell.
-pub inline fn Lines.push<E>(edit self, piece: [u8], visit: fn([u8]) fails E) {
+pub inline fn Splitter.push<E>(edit self, piece: [u8], visit: fn([u8]) fails E) {
   var rest = piece
   while rest.first() is some(first) {
     if replace(edit @is_after_cr, false) and first == '\n' {
@@ -41,13 +41,13 @@ pub inline fn Lines.push<E>(edit self, piece: [u8], visit: fn([u8]) fails E) {
 }
 
 // Ends the line that's held, if there is one. A text's last line needs no ending.
-pub fn Lines.finish<E>(edit self, visit: fn([u8]) fails E) {
+pub fn Splitter.finish<E>(edit self, visit: fn([u8]) fails E) {
   size = replace(edit @held_size, 0)
   @is_skipping = false
   if size > 0 { visit(@held[..size]) }
 }
 
-fn Lines.hold<E>(edit self, bytes: [u8], visit: fn([u8]) fails E) {
+fn Splitter.hold<E>(edit self, bytes: [u8], visit: fn([u8]) fails E) {
   for byte in bytes {
     if @is_skipping { return }
     if byte.is_space() and @held[..@held_size].last() is none | some(' ') { continue }
