@@ -1,38 +1,7 @@
 // Prints a search's hits and the lines around them, with the gaps and the marks that they need.
-import ./candidate { Event }
-import ./capture { Cycle, Sample }
-import ./decoder { Verdict }
-import ./listing { Listing }
+import ./line { Line }
 import ./marks { Mark }
-
-// An array's size can't be isa.most_steps, but the prover checks that it's enough.
-const most_steps = 7
-
-// An event with its own copy of its samples, so that its line needn't be written unless it's shown.
-pub type EventLine { event: Event, is_certain: Bool, last: Cycle, samples: [Sample; most_steps] }
-  claim @event.is_printable(min(@last + 1, most_steps))
-
-pub inline fn EventLine.new(event: Event, verdict: Verdict) -> EventLine {
-  proved require verdict.opinion.events.has(event)
-
-  var samples = [capture.idle; most_steps]
-  samples[..event.steps().size].copy_from(verdict.samples_of(event))
-  EventLine { event, is_certain: verdict.opinion.is_event_certain, last: verdict.cycle, samples }
-}
-
-pub type Line = event(EventLine) | report(Cycle) | unlisted(Cycle, Sample)
-
-pub fn Line.first(self) -> Cycle {
-  if self is :event(line) { line.last - (line.event.steps().size - 1) } else { @last() }
-}
-
-// Lines are in the order of their last cycles.
-fn Line.last(self) -> Cycle {
-  match self {
-    :event(line) => line.last
-    :report(cycle) | :unlisted(cycle, _) => cycle
-  }
-}
+import ./page { Page }
 
 // What came before the next line.
 type Previous = nothing_printed | printed | gap
@@ -56,27 +25,27 @@ pub fn Excerpt.new(context: Context) -> Excerpt { Excerpt { context } }
 pub fn Excerpt.add_mark(edit self, mark: Mark) { @marks.push_back(mark) }
 
 // The marks up to the line's last cycle have to be added first.
-pub inline fn Excerpt.add(edit self, line: Line, is_hit: Bool, edit listing: Listing) {
+pub inline fn Excerpt.add(edit self, line: Line, is_hit: Bool, edit page: Page) {
   if is_hit {
-    while @held.pop_front() is some(earlier) { @print(earlier, edit listing, is_hit: false) }
-    @print(line, edit listing, is_hit)
+    while @held.pop_front() is some(earlier) { @print(earlier, edit page, is_hit: false) }
+    @print(line, edit page, is_hit)
     @owed = @context.after
   } else if @owed > 0 {
-    @print(line, edit listing, is_hit)
+    @print(line, edit page, is_hit)
     @owed -= 1
   } else {
     @held.push_back(line)
-    @hold_at_most(@context.before, edit listing)
+    @hold_at_most(@context.before, edit page)
   }
 }
 
-pub fn Excerpt.finish(edit self, edit listing: Listing) { @hold_at_most(0, edit listing) }
+pub fn Excerpt.finish(edit self, edit page: Page) { @hold_at_most(0, edit page) }
 
 // A report is always printed, but it waits behind any lines that a hit may yet call for.
-inline fn Excerpt.hold_at_most(edit self, count: LineCount, edit listing: Listing) {
+inline fn Excerpt.hold_at_most(edit self, count: LineCount, edit page: Page) {
   while (@held.size > count or @held.first() is some(:report(_)))
       and @held.pop_front() is some(line) {
-    if line is :report(_) { @print(line, edit listing, is_hit: false) } else { @skip(line) }
+    if line is :report(_) { @print(line, edit page, is_hit: false) } else { @skip(line) }
   }
 }
 
@@ -85,22 +54,17 @@ inline fn Excerpt.skip(edit self, line: Line) {
   if @previous is :printed { @previous = :gap }
 }
 
-fn Excerpt.print(edit self, line: Line, edit listing: Listing, is_hit: Bool) {
+fn Excerpt.print(edit self, line: Line, edit page: Page, is_hit: Bool) {
   if @previous is :printed {
-    @pass_marks(line, mark => listing.add_mark(mark))
+    @pass_marks(line, mark => page.print_mark(mark))
   } else {
     @pass_marks(line, _ => {})
-    if @previous is :gap { listing.add_gap() }
-    if @stretch is some(mark) { listing.add_mark(mark) }
+    if @previous is :gap { page.print_gap() }
+    if @stretch is some(mark) { page.print_mark(mark) }
   }
 
   @previous = :printed
-  match line {
-    :event(EventLine { event, is_certain, last, samples }) =>
-      listing.add_line(event, last, samples[..event.steps().size], is_certain, is_hit)
-    :report(cycle) => listing.add_report(cycle)
-    :unlisted(cycle, write) => listing.add_unlisted(cycle, write)
-  }
+  page.print_line(line, is_hit)
 }
 
 // Visits the marks between the previous line and this one.

@@ -1,8 +1,9 @@
 // What the tests of the decoder, the listing and the search share.
 import ./capture { Sample }
 import ./decoder { Decoder, Verdict }
-import ./listing { Listing, View }
+import ./listing { Listing }
 import ./machine { Machine }
+import ./page { View }
 import ./window { Window, whole_capture }
 
 // The machine runs a store to get the decoder in step, and then the code, which begins at $F003.
@@ -25,7 +26,7 @@ pub fn each_verdict(samples: [Sample], visit: fn(Verdict)) {
 }
 
 pub fn lines_in(printed: Listing) -> List<Text> {
-  printed.output.utf8_lossy().lines().map(line => "{line}")
+  printed.page.text.utf8_lossy().lines().map(line => "{line}")
 }
 
 pub fn listing_of(

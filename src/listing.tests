@@ -1,3 +1,4 @@
+import ./capture { Sample }
 import ./helpers { after_store, each_verdict, listing_of, rows_of, run_of }
 import ./machine { Action, Code, Machine }
 import ./window_model { Choice }

@@ -10,7 +10,8 @@ import ./capture { Sample }
 import ./decoder { Decoder, Verdict }
 import ./excerpt { Context, LineCount }
 import ./splitter { Splitter }
-import ./listing { Listing, View }
+import ./listing { Listing }
+import ./page { View }
 import ./query { Query }
 import ./search { Search }
 import ./window { Bound, Window }
@@ -90,7 +91,7 @@ fn Printer.catch_up(edit self, input: io.Reader) {
     @decoder.release(verdict => print_verdict(edit @listing, edit @searching, verdict))
   }
 
-  if not @listing.output.is_empty() { flush(edit @listing) }
+  if not @listing.page.text.is_empty() { flush(edit @listing) }
 }
 
 fn Printer.finish(edit self) {
@@ -149,8 +150,8 @@ fn read_records(take input: io.Reader, edit printer: Printer) {
 }
 
 fn flush(edit listing: Listing) {
-  io.with_stdout(print => print(listing.output)) catch cause { fail OutputLost { cause } }
-  listing.output.clear()
+  io.with_stdout(print => print(listing.page.text)) catch cause { fail OutputLost { cause } }
+  listing.page.text.clear()
 }
 
 inline fn print_verdict(edit listing: Listing, edit searching: Search?, verdict: Verdict) {
@@ -160,7 +161,7 @@ inline fn print_verdict(edit listing: Listing, edit searching: Search?, verdict:
     listing.add(verdict)
   }
 
-  if listing.output.size >= flush_bytes { flush(edit listing) }
+  if listing.page.text.size >= flush_bytes { flush(edit listing) }
 }
 
 // Returns the exit code. Whatever was read before an error in the input is still decoded.

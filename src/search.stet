@@ -2,8 +2,9 @@
 import ./calls { Calls }
 import ./capture { Cycle, Sample }
 import ./decoder { Verdict }
-import ./excerpt { Context, EventLine, Excerpt, Line }
+import ./excerpt { Context, Excerpt }
 import ./isa
+import ./line { EventLine, Line }
 import ./listing { Listing, each_event }
 import ./marks { Marks }
 import ./query { Query }
@@ -60,7 +61,7 @@ pub fn Search.add(edit self, verdict: Verdict, edit listing: Listing) {
 // `Listing.finish`.
 pub fn Search.finish(edit self, edit listing: Listing) {
   @add_unlisted(Int.max_value(), edit listing)
-  @excerpt.finish(edit listing)
+  @excerpt.finish(edit listing.page)
 }
 
 inline fn Search.add_held_marks(edit self) {
@@ -83,8 +84,9 @@ fn Search.add_unlisted(edit self, shown_from: Cycle, edit listing: Listing) {
 }
 
 inline fn Search.pass_on(edit self, line: Line, is_hit: Bool, edit listing: Listing) {
-  @excerpt.add(line, is_hit, edit listing)
+  if line is :report(_) { listing.count_report() }
+  @excerpt.add(line, is_hit, edit listing.page)
   if is_hit and edit @calls is some(calls) {
-    calls.each_open(line.first(), call => listing.add_caller(call))
+    calls.each_open(line.first(), call => listing.page.print_caller(call))
   }
 }
