@@ -1,23 +1,20 @@
 // Decides which lines and marks the decoder's verdicts call for.
 import ./candidate { Event }
 import ./capture { Cycle }
+import ./damage { Damage }
 import ./decoder { Verdict }
 import ./line { EventLine }
 import ./marks { Marks }
 import ./page { Page, View }
 import ./window { Window, whole_capture }
 
-// The unexplained cycles on one side of the window, of which `nearest` is the closest to it.
-data Damage { count: Int = 0, nearest: Cycle = 0 }
-
 pub type Listing {
   pub page: Page = Page(),
   view: View,
   pub readonly window: Window,
   marks: Marks = Marks(),
-  pub readonly unexplained: Int = 0,
-  before: Damage = Damage {},  // This is emptied once its line is written.
-  after: Damage = Damage {},
+  pub readonly damage: Damage = Damage(),
+  has_window_begun: Bool = false,
 }
 
 pub fn Listing.new(view: View, shown: Window = whole_capture) -> Listing {
@@ -34,7 +31,8 @@ pub fn Listing.add(edit self, verdict: Verdict) {
     == Int(@view is :cycles and @window.from <= verdict.cycle <= @window.to)
 
   @add_opening(verdict.cycle)
-  @mark_change(verdict)
+  @list_marks(verdict)
+  @list_damage(verdict)
   match @view {
     :events => each_event(verdict, event => @add_if_in_window(event, verdict))
     :cycles => if @window.has(verdict.cycle) { @page.print_cycle(verdict) }
@@ -44,26 +42,25 @@ pub fn Listing.add(edit self, verdict: Verdict) {
 // Adds what stands above all of the window's lines and marks, if it's due at this cycle.
 pub inline fn Listing.add_opening(edit self, cycle: Cycle) {
   if cycle == 0 { @page.print_heading(@view) }
-  if cycle == @window.from { @add_count_before() }
+  if cycle == @window.from { @begin_window() }
+}
+
+fn Listing.begin_window(edit self) {
+  @has_window_begun = true
+  early = @damage.early
+  if early.count > 0 { @page.print_count_before(early.count, last: early.nearest) }
 }
 
 // Adds what's still due once the capture has ended, which may be before the window begins.
 pub fn Listing.finish(edit self) {
-  @add_count_before()
-  Damage { count, nearest } = @after
-  if count > 0 { @page.print_count_after(count, first: nearest) }
+  if not @has_window_begun { @begin_window() }
+  late = @damage.late
+  if late.count > 0 { @page.print_count_after(late.count, first: late.nearest) }
 }
 
-fn Listing.add_count_before(edit self) {
-  Damage { count, nearest } = replace(edit @before, Damage {})
-  if count > 0 { @page.print_count_before(count, last: nearest) }
-}
-
-// Adds a line where a stretch of uncertainty begins or ends, or where the readings ran out. Outside
-// the window, that's only counted.
-fn Listing.mark_change(edit self, verdict: Verdict) {
+// Notes where an uncertain stretch begins or ends, and lists the marks that are due in the window.
+fn Listing.list_marks(edit self, verdict: Verdict) {
   spec is_unexplained = verdict.opinion.labels.has(:unexplained)
-  claim @unexplained == old @unexplained + Int(is_unexplained)
   claim @marks.is_uncertain == not (verdict.opinion.is_certain or is_unexplained)
 
   // In the window, no mark is held back. An uncertain stretch is marked at its first cycle, and no
@@ -84,50 +81,39 @@ fn Listing.mark_change(edit self, verdict: Verdict) {
     @page.text == old @page.text + "-- uncertain from cycle {(old @marks).held[0].cycle}\n".bytes
   }
 
-  // No window hides damage: it's either reported or counted, and on the right side.
-  claim if is_unexplained {
-    report = "-- cycle {verdict.cycle} fits no reading, so the lines just above may be wrong\n"
-    @page.text
-      == if @window.has(verdict.cycle) { old @page.text + report.bytes } else { old @page.text }
-  }
-
-  claim @before.count == old @before.count + Int(is_unexplained and verdict.cycle < @window.from)
-  claim @after.count == old @after.count + Int(is_unexplained and verdict.cycle > @window.to)
+  // A report stands in no stretch.
+  claim if is_unexplained { @page.text == old @page.text }
 
   @marks.add(verdict, @window)
   if @window.has(verdict.cycle) { @add_held_marks() }
-  if verdict.is_unexplained() {
-    if @window.has(verdict.cycle) {
-      @add_report(verdict.cycle)
-    } else {
-      @count_outside(verdict.cycle)
-    }
-  }
 }
+
+// Counts an unexplained cycle, and reports it too if it's in the window.
+fn Listing.list_damage(edit self, verdict: Verdict) {
+  // No window hides damage: it's either reported or counted, and on the right side.
+  spec is_unexplained = verdict.opinion.labels.has(:unexplained)
+  claim @damage.total == old @damage.total + Int(is_unexplained)
+  claim @damage.early.count
+    == old @damage.early.count + Int(is_unexplained and verdict.cycle < @window.from)
+  claim @damage.late.count
+    == old @damage.late.count + Int(is_unexplained and verdict.cycle > @window.to)
+  claim @page.text
+    == if is_unexplained and @window.has(verdict.cycle) {
+      report = "-- cycle {verdict.cycle} fits no reading, so the lines just above may be wrong\n"
+      old @page.text + report.bytes
+    } else {
+      old @page.text
+    }
+
+  if not verdict.is_unexplained() { return }
+  @count(verdict.cycle)
+  if @window.has(verdict.cycle) { @page.print_line(:report(verdict.cycle), is_hit: false) }
+}
+
+pub fn Listing.count(edit self, cycle: Cycle) { @damage.add(cycle, @window) }
 
 inline fn Listing.add_held_marks(edit self) {
   while @marks.next() is some(mark) { @page.print_mark(mark) }
-}
-
-pub fn Listing.count_report(edit self) { @unexplained += 1 }
-
-fn Listing.add_report(edit self, cycle: Cycle) {
-  @count_report()
-  @page.print_line(:report(cycle), is_hit: false)
-}
-
-// Takes the place of a report for an unexplained cycle that's outside the window.
-pub fn Listing.count_outside(edit self, cycle: Cycle) {
-  proved require not @window.has(cycle)
-
-  @unexplained += 1
-  if cycle < @window.from {
-    @before.nearest = cycle
-    @before.count += 1
-  } else {
-    if @after.count == 0 { @after.nearest = cycle }
-    @after.count += 1
-  }
 }
 
 // Visits the events in the order of their lines. A reset follows any other that ends in its cycle.

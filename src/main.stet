@@ -171,7 +171,7 @@ fn run(options: Options, shown: Window, take searching: Search?) -> u8 {
   var input_error: InputError? = none
   read_capture(options, edit printer) catch InputError(error) { input_error = error }
   printer.finish()
-  unexplained = printer.listing.unexplained
+  unexplained = printer.listing.damage.total
   match input_error {
     none if unexplained == 0 => 0
     none => io.report(1, "busdecode: {unexplained} of the cycles fit no reading")

@@ -26,6 +26,7 @@ pub fn Search.add(edit self, verdict: Verdict, edit listing: Listing) {
   listing.add_opening(verdict.cycle)
   @marks.add(verdict, listing.window)
   is_unexplained = verdict.is_unexplained()
+  if is_unexplained { listing.count(verdict.cycle) }
   if listing.window.has(verdict.cycle) {
     @add_held_marks()
     if is_unexplained {
@@ -36,8 +37,6 @@ pub fn Search.add(edit self, verdict: Verdict, edit listing: Listing) {
     if sample.strobe is :write and @query.matches_access(sample) {
       @writes.push_back((verdict.cycle, sample))
     }
-  } else if is_unexplained {
-    listing.count_outside(verdict.cycle)
   }
 
   each_event(verdict, event => {
@@ -84,7 +83,6 @@ fn Search.add_unlisted(edit self, shown_from: Cycle, edit listing: Listing) {
 }
 
 inline fn Search.pass_on(edit self, line: Line, is_hit: Bool, edit listing: Listing) {
-  if line is :report(_) { listing.count_report() }
   @excerpt.add(line, is_hit, edit listing.page)
   if is_hit and edit @calls is some(calls) {
     calls.each_open(line.first(), call => listing.page.print_caller(call))
