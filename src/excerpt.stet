@@ -39,7 +39,8 @@ pub inline fn Excerpt.add(edit self, line: Line, is_hit: Bool, edit page: Page) 
   }
 }
 
-pub fn Excerpt.finish(edit self, edit page: Page) { @hold_at_most(0, edit page) }
+// No later hit can call for the lines that are held.
+pub fn Excerpt.stop_waiting(edit self, edit page: Page) { @hold_at_most(0, edit page) }
 
 // A report is always printed, but it waits behind any lines that a hit may yet call for.
 inline fn Excerpt.hold_at_most(edit self, count: LineCount, edit page: Page) {

@@ -25,7 +25,10 @@ pub fn each_verdict(samples: [Sample], visit: fn(Verdict)) {
   decoder.finish(visit)
 }
 
-pub fn lines_in(printed: Listing) -> List<Text> {
+// All that the listing prints of the capture.
+pub fn lines_in(take printed: Listing, samples: [Sample]) -> List<Text> {
+  each_verdict(samples, verdict => printed.add(verdict))
+  printed.finish()
   printed.page.text.utf8_lossy().lines().map(line => "{line}")
 }
 
@@ -34,10 +37,7 @@ pub fn listing_of(
   view: View = :events,
   shown: Window = whole_capture,
 ) -> List<Text> {
-  var printed = Listing(view, shown)
-  each_verdict(samples, verdict => printed.add(verdict))
-  printed.finish()
-  lines_in(printed)
+  lines_in(Listing(view, shown), samples)
 }
 
 // The lines of the events or the cycles, without the heading, the marks and the reports.

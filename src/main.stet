@@ -11,7 +11,6 @@ import ./decoder { Decoder, Verdict }
 import ./excerpt { Context, LineCount }
 import ./splitter { Splitter }
 import ./listing { Listing }
-import ./page { View }
 import ./query { Query }
 import ./search { Search }
 import ./window { Bound, Window }
@@ -41,14 +40,15 @@ Options is cli.Cli {
   file as "FILE", from as "--from N", to as "--to N", find as "--find TERM"
 }
 
-fn Options.window(self) -> Window fails cli.Error {
-  Window.between(@from, @to) else fail cli.invalid("busdecode", "--from is greater than --to")
+// An empty listing of what the options ask for.
+fn Options.listing(self) -> Listing fails cli.Error {
+  shown =
+    Window.between(@from, @to) else fail cli.invalid("busdecode", "--from is greater than --to")
+  if not @find.is_empty() { return Listing.with_search(@search(), shown) }
+  Listing(if @cycles { :cycles } else { :events }, shown)
 }
 
-// Returns none if the options ask for no search.
-fn Options.search(self) -> Search? fails cli.Error {
-  if @find.is_empty() { return none }
-
+fn Options.search(self) -> Search fails cli.Error {
   var wanted = Query()
   for argument in @find {
     text = argument.text()
@@ -78,25 +78,24 @@ type InputError =
 type OutputLost { cause: io.Error }
 
 // Turns samples into output.
-type Printer { decoder: Decoder = Decoder(), listing: Listing, searching: Search? }
+type Printer { decoder: Decoder = Decoder(), listing: Listing }
 
 inline fn Printer.push(edit self, sample: Sample) {
-  @decoder.push(sample, verdict => print_verdict(edit @listing, edit @searching, verdict))
+  @decoder.push(sample, verdict => print_verdict(edit @listing, verdict))
 }
 
 // Writes what's ready, before the input is read again. A stream may pause there, so then the
 // decoder doesn't wait for its batch to end.
 fn Printer.catch_up(edit self, input: io.Reader) {
   if input.size() is none {
-    @decoder.release(verdict => print_verdict(edit @listing, edit @searching, verdict))
+    @decoder.release(verdict => print_verdict(edit @listing, verdict))
   }
 
   if not @listing.page.text.is_empty() { flush(edit @listing) }
 }
 
 fn Printer.finish(edit self) {
-  @decoder.finish(verdict => print_verdict(edit @listing, edit @searching, verdict))
-  if edit @searching is some(active) { active.finish(edit @listing) }
+  @decoder.finish(verdict => print_verdict(edit @listing, verdict))
   @listing.finish()
   flush(edit @listing)
 }
@@ -154,20 +153,14 @@ fn flush(edit listing: Listing) {
   listing.page.text.clear()
 }
 
-inline fn print_verdict(edit listing: Listing, edit searching: Search?, verdict: Verdict) {
-  if edit searching is some(active) {
-    active.add(verdict, edit listing)
-  } else {
-    listing.add(verdict)
-  }
-
+inline fn print_verdict(edit listing: Listing, verdict: Verdict) {
+  listing.add(verdict)
   if listing.page.text.size >= flush_bytes { flush(edit listing) }
 }
 
 // Returns the exit code. Whatever was read before an error in the input is still decoded.
-fn run(options: Options, shown: Window, take searching: Search?) -> u8 {
-  view: View = if options.cycles { :cycles } else { :events }
-  var printer = Printer { listing: Listing(view, shown), searching }
+fn run(options: Options, take listing: Listing) -> u8 {
+  var printer = Printer { listing }
   var input_error: InputError? = none
   read_capture(options, edit printer) catch InputError(error) { input_error = error }
   printer.finish()
@@ -192,9 +185,8 @@ fn report_only_comments() -> u8 {
 
 fn main() -> u8 {
   options = cli.read<Options>("busdecode") catch e { return cli.report(e) }
-  shown = options.window() catch e { return cli.report(e) }
-  searching = options.search() catch e { return cli.report(e) }
-  run(options, shown, searching) catch lost {
+  listing = options.listing() catch e { return cli.report(e) }
+  run(options, listing) catch lost {
     io.report(3, "busdecode: the output is incomplete: {lost.cause}")
   }
 }

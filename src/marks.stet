@@ -2,7 +2,6 @@
 import ./candidate { Event }
 import ./capture { Cycle }
 import ./decoder { Verdict }
-import ./isa
 import ./window { Window }
 
 // Where a stretch of uncertainty begins, or where a certain one follows it.
@@ -34,12 +33,7 @@ pub inline fn Marks.add(edit self, verdict: Verdict, shown: Window) {
   } else if opinion.is_certain == @is_uncertain {
     @is_uncertain = not opinion.is_certain
     if cycle <= shown.from { @held.clear() }
-    may_be_shown = if cycle < shown.from {
-      @is_uncertain
-    } else {
-      cycle - shown.to < isa.most_steps
-    }
-
+    may_be_shown = if cycle < shown.from { @is_uncertain } else { shown.is_in_reach_of(cycle) }
     if may_be_shown { @held.push_back(Mark { cycle, is_uncertain: @is_uncertain }) }
   }
 }

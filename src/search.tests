@@ -1,6 +1,7 @@
 import ./capture { Sample }
-import ./helpers { each_verdict, lines_in, listing_of, rows_of, run_of }
+import ./helpers { lines_in, listing_of, rows_of, run_of }
 import ./isa { Source }
+import ./listing { Listing }
 import ./machine { Code }
 import ./query { Range, Term }
 import ./search_model { Extras }
@@ -27,12 +28,7 @@ fn find(
 ) -> List<Text> {
   var wanted = Query()
   for term in terms { wanted.add(term) }
-
-  var search = Search(wanted, context, shows_calls), printed = Listing(:events, shown)
-  each_verdict(samples, verdict => search.add(verdict, edit printed))
-  search.finish(edit printed)
-  printed.finish()
-  lines_in(printed)
+  lines_in(Listing.with_search(Search(wanted, context, shows_calls), shown), samples)
 }
 
 fn check_against_model(

@@ -1,6 +1,8 @@
 // The cycles whose lines are to be shown.
 import ./candidate { Event }
 import ./capture { Cycle }
+import ./decoder { Verdict }
+import ./isa
 
 // Both ends are included.
 pub data Window { from: Cycle, to: Cycle } where from <= to
@@ -14,6 +16,15 @@ pub inline fn Window.has_event(self, event: Event, last: Cycle) -> Bool {
   claim result == any cycle in last - event.steps().size + 1..=last { @has(cycle) }
 
   @from <= last and last - event.steps().size < @to
+}
+
+// Whether a line that ends in this cycle or later may have begun by the window's end.
+pub fn Window.is_in_reach_of(self, cycle: Cycle) -> Bool { cycle - @to < isa.most_steps }
+
+// Whether no later verdict can have a line in the window. None reaches back past an unexplained
+// cycle.
+pub inline fn Window.is_over_at(self, verdict: Verdict) -> Bool {
+  verdict.cycle > @to and (verdict.is_unexplained() or not @is_in_reach_of(verdict.cycle))
 }
 
 // A cycle's number as it was typed, without its leading zeros. It may be too large for an Int.
