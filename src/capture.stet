@@ -24,7 +24,7 @@ pub table Problem | message: LogLine {
 }
 
 // Reads a line such as "R F000 2A". Returns none if it's blank or only a comment.
-pub fn parse_line(line: [u8]) -> Sample? fails Problem {
+pub inline fn parse_line(line: [u8]) -> Sample? fails Problem {
   claim terminates
 
   if parse_compact(line) is some(sample) { sample } else { parse_words(line) }

@@ -29,7 +29,7 @@ pub type Verdict {
 pub fn Verdict.sample(self) -> Sample { @samples[@samples.size - 1] }
 
 // There's one for each step of the event, which has to be among the verdict's.
-pub fn Verdict.samples_of(self, event: Event) -> [Sample] {
+pub inline fn Verdict.samples_of(self, event: Event) -> [Sample] {
   @samples.last_items(event.steps().size)
 }
 

@@ -39,6 +39,8 @@ pub inline fn Excerpt.add(edit self, line: Line, is_hit: Bool, edit page: Page) 
   }
 }
 
+pub fn Excerpt.holds_lines(self) -> Bool { not @held.is_empty() }
+
 // No later hit can call for the lines that are held.
 pub fn Excerpt.stop_waiting(edit self, edit page: Page) { @hold_at_most(0, edit page) }
 

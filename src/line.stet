@@ -11,22 +11,28 @@ pub type EventLine {
   pub readonly event: Event,
   pub readonly is_certain: Bool,
   pub readonly last: Cycle,
-  held: [Sample; most_steps],
+  held: [Sample; most_steps],  // These end with its last cycle's, and may begin before its first.
 }
   claim @event.is_printable(min(@last + 1, most_steps))
 
 pub inline fn EventLine.new(event: Event, verdict: Verdict) -> EventLine {
   proved require verdict.opinion.events.has(event)
 
+  // It's quicker to copy a fixed number of samples than just the event's.
   var held = [capture.idle; most_steps]
-  held[..event.steps().size].copy_from(verdict.samples_of(event))
+  if verdict.samples.size >= most_steps {
+    held.copy_from(verdict.samples[verdict.samples.size - most_steps..])
+  } else {
+    held[most_steps - verdict.samples.size..].copy_from(verdict.samples)
+  }
+
   EventLine { event, is_certain: verdict.opinion.is_event_certain, last: verdict.cycle, held }
 }
 
-pub fn EventLine.first(self) -> Cycle { @last - (@event.steps().size - 1) }
+pub inline fn EventLine.first(self) -> Cycle { @last - (@event.steps().size - 1) }
 
 // There's one for each of the event's steps.
-pub fn EventLine.samples(self) -> [Sample] { @held[..@event.steps().size] }
+pub inline fn EventLine.samples(self) -> [Sample] { @held[most_steps - @event.steps().size..] }
 
 pub type Line = event(EventLine) | report(Cycle) | unlisted(Cycle, Sample)
 

@@ -1,10 +1,11 @@
 // Decides which lines and marks the decoder's verdicts call for in the window. They go straight to
 // the page, unless there's a search to choose among them.
+import hint
 import ./candidate { Event }
 import ./damage { Damage }
 import ./decoder { Verdict }
 import ./line { EventLine, Line }
-import ./marks { Marks }
+import ./marks { Mark, Marks }
 import ./page { Page, View }
 import ./search { Search }
 import ./window { Window, whole_capture }
@@ -41,10 +42,7 @@ pub fn Listing.add(edit self, verdict: Verdict) {
   @list_marks(verdict)
   @list_damage(verdict)
   if @window.has(verdict.cycle) { @list_cycle(verdict) }
-  if @view is :events {
-    each_event(verdict, event => @list_if_in_window(event, verdict))
-  }
-
+  if @view is :events and not verdict.opinion.events.is_empty() { @list_events(verdict) }
   if edit @search is some(search) {
     if @window.is_over_at(verdict) { search.stop_waiting(edit @page) }
     search.end_cycle(verdict, edit @page)
@@ -127,14 +125,14 @@ inline fn Listing.list_cycle(edit self, verdict: Verdict) {
   if edit @search is some(search) { search.add_access(verdict.cycle, verdict.sample()) }
 }
 
-// Visits the events in the order of their lines. A reset follows any other that ends in its cycle.
-inline fn each_event(verdict: Verdict, visit: fn(Event)) {
+// A reset follows any other event that ends in its cycle.
+inline fn Listing.list_events(edit self, verdict: Verdict) {
   events = verdict.opinion.events
   for event in events {
-    if event is not :reset { visit(event) }
+    if event is not :reset { @list_if_in_window(event, verdict) }
   }
 
-  if events.has(:reset) { visit(:reset) }
+  if events.has(:reset) { @list_if_in_window(:reset, verdict) }
 }
 
 inline fn Listing.list_if_in_window(edit self, event: Event, verdict: Verdict) {
@@ -151,7 +149,7 @@ inline fn Listing.list_if_in_window(edit self, event: Event, verdict: Verdict) {
   }
 }
 
-inline fn Listing.list_event(edit self, event: Event, verdict: Verdict) {
+fn Listing.list_event(edit self, event: Event, verdict: Verdict) {
   proved require verdict.opinion.events.has(event), @marks.held.is_empty()
 
   // The line begins with `?` unless all readings have the event.
@@ -159,6 +157,7 @@ inline fn Listing.list_event(edit self, event: Event, verdict: Verdict) {
     @page.text.get(old @page.text.size) == if verdict.opinion.is_event_certain { ' ' } else { '?' }
   }
 
+  hint.no_inline()  // Most cycles end no event, and `add` is quicker without this code in it.
   @pass_on(:event(EventLine(event, verdict)))
 }
 
@@ -171,7 +170,10 @@ inline fn Listing.pass_on(edit self, line: Line) {
 }
 
 inline fn Listing.pass_on_marks(edit self) {
-  while @marks.next() is some(mark) {
-    if edit @search is some(search) { search.add_mark(mark) } else { @page.print_mark(mark) }
-  }
+  while @marks.next() is some(mark) { @pass_on_mark(mark) }
+}
+
+fn Listing.pass_on_mark(edit self, mark: Mark) {
+  hint.no_inline()  // Marks are rare, but every cycle looks for them.
+  if edit @search is some(search) { search.add_mark(mark) } else { @page.print_mark(mark) }
 }

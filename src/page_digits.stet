@@ -3,12 +3,14 @@ part of page
 
 const hex_digits: [u8] = "0123456789ABCDEF".bytes
 
-fn Page.add_byte(edit self, byte: u8) {
-  @text.extend([hex_digits[byte >> 4], hex_digits[byte & 15]])
-}
+const hex_pairs: List<[u8; 2]> =
+  List.filled_by(256, byte => [hex_digits[byte / 16], hex_digits[byte % 16]])
+
+fn Page.add_byte(edit self, byte: u8) { @text.extend(hex_pairs[byte]) }
 
 fn Page.add_word(edit self, word: u16) {
-  for byte in word.be_bytes() { @add_byte(byte) }
+  (high, low) = (hex_pairs[word >> 8], hex_pairs[word & 0xFF])
+  @text.extend([high[0], high[1], low[0], low[1]])
 }
 
 // Adds the one character, and then the number, aligned to the right.

@@ -61,7 +61,9 @@ pub inline fn Search.end_cycle(edit self, verdict: Verdict, edit page: Page) {
 }
 
 // Prints what was waiting for a later line, once the window or the capture can have no more.
-pub fn Search.stop_waiting(edit self, edit page: Page) {
+pub inline fn Search.stop_waiting(edit self, edit page: Page) {
+  if @writes.is_empty() and not @excerpt.holds_lines() { return }
+
   @add_unlisted(no_line, edit page)
   @excerpt.stop_waiting(edit page)
 }
