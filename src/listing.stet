@@ -5,7 +5,7 @@ import ./candidate { Event }
 import ./damage { Damage }
 import ./decoder { Verdict }
 import ./line { EventLine, Line }
-import ./marks { Mark, Marks }
+import ./marks { Mark, Marks, is_in_doubt }
 import ./page { Page, View }
 import ./search { Search }
 import ./window { Window, whole_capture }
@@ -30,8 +30,8 @@ pub fn Listing.with_search(take search: Search, shown: Window) -> Listing {
 
 pub fn Listing.add(edit self, verdict: Verdict) {
   claim terminates
-  claim @marks.is_uncertain
-    == not (verdict.opinion.is_certain or verdict.opinion.labels.has(:unexplained))
+  claim @marks.is_uncertain == is_in_doubt(verdict)
+  claim @damage.total == old @damage.total + Int(verdict.opinion.labels.has(:unexplained))
 
   // A cycle gets a line just if it's in the window.
   claim Page.print_cycle.calls.size
@@ -66,9 +66,8 @@ fn Listing.begin_window(edit self) {
 
 // Notes where an uncertain stretch begins or ends, and lists the marks that are due in the window.
 inline fn Listing.list_marks(edit self, verdict: Verdict) {
-  spec is_unexplained = verdict.opinion.labels.has(:unexplained)
   spec is_printing = (old @search) is none and (old @window).has(verdict.cycle)
-  claim @marks.is_uncertain == not (verdict.opinion.is_certain or is_unexplained)
+  claim @marks.is_uncertain == is_in_doubt(verdict)
 
   // In the window, no mark is held back. An uncertain stretch is marked at its first cycle, and no
   // mark ends it early.
@@ -89,7 +88,7 @@ inline fn Listing.list_marks(edit self, verdict: Verdict) {
   }
 
   // A report stands in no stretch.
-  claim if is_unexplained { @page.text == old @page.text }
+  claim if verdict.opinion.labels.has(:unexplained) { @page.text == old @page.text }
 
   @marks.add(verdict, @window)
   if @window.has(verdict.cycle) { @pass_on_marks() }

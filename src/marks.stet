@@ -13,9 +13,13 @@ pub type Marks { pub readonly is_uncertain: Bool = false, pub readonly held: Deq
 
 pub fn Marks.new() -> Marks { Marks {} }
 
+// The cycle is in an uncertain stretch. An unexplained one is in none.
+pub spec fn is_in_doubt(verdict: Verdict) -> Bool {
+  not (verdict.opinion.is_certain or verdict.opinion.labels.has(:unexplained))
+}
+
 pub inline fn Marks.add(edit self, verdict: Verdict, shown: Window) {
-  claim @is_uncertain
-    == not (verdict.opinion.is_certain or verdict.opinion.labels.has(:unexplained))
+  claim @is_uncertain == is_in_doubt(verdict)
 
   // An uncertain stretch gets its mark if any line of the window could stand in it, and that mark
   // isn't dropped or followed by another while the stretch lasts.
