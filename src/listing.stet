@@ -1,11 +1,10 @@
 // Decides which lines and marks the decoder's verdicts call for in the window. They go straight to
 // the page, unless there's a search to choose among them.
-import hint
 import ./candidate { Event }
 import ./damage { Damage }
 import ./decoder { Verdict }
 import ./line { EventLine, Line }
-import ./marks { Mark, Marks, is_in_doubt }
+import ./marks { Marks, is_in_doubt }
 import ./page { Page, View }
 import ./search { Search }
 import ./window { Window, whole_capture }
@@ -91,7 +90,7 @@ inline fn Listing.list_marks(edit self, verdict: Verdict) {
   claim if verdict.opinion.labels.has(:unexplained) { @page.text == old @page.text }
 
   @marks.add(verdict, @window)
-  if @window.has(verdict.cycle) { @pass_on_marks() }
+  if @marks.has_held() and @window.has(verdict.cycle) { @pass_on_marks() }
 }
 
 // Counts an unexplained cycle, and reports it too if it's in the window.
@@ -134,7 +133,7 @@ inline fn Listing.list_events(edit self, verdict: Verdict) {
   if events.has(:reset) { @list_if_in_window(:reset, verdict) }
 }
 
-inline fn Listing.list_if_in_window(edit self, event: Event, verdict: Verdict) {
+fn Listing.list_if_in_window(edit self, event: Event, verdict: Verdict) {
   proved require verdict.opinion.events.has(event)
   claim if @window.has_event(event, verdict.cycle) {
     Listing.list_event(event: event) called
@@ -143,12 +142,12 @@ inline fn Listing.list_if_in_window(edit self, event: Event, verdict: Verdict) {
   }
 
   if @window.has_event(event, verdict.cycle) {
-    @pass_on_marks()
+    if @marks.has_held() { @pass_on_marks() }
     @list_event(event, verdict)
   }
 }
 
-fn Listing.list_event(edit self, event: Event, verdict: Verdict) {
+inline fn Listing.list_event(edit self, event: Event, verdict: Verdict) {
   proved require verdict.opinion.events.has(event), @marks.held.is_empty()
 
   // The line begins with `?` unless all readings have the event.
@@ -156,7 +155,6 @@ fn Listing.list_event(edit self, event: Event, verdict: Verdict) {
     @page.text.get(old @page.text.size) == if verdict.opinion.is_event_certain { ' ' } else { '?' }
   }
 
-  hint.no_inline()  // Most cycles end no event, and `add` is quicker without this code in it.
   @pass_on(:event(EventLine(event, verdict)))
 }
 
@@ -168,11 +166,14 @@ inline fn Listing.pass_on(edit self, line: Line) {
   }
 }
 
-inline fn Listing.pass_on_marks(edit self) {
-  while @marks.next() is some(mark) { @pass_on_mark(mark) }
-}
+fn Listing.pass_on_marks(edit self) {
+  claim if old @search is none
+      and (old @marks).held.size == 1
+      and (old @marks).held[0].is_uncertain {
+    @page.text == old @page.text + "-- uncertain from cycle {(old @marks).held[0].cycle}\n".bytes
+  }
 
-fn Listing.pass_on_mark(edit self, mark: Mark) {
-  hint.no_inline()  // Marks are rare, but every cycle looks for them.
-  if edit @search is some(search) { search.add_mark(mark) } else { @page.print_mark(mark) }
+  while @marks.next() is some(mark) {
+    if edit @search is some(search) { search.add_mark(mark) } else { @page.print_mark(mark) }
+  }
 }

@@ -30,17 +30,20 @@ pub inline fn Marks.add(edit self, verdict: Verdict, shown: Window) {
     }
   }
 
-  (cycle, opinion) = (verdict.cycle, verdict.opinion)
+  (cycle, is_certain) = (verdict.cycle, verdict.opinion.is_certain)
   if verdict.is_unexplained() {
     @is_uncertain = false
     @held.clear()
-  } else if opinion.is_certain == @is_uncertain {
-    @is_uncertain = not opinion.is_certain
+  } else if is_certain == @is_uncertain {
+    @is_uncertain = not is_certain
     if cycle <= shown.from { @held.clear() }
     may_be_shown = if cycle < shown.from { @is_uncertain } else { shown.is_in_reach_of(cycle) }
     if may_be_shown { @held.push_back(Mark { cycle, is_uncertain: @is_uncertain }) }
   }
 }
+
+// Nearly every cycle has none, and asking is quicker than looping over them.
+pub fn Marks.has_held(self) -> Bool { not @held.is_empty() }
 
 // Takes the oldest mark. They're all due in each of the window's cycles, and above each of its
 // lines.
